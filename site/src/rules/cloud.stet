@@ -1,0 +1,95 @@
+// The cloud's body: a ring of puffs, and a ledger of each one that has come or gone.
+import ./gallery
+import ./polygon
+import ./vector { Vector }
+
+pub const first_puffs = 64
+pub const fewest_puffs = 24
+pub const most_puffs = 160
+
+// How far the cloud can be stretched from its middle, which keeps all of it in the sky.
+pub const reach = Vector(250, 190)
+
+// Neighbors that are pulled further apart than this get a new puff between them, and those that
+// are pressed closer than this become one.
+const widest_gap = 24.0
+const narrowest_gap = 9.0
+
+pub data Ledger { billowed: Int = 0, merged: Int = 0, rained: Int = 0 }
+
+// The puffs run counterclockwise, and are measured from the cloud's middle.
+pub type Cloud { pub readonly puffs: List<Vector>, pub readonly ledger: Ledger = Ledger {} }
+  // Every gain and every loss is counted.
+  claim @puffs.size == first_puffs + @ledger.billowed - @ledger.merged - @ledger.rained
+  claim @ledger.billowed >= 0 and @ledger.merged >= 0 and @ledger.rained >= 0
+  // No weather can wipe the cloud out, or make it grow without end.
+  claim fewest_puffs <= @puffs.size <= most_puffs
+
+pub fn Cloud.rabbit() -> Cloud {
+  points = gallery.silhouette(:rabbit)
+  Cloud { puffs: List.filled_by(first_puffs, i => along(points, F64(i) / F64(first_puffs))) }
+}
+
+// The point that's this share of the way around a ring.
+fn along(ring: [Vector], share: F64) -> Vector {
+  position = share * F64(ring.size)
+  index = position.floor().to_int_clamped()
+  ring[index].toward(ring[(index + 1) % ring.size], position - position.floor())
+}
+
+// Moves each puff, and then lets the cloud pull itself together.
+pub fn Cloud.push(edit self, moves: [Vector]) {
+  require moves.size == @puffs.size
+  claim @ledger.rained == old @ledger.rained
+  claim @ledger.billowed >= old @ledger.billowed and @ledger.merged >= old @ledger.merged
+
+  moved = List.filled_by(@puffs.size, i => @puffs[i] + moves[i])
+  @puffs = polygon.resized(moved, gallery.side).map(within_reach)
+  @merge_crowded()
+  @fill_gaps()
+}
+
+fn within_reach(puff: Vector) -> Vector {
+  Vector(puff.x.clamp(-reach.x, reach.x), puff.y.clamp(-reach.y, reach.y))
+}
+
+// Lets the highest puff fall, unless the cloud has none to spare.
+pub fn Cloud.rain(edit self) {
+  spec fallen = if old @puffs.size > fewest_puffs { 1 } else { 0 }
+  claim @puffs.size == old @puffs.size - fallen and @ledger.rained == old @ledger.rained + fallen
+  claim @ledger.billowed == old @ledger.billowed
+
+  if @puffs.size == fewest_puffs { return }
+  _ = @puffs.remove(@highest())
+  @ledger.rained += 1
+}
+
+pub fn Cloud.highest(self) -> Int {
+  var highest = 0
+  for i, puff in @puffs {
+    if puff.y > @puffs[highest].y { highest = i }
+  }
+
+  highest
+}
+
+fn Cloud.merge_crowded(edit self) {
+  for i in reverse 0..@puffs.size {
+    if @puffs.size > fewest_puffs and gap_after(@puffs, i).length() < narrowest_gap {
+      _ = @puffs.remove(i)
+      @ledger.merged += 1
+    }
+  }
+}
+
+fn Cloud.fill_gaps(edit self) {
+  for i in reverse 0..@puffs.size {
+    gap = gap_after(@puffs, i)
+    if @puffs.size < most_puffs and gap.length() > widest_gap {
+      @puffs.insert(i + 1, @puffs[i] + gap / 2.0)
+      @ledger.billowed += 1
+    }
+  }
+}
+
+fn gap_after(ring: [Vector], index: Int) -> Vector { ring[(index + 1) % ring.size] - ring[index] }
