@@ -1,0 +1,49 @@
+// One leg of the journey: its weather, a trial flight through that, and the wish that came of it.
+import ./animals { Animal }
+import ./course { Feature }
+import ./flight { Controls, Flight, Height }
+import ./naming
+
+// What a pilot does in one stretch. It holds one height, and puffs up between two places.
+pub data Move { height: Height, puff_from: Int = 0, puff_to: Int = 0 }
+
+// A feature, and the way that the trial flight takes it.
+pub data Stretch { feature: Feature, move: Move }
+
+pub type Plan = List<Stretch> where it.size == course.stretches
+
+pub type Leg {
+  pub readonly start: Flight,
+  pub readonly plan: Plan,
+  pub readonly trial: Flight,
+  pub readonly wish: Animal,
+}
+  // The wish is what the children call a cloud that has really flown this leg.
+  claim identical(@trial, fly_trial(@start, @plan))
+  claim @wish == naming.name(@trial.outline())
+
+pub fn Leg.new(take start: Flight, take plan: Plan) -> Leg {
+  claim identical(result.start, start) and identical(result.plan, plan)
+
+  trial = fly_trial(start, plan)
+  wish = naming.name(trial.outline())
+  Leg { start, plan, trial, wish }
+}
+
+fn fly_trial(start: Flight, plan: Plan) -> Flight {
+  var trial = start
+  for _ in 0..course.length / flight.drift { fly(edit trial, plan, pilot(plan, trial.x)) }
+  trial
+}
+
+// One tick of a flight, whether it's the trial's or the player's.
+pub fn fly(edit flown: Flight, plan: Plan, controls: Controls) {
+  flown.advance(plan.map(stretch => stretch.feature), controls)
+}
+
+// What the trial flight does with the controls at `x`.
+pub fn pilot(plan: Plan, x: Int) -> Controls { plan[course.stretch_at(x)].move.controls_at(x) }
+
+pub fn Move.controls_at(self, x: Int) -> Controls {
+  Controls { height: @height, is_puffing: @puff_from <= x < @puff_to }
+}
