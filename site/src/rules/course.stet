@@ -1,7 +1,7 @@
 // The country between one picnic and the next. It's a row of stretches, each with one thing in it.
 import ./weather { Patch }
 
-pub const stretches = 7
+pub const stretches = 6
 pub const stretch_length = 560
 pub const lead_in = 240
 pub const run_out = 240

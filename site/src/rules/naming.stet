@@ -11,7 +11,7 @@ pub data Spot { x: Int, y: Int }
 pub type Percent = Int where 0 <= it <= 100
 
 // Two shapes that differ by this much are 50% alike.
-const half_alike = 40_000
+const half_alike = 100_000
 
 pub fn Spot.near(point: Vector) -> Spot {
   Spot { x: point.x.round().to_int_clamped(), y: point.y.round().to_int_clamped() }
@@ -49,27 +49,41 @@ fn offsets(outline: [Spot]) -> List<Spot> {
 
 // It's measured both ways, so that a missing snout counts as much as a spare ear.
 pub fn difference(shape: [Vector], animal: Animal) -> Size {
-  silhouette = gallery.silhouette(animal)
-  strays = mean_square_gap(shape, silhouette) + mean_square_gap(silhouette, shape)
+  (seen, known) = (strokes(shape), strokes(gallery.silhouette(animal)))
+  strays = mean_square_gap(seen, known) + mean_square_gap(known, seen)
   (strays * 50.0).to_int_clamped(0, 1_000_000_000)
 }
 
-// Averages the square of the distance from each point to the nearest of the others.
-fn mean_square_gap(points: [Vector], others: [Vector]) -> F64 {
+// A bit of an outline, and the way that it runs. Without that, a belly could pass for a back.
+data Stroke { at: Vector, heading: Vector = Vector {} }
+
+// Strokes that run opposite ways are as unlike as those that are twice this far apart.
+const heading_weight = 20.0
+
+fn strokes(ring: [Vector]) -> List<Stroke> {
+  List.filled_by(ring.size, i => {
+    chord = ring[(i + 1) % ring.size] - ring[(i + ring.size - 1) % ring.size]
+    Stroke { at: ring[i], heading: chord.unit() * heading_weight }
+  })
+}
+
+// Averages the square of the distance from each stroke to the nearest of the others.
+fn mean_square_gap(these: [Stroke], others: [Stroke]) -> F64 {
   var total = 0.0
-  for point in points {
+  for stroke in these {
     var nearest = 1e12
     for other in others {
-      (across, up) = (other.x - point.x, other.y - point.y)
-      square = across * across + up * up
+      square = square_gap(stroke.at, other.at) + square_gap(stroke.heading, other.heading)
       if square < nearest { nearest = square }
     }
 
     total += nearest
   }
 
-  total / F64(max(points.size, 1))
+  total / F64(max(these.size, 1))
 }
+
+fn square_gap(a: Vector, b: Vector) -> F64 { (a.x - b.x) * (a.x - b.x) + (a.y - b.y) * (a.y - b.y) }
 
 // An outline gets the same name, and the same scores, wherever it sits in the sky.
 pub proof fn place_never_matters(here: [Spot], there: [Spot], across: Int, up: Int, a: Animal) {

@@ -16,8 +16,13 @@ test "a long flat streak is a crocodile, and a tall one is a giraffe" {
 }
 
 test "a gap is measured to the nearest point" {
-  points = [Vector(0, 0), Vector(10, 0)]
-  expect mean_square_gap(points, [Vector(3, 4), Vector(10, 1), Vector(99, 99)]) == 13.0
+  these = [Vector(0, 0), Vector(10, 0)].map(at => Stroke { at })
+  others = [Vector(3, 4), Vector(10, 1), Vector(99, 99)].map(at => Stroke { at })
+  expect mean_square_gap(these, others) == 13.0
+}
+
+test "an outline that's inside out differs, though it has the same points" {
+  expect difference(gallery.silhouette(:swan).reversed(), :swan) > 50_000
 }
 
 test "half of an animal differs from it, and so does the animal with a spike" {

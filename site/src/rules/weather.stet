@@ -1,13 +1,14 @@
 // What a patch of weather does to the puffs that are in it.
+import ./polygon
 import ./vector { Vector }
 
 pub table Weather | direction: Vector | speed: F64 {
   tailwind        | Vector(1, 0)      | 1.3
   headwind        | Vector(-1, 0)     | 1.0
-  updraft         | Vector(0, 1)      | 2.6
-  downdraft       | Vector(0, -1)     | 2.6
-  sunbeam         | Vector(0, 0)      | 1.6
-  mist            | Vector(0, 0)      | 1.6
+  updraft         | Vector(0, 1)      | 4.0
+  downdraft       | Vector(0, -1)     | 4.0
+  sunbeam         | Vector(0, 0)      | 1.2
+  mist            | Vector(0, 0)      | 0.0
 }
 
 // A box of sky. `half` is half of its width and half of its height.
@@ -15,6 +16,7 @@ pub data Patch { weather: Weather, center: Vector, half: Vector }
 
 // Weather fades in over this distance, half inside its box and half outside.
 const soft_edge = 26.0
+const ticks_to_smooth = 5.0
 
 // From 0 outside the patch to 1 well inside it.
 pub fn Patch.strength_at(self, point: Vector) -> F64 {
@@ -28,7 +30,7 @@ pub fn Patch.moves(self, ring: [Vector], dose: F64) -> List<Vector> {
   claim result.size == ring.size
 
   match @weather {
-    :sunbeam => @smoothing(ring, dose, is_melting: true)
+    :sunbeam => @melting(ring, dose)
     :mist => @smoothing(ring, dose, is_melting: false)
     else => @stretching(ring, dose)
   }
@@ -57,6 +59,16 @@ fn Patch.is_in_line_with(self, point: Vector) -> Bool {
   fade((point - @center).dot(sideways), @half.dot(sideways).abs()) > 0.0
 }
 
+// The sun rounds off whatever it shines on, and shrinks it toward the cloud's middle.
+fn Patch.melting(self, ring: [Vector], dose: F64) -> List<Vector> {
+  body = polygon.bulk(ring)
+  rounding = @smoothing(ring, dose, is_melting: true)
+  List.filled_by(ring.size, i => {
+    inward = (body.center - ring[i]) / body.side
+    rounding[i] + inward * (@weather.speed * dose * @strength_at(ring[i]))
+  })
+}
+
 // Draws each puff toward the line between its neighbors. The sun does so where the cloud juts out,
 // which melts its tips, and mist does so where it's hollow, which fills its gaps.
 fn Patch.smoothing(self, ring: [Vector], dose: F64, is_melting: Bool = true) -> List<Vector> {
@@ -64,7 +76,9 @@ fn Patch.smoothing(self, ring: [Vector], dose: F64, is_melting: Bool = true) -> 
     (before, after) = (ring[(i + ring.size - 1) % ring.size], ring[(i + 1) % ring.size])
     juts_out = (ring[i] - before).cross(after - ring[i]) > 0.0
     if juts_out != is_melting { return Vector {} }
-    share = min(@weather.speed * dose * @strength_at(ring[i]) / 8.0, 1.0)
+    share = min(dose * @strength_at(ring[i]) / ticks_to_smooth, 1.0)
     (before.toward(after, 0.5) - ring[i]) * share
   })
 }
+
+pub fn Weather.is_column(self) -> Bool { self is :updraft | :downdraft | :sunbeam }

@@ -28,9 +28,9 @@ test "an updraft lifts the top, and a downdraft lowers the belly" {
   expect down[0].y < -2.0 and down[3] == Vector {}
 }
 
-test "the sun melts a corner and leaves a notch, and mist does the opposite" {
+test "the sun melts a corner and never fills a notch, and mist does the opposite" {
   (sun, mist) = (everywhere(:sunbeam).moves(block, 1.0), everywhere(:mist).moves(block, 1.0))
-  expect sun[3].x < 0.0 and sun[3].y < 0.0 and sun[4] == Vector {}
+  expect sun[3].x < 0.0 and sun[3].y < 0.0 and sun[4].y < 0.0
   expect mist[4].y > 0.0 and mist[3] == Vector {}
 }
 
@@ -38,4 +38,8 @@ test "weather that's elsewhere moves nothing" {
   center = each(Vector(900, 50), Vector(0, 900))
   patch = Patch { weather: each(Weather.all), center, half: Vector(100, 100) }
   expect patch.moves(block, 5.0).all(move => move == Vector {})
+}
+
+test "the sun shrinks the cloud toward its middle, even along a straight edge" {
+  expect everywhere(:sunbeam).moves(block, 1.0)[1].y > 0.0
 }
