@@ -1,0 +1,20 @@
+import ./gallery
+
+fn pages_of(animals: [Animal]) -> List<Sighting> {
+  animals.map(animal => Sighting(gallery.silhouette(animal).map(Spot.near), 1))
+}
+
+test "a name that comes back begins a new chapter" {
+  expect chapters(pages_of([:rabbit, :rabbit, :swan, :rabbit])) == [
+    Chapter { first: 0, last: 1, name: :rabbit },
+    Chapter { first: 2, last: 2, name: :swan },
+    Chapter { first: 3, last: 3, name: :rabbit },
+  ]
+}
+
+test "the chapters spell out every page, in order" (are_swans: List<Bool>) {
+  names = are_swans.map(is_swan => if is_swan { Animal.swan } else { Animal.cat })
+  spelled =
+    chapters(pages_of(names)).flat_map(run => List.filled(run.last - run.first + 1, run.name))
+  expect spelled == names
+}

@@ -1,0 +1,125 @@
+// A whole game: the cloud's way past five picnics.
+import random
+import ./animals { Animal }
+import ./cloud { Cloud }
+import ./course
+import ./flight { Controls, Flight }
+import ./flipbook { Sighting }
+import ./leg { Leg, Plan, fly }
+import ./naming { Percent }
+import ./opening
+import ./planner { Planner }
+
+pub const picnics = 5
+
+// The children look up each time that the cloud has drifted this far, which is twice a second.
+const glance_spacing = 60
+
+// How a picnic went. `likeness` is to the wish.
+pub data Verdict { wish: Animal, seen: Sighting, likeness: Percent }
+
+pub fn Verdict.is_granted(self) -> Bool { @seen.name == @wish }
+
+pub type Journey {
+  pub readonly seed: Int,
+  pub readonly leg: Leg,
+  pub readonly flight: Flight,
+  pub readonly pages: List<Sighting>,
+  earlier: List<Verdict> = [],
+}
+  claim @pages.size > 0
+  claim @earlier.size < picnics
+  // At a picnic, the children judge the cloud as it is, and not as they last happened to see it.
+  claim if @flight.x >= course.length { @pages[@pages.size - 1].outline == @flight.outline() }
+
+pub fn Journey.new(seed: Int) -> Journey {
+  start = Flight { cloud: Cloud.rabbit() }
+  Journey {
+    seed,
+    leg: Leg(start, opening.plan()),
+    pages: [Sighting(start.outline(), 1)],
+    flight: start,
+  }
+}
+
+// The picnic that the cloud is at or is bound for, counting from 1.
+pub fn Journey.picnic(self) -> Int { @earlier.size + 1 }
+
+pub fn Journey.has_arrived(self) -> Bool { @flight.x >= course.length }
+
+pub fn Journey.is_over(self) -> Bool { @has_arrived() and @picnic() == picnics }
+
+pub fn Journey.latest(self) -> read Sighting { @pages[@pages.size - 1] }
+
+pub fn Journey.tick(edit self, controls: Controls) {
+  claim keeps_pages(old @pages, @pages)
+  claim identical(@leg, old @leg)
+  claim if old @has_arrived() { identical(self, old self) }
+
+  if @has_arrived() { return }
+  fly(edit @flight, @leg.plan, controls)
+  if @flight.x % glance_spacing == 0 or @flight.x >= course.length {
+    @pages.push(Sighting(@flight.outline(), @earlier.size + 1))
+  }
+}
+
+// Winds the cloud and its ledger back to the start of the leg. The flipbook forgets nothing.
+pub fn Journey.retry(edit self) {
+  claim keeps_pages(old @pages, @pages)
+  claim identical(@leg, old @leg) and identical(@flight, @leg.start)
+
+  @flight = @leg.start
+  @pages.push(Sighting(@flight.outline(), @earlier.size + 1))
+}
+
+// Leaves a picnic for the next one. It does nothing on the way, or at the last picnic.
+pub fn Journey.drift_on(edit self, take plan: Plan) {
+  spec may_leave = old @has_arrived() and old @picnic() < picnics
+  claim if may_leave { @picnic() == old @picnic() + 1 } else { identical(self, old self) }
+
+  // The trial flight sets out with the very cloud that the player does, and no puff is changed.
+  claim if may_leave {
+    identical(@flight, @leg.start) and identical(@leg.plan, plan)
+  }
+
+  claim identical(@flight.cloud, old @flight.cloud)
+  claim keeps_pages(old @pages, @pages)
+
+  if @is_over() { return }
+  verdict = @verdict() else return
+  start = @departure()
+  @earlier.push(verdict)
+  @leg = Leg(start, plan)
+  @flight = start
+}
+
+spec fn keeps_pages(before: [Sighting], after: [Sighting]) -> Bool {
+  after.size >= before.size and every i in 0..before.size { after[i] == before[i] }
+}
+
+fn Journey.departure(self) -> Flight { Flight { ..@flight, x: 0 } }
+
+// A search for weather that leads on from this picnic, to an animal that hasn't had its turn.
+pub fn Journey.planner(self) -> Planner {
+  stale = @verdicts().map(verdict => verdict.wish) + [@latest().name]
+  Planner(@departure(), stale, random.stream(@seed, @picnic()))
+}
+
+pub fn Journey.verdict(self) -> Verdict? {
+  claim (result is none) == not @has_arrived()
+  claim if result is some(verdict) {
+    verdict.seen.name == naming.name(@flight.outline())
+      and verdict.wish == naming.name(@leg.trial.outline())
+  }
+
+  if not @has_arrived() { return none }
+  Verdict { wish: @leg.wish, seen: @latest(), likeness: @likeness() }
+}
+
+// Those of every picnic that the cloud has reached.
+pub fn Journey.verdicts(self) -> List<Verdict> {
+  if @verdict() is some(verdict) { @earlier + [verdict] } else { @earlier }
+}
+
+// How much the cloud looked like the wish, when the children last looked.
+pub fn Journey.likeness(self) -> Percent { naming.likeness(@latest().outline, @leg.wish) }

@@ -1,0 +1,70 @@
+import ./leg { pilot }
+import ./polygon
+
+fn follow_trial(edit journey: Journey) {
+  while not journey.has_arrived() { journey.tick(pilot(journey.leg.plan, journey.flight.x)) }
+}
+
+fn coast(edit journey: Journey) {
+  while not journey.has_arrived() { journey.tick(Controls {}) }
+}
+
+fn next_plan(journey: Journey) -> Plan {
+  var search = journey.planner()
+  loop {
+    if search.step() is some(plan) { return plan }
+  }
+}
+
+test "a rabbit sets out toward someone who hopes for a crocodile" {
+  journey = Journey(1)
+  expect journey.latest().name == :rabbit and journey.leg.wish == :crocodile
+  expect journey.verdicts().is_empty()
+}
+
+test "a cloud that's left alone arrives as a rabbit, and is looked at twice a second" {
+  var journey = Journey(1)
+  coast(edit journey)
+  expect journey.verdicts().map(it => (it.seen.name, it.is_granted())) == [(:rabbit, false)]
+  expect journey.pages.size == 1 + 2 * 32
+}
+
+test "flying as the trial flights did grants five different wishes" {
+  var journey = Journey(each(0..6))
+  loop {
+    follow_trial(edit journey)
+    expect journey.flight == journey.leg.trial
+    if journey.is_over() { break }
+    journey.drift_on(next_plan(journey))
+  }
+
+  expect journey.verdicts().count(Verdict.is_granted) == 5
+  expect Set.of(journey.verdicts().map(verdict => verdict.wish)).size == 5
+}
+
+test "a second try replaces the verdict, and the flipbook has both" {
+  var journey = Journey(1)
+  coast(edit journey)
+  journey.retry()
+  follow_trial(edit journey)
+  expect journey.verdicts().map(verdict => verdict.seen.name) == [:crocodile]
+  expect journey.pages.size == 2 * 65
+}
+
+test "a wild pilot can't tear the cloud apart or lose it, and is still asked for fresh animals" {
+  seed = each(0..12)
+  var journey = Journey(seed), rng = random.new(seed), controls = Controls {}
+  while not journey.is_over() {
+    if rng.chance(0.02) {
+      controls = Controls { height: 210 + rng.below(291), is_puffing: seed < 4 or rng.chance(0.6) }
+    }
+
+    journey.tick(controls)
+    expect polygon.bulk(journey.flight.cloud.puffs).side.is_near(150.0, 15.0)
+    expect journey.flight.ring().all(puff => 0.0 < puff.y < 700.0)
+    if journey.has_arrived() and not journey.is_over() {
+      journey.drift_on(next_plan(journey))
+      expect journey.leg.wish != journey.latest().name
+    }
+  }
+}
