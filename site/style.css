@@ -1,5 +1,83 @@
 @import "stet/look";
 
-@palette { color: #2a5bd7 }
+@palette { color: #c8432f; gray: warm }
 
-#sky { display: block; width: 100%; height: 100dvh }
+:root {
+  --paper: #fffaf0;
+  --ink: #27365a;
+  --faint-ink: #5b6685;
+  --crayon: #d9482f;
+  --leaf: #2c7a4b;
+  --radius: 0.8rem;
+  --font-size: 1rem;
+  --font-sans: ui-rounded, "SF Pro Rounded", Nunito, "Trebuchet MS", system-ui, sans-serif;
+  --font-heading: "Iowan Old Style", Palatino, "Palatino Linotype", Georgia, serif;
+}
+
+main {
+  display: flex;
+  flex-direction: column;
+  height: 100dvh;
+  background: var(--paper);
+  color: var(--ink);
+}
+
+.top-bar {
+  display: flex;
+  align-items: center;
+  justify-content: space-between;
+  gap: 0.5rem;
+  padding: 0.4rem 1.25rem;
+
+  h1 { font-size: 1.4rem; white-space: nowrap }
+  i { color: var(--crayon); font-weight: 400 }
+  .tools { display: flex; gap: 0.25rem }
+}
+
+/* The sky, and what lies over it. */
+
+.stage { position: relative; flex: 1; min-height: 0 }
+
+#sky { position: absolute; width: 100%; height: 100% }
+
+#sky, .puff { touch-action: none; user-select: none; -webkit-user-select: none }
+
+.puff {
+  position: absolute;
+  inset: auto 1rem 0.75rem auto;
+  height: 3.5rem;
+  padding-inline: 1.5rem;
+  border-radius: 2rem;
+  background: var(--paper);
+  color: var(--ink);
+  font-weight: 700;
+  box-shadow: 0 4px 0 rgb(20 50 40 / 0.3);
+
+  &[aria-pressed="true"] { background: #ffd95a; box-shadow: none }
+}
+
+.note {
+  position: absolute;
+  top: 44%;
+  left: 73%;
+  translate: -50% -50%;
+  display: grid;
+  gap: 0.9rem;
+  width: min(28rem, 46%);
+  max-height: 86%;
+  overflow: auto;
+  padding: 1.5rem 1.75rem;
+  border-radius: 1.25rem;
+  background: var(--paper);
+  box-shadow: 0 12px 36px rgb(25 50 100 / 0.25);
+
+  h2 { font-size: 1.75rem; line-height: 1.15 }
+  dl { display: block; font-size: 0.92rem }
+  dt { color: var(--ink); font-weight: 700 }
+  dd { margin: 0 0 0.5rem; color: var(--faint-ink) }
+  footer { display: flex; flex-wrap: wrap; gap: 0.5rem }
+  button { flex: 1; min-height: 2.75rem }
+}
+
+@media (pointer: coarse) { .for-mouse { display: none } }
+@media not (pointer: coarse) { .for-touch { display: none } }

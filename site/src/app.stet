@@ -1,25 +1,60 @@
-import browser
-import ./paint/pen { Pen }
-import ./paint/scene
-import ./rules/journey { Journey }
+// Rabbit into Crocodile: steer a cloud through the weather until it looks like another animal.
+import icons { Icon }
+import ./cards
+import ./game
+import ./input
+import ./sky { Sky }
 
-var trip = Journey(1)
-
-fn animate(canvas: HTMLCanvasElement) {
-  context = canvas.get_context("2d") else return
-  loop {
-    now = await Window.next_frame()
-    scene.paint(Pen { context }, @trip, now / 1000.0)
+fn press_key(event: KeyEvent) {
+  if event.ctrl or event.meta or event.alt { return }
+  if event.key is "p" | "P" | "Escape" {
+    if event.repeat { return }
+    if game.phase == :paused { game.take_off() } else { game.pause() }
+  } else if game.phase == :flying {
+    input.press_key(event)
+  } else if event.key == " " and event.repeat {
+    // Space may still be down from the flight, and mustn't press a button that has just appeared.
+    event.prevent_default()
   }
 }
 
 view Page() {
-  <main>
-    <canvas
-      id="sky"
-      role="img"
-      aria-label="A cloud that looks like {@trip.latest().name.phrase()}"
-      on.mount={await animate(element)}
-    ></canvas>
+  <main class="light" on.keydown={press_key(event)} on.keyup={input.release_key(event)}>
+    <TopBar/>
+    <div class="stage">
+      <Sky/>
+      match game.phase {
+        :welcome => <cards.Welcome/>
+        :flying => <PuffButton/>
+        :paused => <cards.Paused/>
+        :picnic => {}
+      }
+    </div>
   </main>
+}
+
+view TopBar() {
+  <header class="top-bar">
+    <h1>"Rabbit " <i>"into"</i> " Crocodile"</h1>
+    <div class="tools">
+      <button class="ghost" disabled={game.phase != :flying} on.click={game.pause()}>
+        <Icon name={icons.pause}/><span>"Pause"</span>
+      </button>
+    </div>
+  </header>
+}
+
+// The empty handler for moves makes the button hear a release that happens outside it.
+view PuffButton() {
+  <button
+    class="puff"
+    aria-pressed={input.is_puffing}
+    on.pointerdown={input.press_pointer(event)}
+    on.pointermove={}
+    on.pointerup={input.release_pointer(event)}
+    on.pointercancel={input.release_pointer(event)}
+    on.contextmenu.prevent={}
+  >
+    <Icon name={icons.cloud}/>"Puff up"
+  </button>
 }

@@ -1,11 +1,73 @@
-import test_tabs { css, open_tab, wait }
+import test_tabs { open_tab, wait }
+import ./playing { color_at, is_cloud_at, is_puffing, make_crocodile, set_off, sky, steer }
 
 with test_tabs
 
 test "a white rabbit hangs in a blue sky" {
   tab = open_tab("/")
   wait(100ms)
-  expect tab.name_of(css("#sky")) == "A cloud that looks like a rabbit"
-  expect tab.color_at(css("#sky"), 410.0, 340.0).r > 240
-  expect tab.color_at(css("#sky"), 800.0, 340.0).r < 160
+  expect tab.name_of(sky()) == "A cloud that looks like a rabbit"
+  expect is_cloud_at(tab, 0.0, 350.0) and is_cloud_at(tab, 58.0, 485.0)
+  expect not is_cloud_at(tab, 160.0, 360.0)
+}
+
+test "a beginner's flight loses the ears, and gains a snout and a tail" {
+  tab = set_off()
+  make_crocodile(tab)
+  expect tab.name_of(sky()) == "A cloud that looks like a crocodile"
+  expect is_cloud_at(tab, -150.0, 300.0) and not is_cloud_at(tab, 58.0, 435.0)
+}
+
+test "the hill and the tailwind are painted where the cloud will meet them" {
+  tab = set_off()
+  wait(2250ms)
+  (hill, above_hill) = (color_at(tab, 280.0, 205.0), color_at(tab, 280.0, 240.0))
+  expect hill.g > hill.b and above_hill.b > above_hill.g
+  expect color_at(tab, 840.0, 360.0).g > color_at(tab, 840.0, 340.0).g + 20
+}
+
+test "the arrow keys raise and lower the cloud, which stays where it's left" {
+  tab = set_off()
+  tab.key_down("up")
+  wait(1500ms)
+  tab.key_up("up")
+  wait(500ms)
+  expect is_cloud_at(tab, 0.0, 490.0) and not is_cloud_at(tab, 0.0, 350.0)
+  tab.key_down("down")
+  wait(1500ms)
+  expect not is_cloud_at(tab, 0.0, 490.0)
+}
+
+test "the cloud stays puffed up until both Space and the mouse are let go" {
+  tab = set_off()
+  tab.key_down("space")
+  steer(tab, 400.0)
+  tab.pointer_down()
+  tab.key_up("space")
+  expect is_puffing(tab)
+  tab.point_at(sky(), 300.0, -20.0)
+  tab.pointer_up()
+  expect not is_puffing(tab)
+}
+
+test "one finger steers while another puffs, and an interrupted touch lets go" {
+  tab = set_off()
+  tab.finger_down(sky(), 600.0, 20.0)
+  expect not is_puffing(tab)
+  tab.finger_down("Puff up", 30.0, 20.0, finger: 2)
+  wait(1500ms)
+  expect is_puffing(tab) and is_cloud_at(tab, -40.0, 490.0)
+  tab.cancel_touch()
+  expect not is_puffing(tab)
+}
+
+test "a pause stops the flight, and forgets a key that was held" {
+  tab = set_off()
+  tab.key_down("space")
+  tab.key_down("up")
+  tab.press("p")
+  wait(3s)
+  expect is_cloud_at(tab, 0.0, 350.0)
+  tab.click("Carry on")
+  expect not is_puffing(tab)
 }

@@ -1,18 +1,26 @@
 // Paints one frame of the game, from the back to the front.
 import ../rules/course
+import ../rules/flight { drift }
 import ../rules/journey { Journey, picnics }
 import ../rules/vector { Vector }
 import ./camera { Camera, meadow_depth }
 import ./daylight { Daylight }
+import ./features
 import ./land
 import ./pen { Pen }
 import ./puffs
 
-pub fn paint(pen: Pen, journey: Journey, seconds: F64) {
+pub data Scene {
+  journey: read Journey,
+  spare_ticks: F64,  // The scenery slides on between ticks, which keeps it smooth on any screen.
+  seconds: F64,      // This drives whatever moves just for show.
+}
+
+pub fn Scene.paint(self, pen: Pen) {
   pixels = pen.fit()
   view = Camera(pixels)
-  flight = journey.flight
-  traveled = F64((journey.picnic() - 1) * course.length + flight.x)
+  x = F64(@journey.flight.x) + @spare_ticks * F64(drift)
+  traveled = F64((@journey.picnic() - 1) * course.length) + x
   day = traveled / F64(picnics * course.length)
   light = Daylight.at(day)
 
@@ -20,7 +28,22 @@ pub fn paint(pen: Pen, journey: Journey, seconds: F64) {
   land.paint_sky(pen, view, day)
   land.paint_distance(pen, view, light, traveled)
   land.paint_meadow(pen, view, light, traveled)
-  pen.at(Vector(view.lead, flight.height), () => {
-    puffs.paint_cloud(pen, flight.cloud.puffs, light, flight.puffiness, seconds)
+  pen.at(Vector(view.lead - x, 0), () => @paint_course(pen, light))
+  pen.at(Vector(view.lead, @journey.flight.height), () => @paint_cloud(pen, light))
+}
+
+fn Scene.paint_course(self, pen: Pen, light: Daylight) {
+  // The weather clears for each picnic, so one leg's can give way to the next's unseen.
+  x = @journey.flight.x
+  pen.faded(F64(min(x, course.length - x)) / 70.0, () => {
+    for stretch in @journey.leg.plan {
+      features.paint_feature(pen, stretch.feature, light, @seconds)
+      features.paint_label(pen, stretch.feature)
+    }
   })
+}
+
+fn Scene.paint_cloud(self, pen: Pen, light: Daylight) {
+  flown = @journey.flight
+  puffs.paint_cloud(pen, flown.cloud.puffs, light, flown.puffiness, @seconds)
 }

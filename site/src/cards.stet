@@ -1,0 +1,34 @@
+// The cards that lie over the sky whenever the cloud is still.
+import ./game
+
+pub view Welcome() {
+  <section class="note">
+    <h2>"Someone is hoping for a crocodile."</h2>
+    <p>
+      "You are a cloud, and you look like a rabbit. Let the weather change that before you drift over the picnic."
+    </p>
+    <Instructions/>
+    <button class="primary" autofocus on.click={game.take_off()}>"Set off"</button>
+  </section>
+}
+
+pub view Paused() {
+  <section class="note">
+    <h2>"The wind has dropped."</h2>
+    <Instructions/>
+    <footer>
+      <button class="primary" autofocus on.click={game.take_off()}>"Carry on"</button>
+    </footer>
+  </section>
+}
+
+view Instructions() {
+  <dl>
+    <dt>"Rise and sink"</dt>
+    <dd class="for-mouse">"Move the mouse, or hold " <kbd>"↑"</kbd> " or " <kbd>"↓"</kbd> "."</dd>
+    <dd class="for-touch">"Slide a finger on the sky."</dd>
+    <dt>"Puff up, so that the weather can take hold"</dt>
+    <dd class="for-mouse">"Hold the mouse button or " <kbd>"Space"</kbd> "."</dd>
+    <dd class="for-touch">"Hold the Puff up button."</dd>
+  </dl>
+}

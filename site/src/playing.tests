@@ -1,0 +1,55 @@
+// Ways for a page test to play the game.
+import test_tabs { BrowserTab, TestColor, css, open_tab, wait }
+
+pub fn sky() -> Text { css("#sky") }
+
+// Few frames make a long flight quick to test.
+pub fn set_off() -> BrowserTab {
+  tab = open_tab("/?sky=7")
+  tab.set_frame_rate(4)
+  tab.click("Set off")
+  tab
+}
+
+// Where a point of the world is on the canvas, in a wide window. `ahead` is from the cloud's
+// middle.
+fn on_canvas(tab: BrowserTab, ahead: F64, height: F64) -> (F64, F64) {
+  box = tab.bounding_box(sky())
+  scale = box.height / 790.0
+  (box.width * 0.32 + ahead * scale, (690.0 - height) * scale)
+}
+
+pub fn steer(tab: BrowserTab, height: F64) {
+  (x, y) = on_canvas(tab, 0.0, height)
+  tab.point_at(sky(), x, y)
+}
+
+pub fn color_at(tab: BrowserTab, ahead: F64, height: F64) -> TestColor {
+  (x, y) = on_canvas(tab, ahead, height)
+  tab.color_at(sky(), x, y)
+}
+
+pub fn is_cloud_at(tab: BrowserTab, ahead: F64, height: F64) -> Bool {
+  color = color_at(tab, ahead, height)
+  color.r > 225 and color.b > 225
+}
+
+pub fn is_puffing(tab: BrowserTab) -> Bool { tab.attribute("Puff up", "aria-pressed") == "true" }
+
+// Flies the first leg as roughly as a beginner might: low over the hill, then puffed up through the
+// tailwind and the headwind.
+pub fn make_crocodile(tab: BrowserTab) {
+  steer(tab, 210.0)
+  wait(6500ms)
+  puff_through(tab, 400.0)
+  wait(4500ms)
+  puff_through(tab, 310.0)
+  wait(12s)
+}
+
+fn puff_through(tab: BrowserTab, height: F64) {
+  steer(tab, height)
+  tab.pointer_down()
+  wait(5s)
+  tab.pointer_up()
+}
