@@ -22,6 +22,10 @@ main {
   color: var(--ink);
 }
 
+h1, h2, h3 { font-family: var(--font-heading) }
+h1, h2, h3, p, dl, figure, li { margin: 0 }
+ul, ol { margin: 0; padding: 0; list-style: none }
+
 .top-bar {
   display: flex;
   align-items: center;
@@ -71,7 +75,7 @@ main {
   background: var(--paper);
   box-shadow: 0 12px 36px rgb(25 50 100 / 0.25);
 
-  h2 { font-size: 1.75rem; line-height: 1.15 }
+  h2 { font-size: 2rem; line-height: 1.15 }
   dl { display: block; font-size: 0.92rem }
   dt { color: var(--ink); font-weight: 700 }
   dd { margin: 0 0 0.5rem; color: var(--faint-ink) }
@@ -81,3 +85,41 @@ main {
 
 @media (pointer: coarse) { .for-mouse { display: none } }
 @media not (pointer: coarse) { .for-touch { display: none } }
+
+/* The strip below the sky. */
+
+.dashboard {
+  display: grid;
+  grid-template-columns: repeat(3, minmax(0, 21rem));
+  justify-content: space-evenly;
+  gap: 0.4rem 1.5rem;
+  padding: 0.55rem 1.25rem;
+  line-height: 1.2;
+  font-variant-numeric: tabular-nums;
+
+  section { display: flex; align-items: center; gap: 0.9rem }
+  section > div { flex: 1 }
+  #wish { color: var(--crayon) }
+  &.agreed :is(#wish, #called) { color: var(--leaf) }
+  b { display: block; font: 700 1.35rem/1.2 var(--font-heading); white-space: nowrap }
+  small, ul { color: var(--faint-ink); font-size: 0.82rem; white-space: nowrap }
+}
+
+.silhouette { flex: none; width: 5.5rem; height: 3.6rem; fill: currentColor }
+
+.likeness { display: flex; align-items: center; gap: 0.5rem }
+
+.gauge {
+  flex: 1;
+  height: 0.45rem;
+  border-radius: 1rem;
+  background: #e9e1d0;
+
+  span { display: block; height: 100%; border-radius: inherit; background: currentColor; transition: width 0.5s linear }
+}
+
+#ledger {
+  p { min-width: 3rem; text-align: center }
+  ul { display: grid; grid-template-columns: auto auto; gap: 0.2rem 0.6rem }
+  span { display: inline-block; min-width: 2.2rem; color: var(--ink); font-weight: 700; text-align: right }
+}

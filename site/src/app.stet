@@ -1,6 +1,7 @@
 // Rabbit into Crocodile: steer a cloud through the weather until it looks like another animal.
 import icons { Icon }
 import ./cards
+import ./dashboard { Dashboard }
 import ./game
 import ./input
 import ./sky { Sky }
@@ -30,6 +31,7 @@ view Page() {
         :picnic => {}
       }
     </div>
+    <Dashboard/>
   </main>
 }
 
@@ -37,6 +39,9 @@ view TopBar() {
   <header class="top-bar">
     <h1>"Rabbit " <i>"into"</i> " Crocodile"</h1>
     <div class="tools">
+      <button class="ghost" aria-pressed={game.shows_trail} on.click={game.toggle_trail()}>
+        <Icon name={icons.route}/><span>"Trail"</span>
+      </button>
       <button class="ghost" disabled={game.phase != :flying} on.click={game.pause()}>
         <Icon name={icons.pause}/><span>"Pause"</span>
       </button>

@@ -30,5 +30,9 @@ view Instructions() {
     <dt>"Puff up, so that the weather can take hold"</dt>
     <dd class="for-mouse">"Hold the mouse button or " <kbd>"Space"</kbd> "."</dd>
     <dd class="for-touch">"Hold the Puff up button."</dd>
+    if game.shows_trail {
+      <dt>"A trial flight left you a trail"</dt>
+      <dd>"It puffed up along the gold bars."</dd>
+    }
   </dl>
 }

@@ -1,18 +1,27 @@
 // The state of the game, and the loop that moves it on.
 import ./input
+import ./paint/rain { Drop }
 import ./rules/flight
 import ./rules/journey { Journey }
 
 // A longer gap between frames slows the game down, so that a stall can't skip past a wind.
 const longest_frame_ms = 250.0
 
+const wishers: List<Text> = ["Mina", "Otto", "Priya", "Kofi", "Juniper"]
+
 pub type Phase = welcome | flying | paused | picnic
 
 pub var phase = Phase.welcome
 pub var trip = Journey(1)
+pub var shows_trail = true
+pub var drops: List<Drop> = []
 
 // The part of a tick that has passed but hasn't been flown yet.
 pub var spare_ticks = 0.0
+
+pub live wisher = wishers[@trip.picnic() - 1]
+
+pub fn toggle_trail() { @shows_trail = not @shows_trail }
 
 pub fn take_off() { enter(:flying) }
 
@@ -36,11 +45,21 @@ task fly {
     last_frame = now
     while @spare_ticks >= 1.0 {
       @spare_ticks -= 1.0
-      @trip.tick(input.next_controls())
+      tick()
     }
   }
 
   enter(:picnic)
+}
+
+fn tick() {
+  rained = @trip.flight.cloud.ledger.rained
+  @trip.tick(input.next_controls())
+  x = @trip.flight.x
+  @drops.retain(drop => x < drop.fell_at + rain.fall)
+  if @trip.flight.cloud.ledger.rained > rained {
+    @drops.push(Drop { from: @trip.flight.ring()[@trip.flight.cloud.highest()], fell_at: x })
+  }
 }
 
 // A key that's let go in another window is never reported, and nobody is steering anyway.

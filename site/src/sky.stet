@@ -12,6 +12,8 @@ fn animate(canvas: HTMLCanvasElement) {
     now = await Window.next_frame()
     scene = Scene {
       journey: game.trip,
+      drops: game.drops,
+      shows_trail: game.shows_trail,
       spare_ticks: game.spare_ticks,
       seconds: if calm.matches { 0.0 } else { now / 1000.0 },
     }

@@ -6,12 +6,16 @@ import ../rules/vector { Vector }
 import ./camera { Camera, meadow_depth }
 import ./daylight { Daylight }
 import ./features
+import ./guides
 import ./land
 import ./pen { Pen }
 import ./puffs
+import ./rain { Drop }
 
 pub data Scene {
   journey: read Journey,
+  drops: [Drop],
+  shows_trail: Bool,
   spare_ticks: F64,  // The scenery slides on between ticks, which keeps it smooth on any screen.
   seconds: F64,      // This drives whatever moves just for show.
 }
@@ -28,22 +32,33 @@ pub fn Scene.paint(self, pen: Pen) {
   land.paint_sky(pen, view, day)
   land.paint_distance(pen, view, light, traveled)
   land.paint_meadow(pen, view, light, traveled)
-  pen.at(Vector(view.lead - x, 0), () => @paint_course(pen, light))
-  pen.at(Vector(view.lead, @journey.flight.height), () => @paint_cloud(pen, light))
-}
-
-fn Scene.paint_course(self, pen: Pen, light: Daylight) {
-  // The weather clears for each picnic, so one leg's can give way to the next's unseen.
-  x = @journey.flight.x
-  pen.faded(F64(min(x, course.length - x)) / 70.0, () => {
-    for stretch in @journey.leg.plan {
-      features.paint_feature(pen, stretch.feature, light, @seconds)
-      features.paint_label(pen, stretch.feature)
-    }
+  pen.at(Vector(view.lead - x, 0), () => {
+    pen.faded(@weather_opacity(), () => @paint_course(pen, light))
+    pen.at(Vector(x, @journey.flight.height), () => @paint_cloud(pen, light))
+    for drop in @drops { drop.paint(pen, x) }
   })
 }
 
+// The weather clears for each picnic, so one leg's can give way to the next's unseen.
+fn Scene.weather_opacity(self) -> F64 {
+  F64(min(@journey.flight.x, course.length - @journey.flight.x)) / 70.0
+}
+
+fn Scene.paint_course(self, pen: Pen, light: Daylight) {
+  plan = @journey.leg.plan
+  for stretch in plan {
+    features.paint_feature(pen, stretch.feature, light, @seconds)
+  }
+
+  if @shows_trail { guides.paint_trail(pen, plan) }
+  for stretch in plan { features.paint_label(pen, stretch.feature) }
+}
+
 fn Scene.paint_cloud(self, pen: Pen, light: Daylight) {
-  flown = @journey.flight
+  (flown, wish) = (@journey.flight, @journey.leg.wish)
   puffs.paint_cloud(pen, flown.cloud.puffs, light, flown.puffiness, @seconds)
+  pen.faded(@weather_opacity(), () => {
+    guides.paint_wish(pen, wish, @journey.latest().name == wish)
+    if @shows_trail { guides.paint_bead(pen, flown.puffiness) }
+  })
 }

@@ -1,0 +1,38 @@
+import test_tabs { BrowserTab, css, open_tab, wait }
+import ./playing { color_at, make_crocodile, set_off }
+import ./rules/journey { Journey }
+
+with test_tabs
+
+// The number that each match begins with.
+fn figures(tab: BrowserTab, selector: Str) -> List<Int> {
+  tab.texts(css(selector)).map(text => text.replace("−", "-").to_int() else panic("not a number"))
+}
+
+test "the dashboard begins with the wish, the rabbit and an empty ledger" {
+  tab = open_tab("/")
+  outline = Journey(1).flight.outline()
+  (crocodile, rabbit) = (naming.likeness(outline, :crocodile), naming.likeness(outline, :rabbit))
+  expect crocodile < 30 and rabbit > 95
+  expect tab.texts(css("#wish p")) == ["Mina hopes for a crocodile", "{crocodile}% alike"]
+  expect tab.texts(css("#called p")) == ["The children see a rabbit", "{rabbit}% alike"]
+  expect tab.texts(css("#ledger")) == ["64 puffs 64 at dawn +0 billowed −0 merged −0 rained"]
+}
+
+test "after a flight, the ledger's lines add up to the puffs" {
+  tab = set_off()
+  make_crocodile(tab)
+  [dawn, billowed, merged, rained] = figures(tab, "#ledger span") else panic("four lines")
+  expect billowed > 0 and rained < -30 < merged < 0
+  expect figures(tab, "#ledger b") == [dawn + billowed + merged + rained]
+  expect tab.texts(css(".agreed #called b")) == ["a crocodile"]
+}
+
+test "the trail has a gold bar where the trial flight puffed up, and can be hidden" {
+  tab = set_off()
+  wait(2s)
+  expect color_at(tab, 700.0, 400.0).b < 100 and color_at(tab, 400.0, 400.0).b > 200
+  tab.click("Trail")
+  wait(250ms)
+  expect color_at(tab, 700.0, 400.0).b > 200
+}
