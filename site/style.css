@@ -38,6 +38,29 @@ ul, ol { margin: 0; padding: 0; list-style: none }
   .tools { display: flex; gap: 0.25rem }
 }
 
+.route {
+  display: flex;
+  flex: 0 1 26rem;
+
+  li { display: flex; flex: 1; align-items: center; color: #7fb0dc }
+  .gauge { height: 0.25rem; border-radius: 0 }
+
+  .stop {
+    display: grid;
+    place-items: center;
+    width: 1.6rem;
+    height: 1.6rem;
+    border-radius: 50%;
+    background: #e9e1d0;
+    color: var(--ink);
+    font-size: 0.8rem;
+    font-weight: 700;
+  }
+
+  .granted { background: var(--leaf); color: white }
+  .missed { background: var(--faint-ink); color: white }
+}
+
 /* The sky, and what lies over it. */
 
 .stage { position: relative; flex: 1; min-height: 0 }
@@ -81,6 +104,19 @@ ul, ol { margin: 0; padding: 0; list-style: none }
   dd { margin: 0 0 0.5rem; color: var(--faint-ink) }
   footer { display: flex; flex-wrap: wrap; gap: 0.5rem }
   button { flex: 1; min-height: 2.75rem }
+}
+
+.picnic.granted h2 { color: var(--leaf) }
+
+.snapshot { display: block; width: 100%; height: auto; border-radius: 0.6rem }
+
+.comparison {
+  display: grid;
+  grid-template-columns: 1fr 1fr;
+  gap: 0.75rem;
+
+  figcaption { margin-top: 0.3rem; color: var(--faint-ink); font-size: 0.85rem; line-height: 1.3; text-align: center }
+  b { display: block; color: var(--ink) }
 }
 
 @media (pointer: coarse) { .for-mouse { display: none } }

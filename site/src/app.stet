@@ -4,6 +4,8 @@ import ./cards
 import ./dashboard { Dashboard }
 import ./game
 import ./input
+import ./picnic { Picnic }
+import ./route { Route }
 import ./sky { Sky }
 
 fn press_key(event: KeyEvent) {
@@ -28,7 +30,7 @@ view Page() {
         :welcome => <cards.Welcome/>
         :flying => <PuffButton/>
         :paused => <cards.Paused/>
-        :picnic => {}
+        :picnic => if game.trip.verdict() is some(verdict) { <Picnic verdict={verdict}/> }
       }
     </div>
     <Dashboard/>
@@ -38,6 +40,7 @@ view Page() {
 view TopBar() {
   <header class="top-bar">
     <h1>"Rabbit " <i>"into"</i> " Crocodile"</h1>
+    <Route/>
     <div class="tools">
       <button class="ghost" aria-pressed={game.shows_trail} on.click={game.toggle_trail()}>
         <Icon name={icons.route}/><span>"Trail"</span>

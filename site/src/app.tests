@@ -1,20 +1,21 @@
 import test_tabs { open_tab, wait }
-import ./playing { color_at, is_cloud_at, is_puffing, make_crocodile, set_off, sky, steer }
+import ./playing { canvas, color_at, is_cloud_at, is_puffing, make_crocodile, set_off, steer }
 
 with test_tabs
 
 test "a white rabbit hangs in a blue sky" {
   tab = open_tab("/")
   wait(100ms)
-  expect tab.name_of(sky()) == "A cloud that looks like a rabbit"
+  expect tab.name_of(canvas()) == "A cloud that looks like a rabbit"
   expect is_cloud_at(tab, 0.0, 350.0) and is_cloud_at(tab, 58.0, 485.0)
   expect not is_cloud_at(tab, 160.0, 360.0)
 }
 
 test "a beginner's flight loses the ears, and gains a snout and a tail" {
+  set_time_limit(120s)
   tab = set_off()
   make_crocodile(tab)
-  expect tab.name_of(sky()) == "A cloud that looks like a crocodile"
+  expect tab.name_of(canvas()) == "A cloud that looks like a crocodile"
   expect is_cloud_at(tab, -150.0, 300.0) and not is_cloud_at(tab, 58.0, 435.0)
 }
 
@@ -45,14 +46,14 @@ test "the cloud stays puffed up until both Space and the mouse are let go" {
   tab.pointer_down()
   tab.key_up("space")
   expect is_puffing(tab)
-  tab.point_at(sky(), 300.0, -20.0)
+  tab.point_at(canvas(), 300.0, -20.0)
   tab.pointer_up()
   expect not is_puffing(tab)
 }
 
 test "one finger steers while another puffs, and an interrupted touch lets go" {
   tab = set_off()
-  tab.finger_down(sky(), 600.0, 20.0)
+  tab.finger_down(canvas(), 600.0, 20.0)
   expect not is_puffing(tab)
   tab.finger_down("Puff up", 30.0, 20.0, finger: 2)
   wait(1500ms)

@@ -17,6 +17,7 @@ pub view Paused() {
     <h2>"The wind has dropped."</h2>
     <Instructions/>
     <footer>
+      <button on.click={game.retry()}>"Try again"</button>
       <button class="primary" autofocus on.click={game.take_off()}>"Carry on"</button>
     </footer>
   </section>

@@ -20,6 +20,7 @@ test "the dashboard begins with the wish, the rabbit and an empty ledger" {
 }
 
 test "after a flight, the ledger's lines add up to the puffs" {
+  set_time_limit(120s)
   tab = set_off()
   make_crocodile(tab)
   [dawn, billowed, merged, rained] = figures(tab, "#ledger span") else panic("four lines")

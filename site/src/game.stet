@@ -3,9 +3,12 @@ import ./input
 import ./paint/rain { Drop }
 import ./rules/flight
 import ./rules/journey { Journey }
+import ./rules/leg { Plan }
 
 // A longer gap between frames slows the game down, so that a stall can't skip past a wind.
 const longest_frame_ms = 250.0
+
+const planner_steps_a_frame = 16
 
 const wishers: List<Text> = ["Mina", "Otto", "Priya", "Kofi", "Juniper"]
 
@@ -19,6 +22,9 @@ pub var drops: List<Drop> = []
 // The part of a tick that has passed but hasn't been flown yet.
 pub var spare_ticks = 0.0
 
+// The next leg's weather, once it has been worked out for the cloud that's at this picnic.
+var next_plan: Plan? = none
+
 pub live wisher = wishers[@trip.picnic() - 1]
 
 pub fn toggle_trail() { @shows_trail = not @shows_trail }
@@ -29,8 +35,24 @@ pub fn pause() {
   if @phase == :flying { enter(:paused) }
 }
 
+pub fn retry() {
+  drift_on.stop()
+  @trip.retry()
+  @drops = []
+  enter(:flying)
+}
+
+pub action drift_on() {
+  skip if running
+
+  await until @next_plan is not none
+  @trip.drift_on(@next_plan else return)
+  enter(:flying)
+}
+
 fn enter(next: Phase) {
   @phase = next
+  @next_plan = none
   @spare_ticks = 0.0
   input.rest_at(@trip.flight.height)
 }
@@ -49,7 +71,21 @@ task fly {
     }
   }
 
+  @drops = []
   enter(:picnic)
+}
+
+task plan_ahead {
+  run while @phase == :picnic and not @trip.is_over()
+
+  var planner = @trip.planner()
+  loop {
+    _ = await Window.next_frame()
+    for _ in 0..planner_steps_a_frame {
+      @next_plan = planner.step() else continue
+      return
+    }
+  }
 }
 
 fn tick() {

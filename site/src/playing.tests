@@ -1,7 +1,7 @@
 // Ways for a page test to play the game.
-import test_tabs { BrowserTab, TestColor, css, open_tab, wait }
+import test_tabs { BrowserTab, TestColor, becomes_true, css, open_tab, wait }
 
-pub fn sky() -> Text { css("#sky") }
+pub fn canvas() -> Text { css("#sky") }
 
 // Few frames make a long flight quick to test.
 pub fn set_off() -> BrowserTab {
@@ -14,19 +14,19 @@ pub fn set_off() -> BrowserTab {
 // Where a point of the world is on the canvas, in a wide window. `ahead` is from the cloud's
 // middle.
 fn on_canvas(tab: BrowserTab, ahead: F64, height: F64) -> (F64, F64) {
-  box = tab.bounding_box(sky())
+  box = tab.bounding_box(canvas())
   scale = box.height / 790.0
   (box.width * 0.32 + ahead * scale, (690.0 - height) * scale)
 }
 
 pub fn steer(tab: BrowserTab, height: F64) {
   (x, y) = on_canvas(tab, 0.0, height)
-  tab.point_at(sky(), x, y)
+  tab.point_at(canvas(), x, y)
 }
 
 pub fn color_at(tab: BrowserTab, ahead: F64, height: F64) -> TestColor {
   (x, y) = on_canvas(tab, ahead, height)
-  tab.color_at(sky(), x, y)
+  tab.color_at(canvas(), x, y)
 }
 
 pub fn is_cloud_at(tab: BrowserTab, ahead: F64, height: F64) -> Bool {
@@ -52,4 +52,14 @@ fn puff_through(tab: BrowserTab, height: F64) {
   tab.pointer_down()
   wait(5s)
   tab.pointer_up()
+}
+
+pub fn coast_to_picnic(tab: BrowserTab) {
+  wait(33s)
+  expect tab.is_visible(css(".picnic"))
+}
+
+pub fn drift_on(tab: BrowserTab) {
+  tab.click("Drift on")
+  expect becomes_true(60s, () => tab.is_visible("Puff up"))
 }

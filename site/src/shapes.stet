@@ -1,6 +1,11 @@
 // Small pictures of animals and clouds, for the panels around the sky.
+import browser
+import ./paint/pen { Pen }
+import ./paint/snapshot
 import ./rules/animals { Animal }
 import ./rules/gallery
+import ./rules/journey { picnics }
+import ./rules/naming { Spot }
 import ./rules/vector { Vector }
 
 // In an SVG, y points down.
@@ -28,4 +33,25 @@ pub view Silhouette(animal: Animal) {
   >
     <polygon points={points(gallery.silhouette(animal))}/>
   </svg>
+}
+
+// `width` is in the canvas's own pixels. The style sheet decides how large it's shown.
+pub view Snapshot(outline: List<Spot>, picnic: Int, width: Int = 360) {
+  var pen: Pen? = none
+  live height = width * 3 / 4
+
+  task repaint {
+    restart on outline, picnic, @pen is none
+
+    ready = @pen else return
+    snapshot.paint(ready, Vector(F64(width), F64(@height)), outline, F64(picnic) / F64(picnics))
+  }
+
+  <canvas
+    class="snapshot"
+    width={width}
+    height={@height}
+    aria-hidden="true"
+    on.mount={@pen = element.get_context("2d").map(context => Pen { context })}
+  ></canvas>
 }

@@ -14,6 +14,7 @@ fn animate(canvas: HTMLCanvasElement) {
       journey: game.trip,
       drops: game.drops,
       shows_trail: game.shows_trail,
+      is_flying: game.phase == :flying,
       spare_ticks: game.spare_ticks,
       seconds: if calm.matches { 0.0 } else { now / 1000.0 },
     }

@@ -4,6 +4,7 @@ import ../rules/flight { drift }
 import ../rules/journey { Journey, picnics }
 import ../rules/vector { Vector }
 import ./camera { Camera, meadow_depth }
+import ./children
 import ./daylight { Daylight }
 import ./features
 import ./guides
@@ -16,6 +17,7 @@ pub data Scene {
   journey: read Journey,
   drops: [Drop],
   shows_trail: Bool,
+  is_flying: Bool,
   spare_ticks: F64,  // The scenery slides on between ticks, which keeps it smooth on any screen.
   seconds: F64,      // This drives whatever moves just for show.
 }
@@ -36,6 +38,7 @@ pub fn Scene.paint(self, pen: Pen) {
     pen.faded(@weather_opacity(), () => @paint_course(pen, light))
     pen.at(Vector(x, @journey.flight.height), () => @paint_cloud(pen, light))
     for drop in @drops { drop.paint(pen, x) }
+    @paint_children(pen, x)
   })
 }
 
@@ -61,4 +64,15 @@ fn Scene.paint_cloud(self, pen: Pen, light: Daylight) {
     guides.paint_wish(pen, wish, @journey.latest().name == wish)
     if @shows_trail { guides.paint_bead(pen, flown.puffiness) }
   })
+}
+
+fn Scene.paint_children(self, pen: Pen, x: F64) {
+  (number, wish, name) = (@journey.picnic(), @journey.leg.wish, @journey.latest().name)
+  seen = if @journey.has_arrived() { some(name) } else { none }
+  if number > 1 { children.paint_picnic(pen, number - 1, none, none, @seconds) }
+  pen.at(
+    Vector(F64(course.length), 0),
+    () => children.paint_picnic(pen, number, wish, seen, @seconds),
+  )
+  pen.at(Vector(x, 0), () => children.paint_chasers(pen, name, @is_flying, seen == wish, @seconds))
 }

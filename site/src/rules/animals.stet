@@ -19,6 +19,9 @@ pub table Animal | article: Str {
 // Such as "an elephant".
 pub fn Animal.phrase(self) -> Text { "{@article} {@name}" }
 
+// Such as "An elephant!"
+pub fn Animal.shout(self) -> Text { "A{@phrase()[1..]}!" }
+
 pub fn Animal.bones(self) -> List<Bone> {
   match self {
     :rabbit => [

@@ -1,0 +1,52 @@
+import test_tabs { css, wait }
+import ./playing { coast_to_picnic, drift_on, make_crocodile, set_off }
+
+with test_tabs
+
+test "a crocodile grants the wish, and drifts on with the same puffs toward another" {
+  set_time_limit(120s)
+  tab = set_off()
+  make_crocodile(tab)
+  expect tab.texts(css(".picnic hgroup")) == ["Picnic 1 of 5 “A crocodile!”"]
+  expect tab.is_visible("Everyone agrees, and it's just what Mina hoped for.")
+  expect tab.count(css(".stop.granted")) == 1
+
+  ledger = tab.texts(css("#ledger"))
+  tab.click("Drift on")
+  drift_on(tab)
+  expect tab.texts(css("#ledger")) == ledger
+  expect tab.has_text(css("#wish"), "Otto hopes for")
+  expect tab.texts(css("#wish b")) != ["a crocodile"]
+  expect tab.texts(css("#called b")) == ["a crocodile"]
+}
+
+test "a rabbit disappoints, and trying again overrides a Drift on that's still waiting" {
+  set_time_limit(120s)
+  tab = set_off()
+  coast_to_picnic(tab)
+  expect tab.texts(css(".picnic h2")) == ["“A rabbit!”"]
+  expect tab.is_visible("Everyone agrees, but Mina was hoping for a crocodile.")
+  expect tab.texts(css("figcaption"))
+    == ["Your cloud 26% crocodile", "The trial flight 94% crocodile"]
+  expect tab.count(css(".stop.missed")) == 1
+
+  tab.click("Drift on")
+  tab.click("Try again")
+  expect tab.count(css(".stop.missed")) == 0
+  make_crocodile(tab)
+  wait(50s)
+  expect tab.texts(css(".picnic hgroup")) == ["Picnic 1 of 5 “A crocodile!”"]
+}
+
+test "Space that's still held from the flight doesn't skip the picnic" {
+  set_time_limit(120s)
+  tab = set_off()
+  tab.key_down("space")
+  coast_to_picnic(tab)
+  expect tab.is_focused("Drift on")
+  tab.key_repeat("space")
+  tab.key_up("space")
+  expect tab.attribute("Drift on", "aria-busy") == "false"
+  tab.press("space")
+  expect tab.attribute("Drift on", "aria-busy") == "true"
+}
