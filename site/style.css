@@ -159,3 +159,19 @@ ul, ol { margin: 0; padding: 0; list-style: none }
   ul { display: grid; grid-template-columns: auto auto; gap: 0.2rem 0.6rem }
   span { display: inline-block; min-width: 2.2rem; color: var(--ink); font-weight: 700; text-align: right }
 }
+
+/* The gallery. */
+
+.menagerie {
+  width: min(52rem, 94vw);
+  max-width: none;
+  background: var(--paper);
+  color: var(--ink);
+
+  header { display: flex; align-items: start; justify-content: space-between; gap: 1rem }
+  h2 { font-size: 1.5rem }
+  ol { display: grid; grid-template-columns: repeat(auto-fill, minmax(min(10rem, 40%), 1fr)); gap: 0.75rem; margin-top: 1rem }
+  li { border: 2px solid #e9e1d0; border-radius: 0.8rem; background: white; text-align: center }
+  li:first-child { border-color: var(--leaf); color: var(--leaf) }
+  li p { padding-bottom: 0.3rem }
+}

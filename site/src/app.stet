@@ -4,9 +4,17 @@ import ./cards
 import ./dashboard { Dashboard }
 import ./game
 import ./input
+import ./menagerie { Menagerie }
 import ./picnic { Picnic }
 import ./route { Route }
 import ./sky { Sky }
+
+var shows_gallery = false
+
+fn open_gallery() {
+  game.pause()
+  @shows_gallery = true
+}
 
 fn press_key(event: KeyEvent) {
   if event.ctrl or event.meta or event.alt { return }
@@ -34,6 +42,9 @@ view Page() {
       }
     </div>
     <Dashboard/>
+    if @shows_gallery {
+      <Menagerie outline={game.trip.latest().outline} on.close={@shows_gallery = false}/>
+    }
   </main>
 }
 
@@ -44,6 +55,9 @@ view TopBar() {
     <div class="tools">
       <button class="ghost" aria-pressed={game.shows_trail} on.click={game.toggle_trail()}>
         <Icon name={icons.route}/><span>"Trail"</span>
+      </button>
+      <button class="ghost" on.click={open_gallery()}>
+        <Icon name={icons.paw_print}/><span>"Gallery"</span>
       </button>
       <button class="ghost" disabled={game.phase != :flying} on.click={game.pause()}>
         <Icon name={icons.pause}/><span>"Pause"</span>

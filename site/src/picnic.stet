@@ -21,11 +21,11 @@ pub view Picnic(verdict: Verdict) {
     </p>
     <div class="comparison">
       <figure>
-        <Snapshot outline={verdict.seen.outline} picnic={verdict.seen.picnic}/>
+        <Snapshot subject={:cloud(verdict.seen.outline, verdict.seen.picnic, none)}/>
         <figcaption><b>"Your cloud "</b>"{verdict.likeness}% {verdict.wish.name}"</figcaption>
       </figure>
       <figure>
-        <Snapshot outline={@trial} picnic={verdict.seen.picnic}/>
+        <Snapshot subject={:cloud(@trial, verdict.seen.picnic, none)}/>
         <figcaption>
           <b>"The trial flight "</b>"{naming.likeness(@trial, verdict.wish)}% {verdict.wish.name}"
         </figcaption>

@@ -1,11 +1,9 @@
 // Small pictures of animals and clouds, for the panels around the sky.
 import browser
 import ./paint/pen { Pen }
-import ./paint/snapshot
+import ./paint/snapshot { Subject }
 import ./rules/animals { Animal }
 import ./rules/gallery
-import ./rules/journey { picnics }
-import ./rules/naming { Spot }
 import ./rules/vector { Vector }
 
 // In an SVG, y points down.
@@ -36,15 +34,15 @@ pub view Silhouette(animal: Animal) {
 }
 
 // `width` is in the canvas's own pixels. The style sheet decides how large it's shown.
-pub view Snapshot(outline: List<Spot>, picnic: Int, width: Int = 360) {
+pub view Snapshot(subject: Subject, width: Int = 360) {
   var pen: Pen? = none
   live height = width * 3 / 4
 
   task repaint {
-    restart on outline, picnic, @pen is none
+    restart on subject, @pen is none
 
     ready = @pen else return
-    snapshot.paint(ready, Vector(F64(width), F64(@height)), outline, F64(picnic) / F64(picnics))
+    subject.paint(ready, Vector(F64(width), F64(@height)))
   }
 
   <canvas

@@ -5,16 +5,21 @@ import ./input
 import ./paint/pen { Pen }
 import ./paint/scene { Scene }
 
+const crayon_ms = 1600.0
+
 fn animate(canvas: HTMLCanvasElement) {
   context = canvas.get_context("2d") else return
   calm = window.match_media("(prefers-reduced-motion: reduce)")
+  var still_since = await Window.next_frame()
   loop {
     now = await Window.next_frame()
+    if game.phase is :flying | :paused { still_since = now }
     scene = Scene {
       journey: game.trip,
       drops: game.drops,
       shows_trail: game.shows_trail,
       is_flying: game.phase == :flying,
+      crayon: min((now - still_since) / crayon_ms, 1.0),
       spare_ticks: game.spare_ticks,
       seconds: if calm.matches { 0.0 } else { now / 1000.0 },
     }

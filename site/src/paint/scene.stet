@@ -6,6 +6,7 @@ import ../rules/vector { Vector }
 import ./camera { Camera, meadow_depth }
 import ./children
 import ./daylight { Daylight }
+import ./doodles
 import ./features
 import ./guides
 import ./land
@@ -18,6 +19,7 @@ pub data Scene {
   drops: [Drop],
   shows_trail: Bool,
   is_flying: Bool,
+  crayon: F64,       // How much of the named animal has been drawn over the cloud, from 0 to 1.
   spare_ticks: F64,  // The scenery slides on between ticks, which keeps it smooth on any screen.
   seconds: F64,      // This drives whatever moves just for show.
 }
@@ -60,6 +62,7 @@ fn Scene.paint_course(self, pen: Pen, light: Daylight) {
 fn Scene.paint_cloud(self, pen: Pen, light: Daylight) {
   (flown, wish) = (@journey.flight, @journey.leg.wish)
   puffs.paint_cloud(pen, flown.cloud.puffs, light, flown.puffiness, @seconds)
+  if @crayon > 0.0 { doodles.paint(pen, @journey.latest().name, @crayon) }
   pen.faded(@weather_opacity(), () => {
     guides.paint_wish(pen, wish, @journey.latest().name == wish)
     if @shows_trail { guides.paint_bead(pen, flown.puffiness) }

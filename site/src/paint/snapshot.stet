@@ -1,27 +1,45 @@
-// A small picture of the cloud as it once was.
+// A still picture of the cloud as it once was, or of an animal.
+import ../rules/animals { Animal }
+import ../rules/gallery
+import ../rules/journey { picnics }
 import ../rules/naming { Spot }
 import ../rules/vector { Vector }
 import ./daylight { Daylight }
+import ./doodles
 import ./pen { Pen }
 import ./puffs
 
 const least_view = Vector(380, 290)
 const margin = 30.0
 
-pub fn paint(pen: Pen, pixels: Vector, outline: [Spot], day: F64) {
-  shape = naming.shape_of(outline)
+pub type Subject = cloud(outline: List<Spot>, picnic: Int, crayon: Animal?) | animal(Animal)
+
+pub fn Subject.paint(self, pen: Pen, pixels: Vector) {
+  match self {
+    :cloud(outline, picnic, crayon) => {
+      shape = naming.shape_of(outline)
+      light = Daylight.at(F64(picnic) / F64(picnics))
+      frame(pen, pixels, shape, [light.horizon.css(), light.zenith.css()])
+      puffs.paint_cloud(pen, shape, light, 0.0, 0.0)
+      if crayon is some(animal) { doodles.paint(pen, animal, 1.0) }
+    }
+    :animal(animal) => {
+      frame(pen, pixels, gallery.silhouette(animal), ["#ffffff", "#ffffff"])
+      doodles.paint(pen, animal, 1.0)
+    }
+  }
+}
+
+// Paints the backdrop, and aims the pen so that all of the shape will show.
+fn frame(pen: Pen, pixels: Vector, shape: [Vector], backdrop: [Text]) {
   var view = least_view
-  for puff in shape {
-    view.x = max(view.x, 2.0 * (puff.x.abs() + margin))
-    view.y = max(view.y, 2.0 * (puff.y.abs() + margin))
+  for point in shape {
+    view.x = max(view.x, 2.0 * (point.x.abs() + margin))
+    view.y = max(view.y, 2.0 * (point.y.abs() + margin))
   }
 
-  light = Daylight.at(day)
   pen.aim(pixels / 2.0, 1.0)
   pen.trace_box(Vector {}, pixels, 0.0)
-  pen.blend(Vector(0, -pixels.y), Vector(0, pixels.y / 2.0), [
-    light.horizon.css(), light.zenith.css(),
-  ])
+  pen.blend(Vector(0, -pixels.y), Vector(0, pixels.y / 2.0), backdrop)
   pen.aim(pixels / 2.0, min(pixels.x / view.x, pixels.y / view.y))
-  puffs.paint_cloud(pen, shape, light, 0.0, 0.0)
 }

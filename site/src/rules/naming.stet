@@ -31,6 +31,12 @@ fn closest(shape: [Vector]) -> Animal {
   Animal.all.min_by(animal => difference(shape, animal)) else panic("the gallery is empty")
 }
 
+// Every animal, from the closest to the furthest.
+pub fn ranking(outline: [Spot]) -> List<Animal> {
+  shape = shape_of(outline)
+  Animal.all.sorted_by(animal => difference(shape, animal))
+}
+
 pub fn likeness(outline: [Spot], animal: Animal) -> Percent {
   percent(difference(shape_of(outline), animal))
 }

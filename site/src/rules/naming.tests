@@ -36,3 +36,10 @@ test "even a speck or nothing at all gets a name" {
   outline: List<Spot> = each([], [Spot { x: 5, y: 5 }])
   expect likeness(outline, name(outline)) < 20
 }
+
+test "a ranking begins with the name, and its scores never rise" (points: List<(i16, i16)>) {
+  outline = points.map(((x, y)) => Spot { x, y })
+  ranked = ranking(outline)
+  scores = ranked.map(animal => likeness(outline, animal))
+  expect ranked[0] == name(outline) and scores == scores.sorted().reversed()
+}

@@ -1,0 +1,32 @@
+import test_tabs { css, open_tab, role, wait }
+import ./playing { color_at, set_off }
+
+with test_tabs
+
+test "the gallery has all twelve animals, from the closest to the furthest" {
+  tab = open_tab("/")
+  tab.click("Gallery")
+  rows = tab.texts(css(".menagerie li"))
+  expect Set.of(rows).size == 12 and rows[0] == "rabbit 97%" and rows[11] == "crocodile 24%"
+
+  hide = tab.color_at(css(".menagerie li:last-child canvas"), 90.0, 72.0)
+  expect hide.g > hide.r + 10
+}
+
+test "opening the gallery pauses the flight, and closing it with Escape leaves it paused" {
+  tab = set_off()
+  tab.click("Gallery")
+  expect tab.is_visible(role(:dialog))
+  tab.press("escape")
+  expect not tab.is_visible(role(:dialog)) and tab.is_visible("Carry on")
+}
+
+test "the children color in the rabbit, and the crayon is gone once it flies" {
+  tab = open_tab("/")
+  tab.set_frame_rate(4)
+  wait(3s)
+  expect color_at(tab, 0.0, 360.0).g < 235
+  tab.click("Set off")
+  wait(500ms)
+  expect color_at(tab, -40.0, 360.0).g > 245
+}
