@@ -175,3 +175,85 @@ ul, ol { margin: 0; padding: 0; list-style: none }
   li:first-child { border-color: var(--leaf); color: var(--leaf) }
   li p { padding-bottom: 0.3rem }
 }
+
+/* The flipbook. */
+
+.book {
+  display: flex;
+  flex: 1;
+  flex-wrap: wrap;
+  place-content: safe center;
+  align-items: center;
+  gap: 2rem 3.5rem;
+  overflow: auto;
+  padding: 1.5rem;
+  background: linear-gradient(#2c3268, #6a5798 60%, #d98f88);
+  color: var(--paper);
+}
+
+.reader { flex: 0 1 37rem; min-width: 0 }
+
+.leaf {
+  position: relative;
+  padding: 1rem;
+  border-left: 1.75rem solid var(--crayon);
+  border-radius: 0.4rem 0.8rem 0.8rem 0.4rem;
+  background: var(--paper);
+  color: var(--faint-ink);
+  box-shadow: 3px 2px 0 #d8ccb4, 6px 4px 0 var(--paper), 9px 6px 0 #d8ccb4, 12px 8px 0 var(--paper), 14px 20px 40px rgb(10 10 40 / 0.45);
+  rotate: -1deg;
+
+  figcaption { margin-top: 0.5rem; text-align: center }
+  b { display: block; color: var(--ink); font: 700 1.9rem/1.2 var(--font-heading) }
+
+  /* The stitches in the spine. */
+  &::before { content: ""; position: absolute; inset: 1rem auto 1rem -1rem; border-left: 3px dashed var(--paper) }
+
+  /* The corner that a thumb lets go of. */
+  &.riffling::after {
+    content: "";
+    position: absolute;
+    inset: auto 0 0 auto;
+    width: 4rem;
+    height: 4rem;
+    background: linear-gradient(135deg, white, #ddd1b8 50%, var(--paper) 50%);
+    box-shadow: -3px -3px 6px rgb(60 40 10 / 0.2);
+    transform-origin: bottom right;
+    animation: riffle 0.24s linear infinite;
+  }
+}
+
+@keyframes riffle { from { scale: 0.2 } }
+
+.thumb {
+  display: flex;
+  align-items: center;
+  gap: 1rem;
+  margin-top: 2rem;
+
+  button { flex: none; width: 6rem }
+  input { flex: 1; min-width: 0 }
+  span { min-width: 5rem; font-variant-numeric: tabular-nums; text-align: right }
+}
+
+.contents {
+  display: grid;
+  flex: 0 1 30rem;
+  gap: 1rem;
+
+  h2 { font-size: 2rem; line-height: 1.2 }
+  p { color: inherit }
+  footer { display: flex; flex-wrap: wrap; gap: 0.5rem }
+
+  ol {
+    display: grid;
+    grid-template-columns: repeat(auto-fill, minmax(6rem, 1fr));
+    gap: 0.5rem;
+    max-height: max(56dvh, 14rem);
+    overflow: auto;
+    padding: 4px;
+  }
+
+  li button { display: block; width: 100%; padding: 0.25rem; border-radius: 0.8rem; background: var(--paper); color: var(--ink); font-size: 0.85rem; text-align: center }
+  li [aria-current="true"] { background: #ffd95a }
+}

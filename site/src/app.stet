@@ -1,5 +1,6 @@
 // Rabbit into Crocodile: steer a cloud through the weather until it looks like another animal.
 import icons { Icon }
+import ./book { Book }
 import ./cards
 import ./dashboard { Dashboard }
 import ./game
@@ -32,20 +33,28 @@ fn press_key(event: KeyEvent) {
 view Page() {
   <main class="light" on.keydown={press_key(event)} on.keyup={input.release_key(event)}>
     <TopBar/>
-    <div class="stage">
-      <Sky/>
-      match game.phase {
-        :welcome => <cards.Welcome/>
-        :flying => <PuffButton/>
-        :paused => <cards.Paused/>
-        :picnic => if game.trip.verdict() is some(verdict) { <Picnic verdict={verdict}/> }
-      }
-    </div>
-    <Dashboard/>
+    if game.phase == :flipbook {
+      <Book pages={game.trip.pages} verdicts={game.trip.verdicts()}/>
+    } else {
+      <Stage/>
+      <Dashboard/>
+    }
     if @shows_gallery {
       <Menagerie outline={game.trip.latest().outline} on.close={@shows_gallery = false}/>
     }
   </main>
+}
+
+view Stage() {
+  <div class="stage">
+    <Sky/>
+    match game.phase {
+      :welcome => <cards.Welcome/>
+      :flying => <PuffButton/>
+      :paused => <cards.Paused/>
+      else => if game.trip.verdict() is some(verdict) { <Picnic verdict={verdict}/> }
+    }
+  </div>
 }
 
 view TopBar() {

@@ -12,10 +12,10 @@ const planner_steps_a_frame = 16
 
 const wishers: List<Text> = ["Mina", "Otto", "Priya", "Kofi", "Juniper"]
 
-pub type Phase = welcome | flying | paused | picnic
+pub type Phase = welcome | flying | paused | picnic | flipbook
 
 pub var phase = Phase.welcome
-pub var trip = Journey(1)
+pub var trip = new_journey()
 pub var shows_trail = true
 pub var drops: List<Drop> = []
 
@@ -49,6 +49,15 @@ pub action drift_on() {
   @trip.drift_on(@next_plan else return)
   enter(:flying)
 }
+
+pub fn open_flipbook() { enter(:flipbook) }
+
+pub fn start_over() {
+  @trip = new_journey()
+  enter(:welcome)
+}
+
+fn new_journey() -> Journey { Journey(Random.below(1_000_000_000)) }
 
 fn enter(next: Phase) {
   @phase = next

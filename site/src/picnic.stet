@@ -33,7 +33,11 @@ pub view Picnic(verdict: Verdict) {
     </div>
     <footer>
       <button on.click={game.retry()}>"Try again"</button>
-      if not game.trip.is_over() {
+      if game.trip.is_over() {
+        <button class="primary" autofocus on.click={game.open_flipbook()}>
+          "Open the flipbook"
+        </button>
+      } else {
         <button
           class="primary"
           autofocus

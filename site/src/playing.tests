@@ -5,7 +5,7 @@ pub fn canvas() -> Text { css("#sky") }
 
 // Few frames make a long flight quick to test.
 pub fn set_off() -> BrowserTab {
-  tab = open_tab("/?sky=7")
+  tab = open_tab("/")
   tab.set_frame_rate(4)
   tab.click("Set off")
   tab
@@ -62,4 +62,14 @@ pub fn coast_to_picnic(tab: BrowserTab) {
 pub fn drift_on(tab: BrowserTab) {
   tab.click("Drift on")
   expect becomes_true(60s, () => tab.is_visible("Puff up"))
+}
+
+// Coasts from the first picnic to the last, and opens the flipbook.
+pub fn finish_day(tab: BrowserTab) {
+  for _ in 2..=5 {
+    drift_on(tab)
+    coast_to_picnic(tab)
+  }
+
+  tab.click("Open the flipbook")
 }

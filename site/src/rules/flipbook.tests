@@ -18,3 +18,10 @@ test "the chapters spell out every page, in order" (are_swans: List<Bool>) {
     chapters(pages_of(names)).flat_map(run => List.filled(run.last - run.first + 1, run.name))
   expect spelled == names
 }
+
+test "a chapter's cover is its best likeness" {
+  swan = gallery.silhouette(:swan).map(Spot.near)
+  squashed = Sighting(swan.map(spot => Spot { ..spot, y: spot.y * 9 / 10 }), 1)
+  pages = pages_of([:cat]) + [squashed, Sighting(swan, 1), squashed]
+  expect chapters(pages).map(chapter => chapter.cover(pages)) == [0, 2]
+}

@@ -58,8 +58,9 @@ pub fn Journey.tick(edit self, controls: Controls) {
 
   if @has_arrived() { return }
   fly(edit @flight, @leg.plan, controls)
-  if @flight.x % glance_spacing == 0 or @flight.x >= course.length {
-    @pages.push(Sighting(@flight.outline(), @earlier.size + 1))
+  is_at_picnic = @flight.x >= course.length
+  if is_at_picnic or @flight.x % glance_spacing == 0 {
+    @pages.push(Sighting(@flight.outline(), @earlier.size + 1, is_at_picnic: is_at_picnic))
   }
 }
 
