@@ -51,8 +51,8 @@ fn Scene.weather_opacity(self) -> F64 {
 
 fn Scene.paint_course(self, pen: Pen, light: Daylight) {
   plan = @journey.leg.plan
-  for stretch in plan {
-    features.paint_feature(pen, stretch.feature, light, @seconds)
+  for feature in plan.flat_map(stretch => stretch.features()) {
+    features.paint_feature(pen, feature, light, @seconds)
   }
 
   if @shows_trail { guides.paint_trail(pen, plan) }

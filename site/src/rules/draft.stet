@@ -77,6 +77,6 @@ fn Draft.settle(edit self, sketch: Sketch, edit rng: Rng) {
 
 fn cross(edit flown: Flight, stretch: Stretch, end: Int, ticks: Int) {
   while flown.x < end {
-    flown.advance([stretch.feature], stretch.move.controls_at(flown.x), ticks: ticks)
+    flown.advance(stretch.features(), stretch.move.controls_at(flown.x), ticks: ticks)
   }
 }

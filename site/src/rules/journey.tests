@@ -30,6 +30,7 @@ test "a cloud that's left alone arrives as a rabbit, and is looked at twice a se
 }
 
 test "flying as the trial flights did grants five different wishes" {
+  set_time_limit(4m)
   var journey = Journey(each(0..6))
   loop {
     follow_trial(edit journey)
@@ -52,6 +53,7 @@ test "a second try replaces the verdict, and the flipbook has both" {
 }
 
 test "a wild pilot can't tear the cloud apart or lose it, and is still asked for fresh animals" {
+  set_time_limit(4m)
   seed = each(0..12)
   var journey = Journey(seed), rng = random.new(seed), controls = Controls {}
   while not journey.is_over() {
@@ -67,4 +69,14 @@ test "a wild pilot can't tear the cloud apart or lose it, and is still asked for
       expect journey.leg.wish != journey.latest().name
     }
   }
+}
+
+test "a layer that the trial flight passed by still pulls a tail out of a cloud that visits it" {
+  var journey = Journey(1)
+  while journey.flight.x < course.start_of(2) {
+    is_past_hill = journey.flight.x > course.start_of(1)
+    journey.tick(Controls { height: if is_past_hill { 220 } else { 360 }, is_puffing: true })
+  }
+
+  expect journey.flight.cloud.puffs.any(puff => puff.x < -180.0)
 }

@@ -3,12 +3,18 @@ import ./animals { Animal }
 import ./course { Feature }
 import ./flight { Controls, Flight, Height }
 import ./naming
+import ./weather { Patch }
 
 // What a pilot does in one stretch. It holds one height, and puffs up between two places.
 pub data Move { height: Height, puff_from: Int = 0, puff_to: Int = 0 }
 
-// A feature, and the way that the trial flight takes it.
-pub data Stretch { feature: Feature, move: Move }
+// A feature, and the way that the trial flight takes it. `spare` is a layer of wind that the trial
+// flight has no use for, where a player can mend a mistake or try an idea of their own.
+pub data Stretch { feature: Feature, move: Move, spare: Patch? = none }
+
+pub fn Stretch.features(self) -> List<Feature> {
+  if @spare is some(layer) { [:patch(layer), @feature] } else { [@feature] }
+}
 
 pub type Plan = List<Stretch> where it.size == course.stretches
 
@@ -38,7 +44,7 @@ fn fly_trial(start: Flight, plan: Plan) -> Flight {
 
 // One tick of a flight, whether it's the trial's or the player's.
 pub fn fly(edit flown: Flight, plan: Plan, controls: Controls) {
-  flown.advance(plan.map(stretch => stretch.feature), controls)
+  flown.advance(plan.flat_map(Stretch.features), controls)
 }
 
 // What the trial flight does with the controls at `x`.

@@ -45,15 +45,26 @@ pub fn Sketch.stretch(self, index: Int, height: Height) -> Stretch {
     (Vector(170, between(16.0, 60.0, @breadth)), between(30.0, 220.0, @force))
   }
 
+  patch = Patch { weather, center: Vector(middle, F64(height) + @aim.y), half }
   meeting = middle - @aim.x
   Stretch {
-    feature: :patch(Patch { weather, center: Vector(middle, F64(height) + @aim.y), half }),
+    feature: :patch(patch),
     move: Move {
       height,
       puff_from: max(whole(meeting - half_puff), course.start_of(index)),
       puff_to: min(whole(meeting + half_puff), course.start_of(index + 1)),
     },
+    spare: spare_layer(patch, height, if index % 2 == 0 { :tailwind } else { :headwind }),
   }
+}
+
+// A layer that's well above or below the pilot, if there's room for one beside the main patch.
+fn spare_layer(main: Patch, height: Height, weather: Weather) -> Patch? {
+  level = try [570.0, 170.0].first_where(it => {
+    (it - F64(height)).abs() > 190.0 and (it - main.center.y).abs() > main.half.y + 100.0
+  })
+
+  Patch { weather, center: Vector(main.center.x, level), half: Vector(210, 24) }
 }
 
 fn Sketch.hill(self, middle: F64) -> Stretch {
