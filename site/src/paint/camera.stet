@@ -17,3 +17,8 @@ pub fn Camera.new(pixels: Vector) -> Camera {
 
 // The height that's shown this many pixels below the top of the canvas.
 pub fn Camera.height_at(self, pixel_y: F64) -> F64 { @size.y - meadow_depth - pixel_y / @scale }
+
+// Whether any of something this wide is in view, when its middle is this far ahead of the cloud.
+pub fn Camera.shows(self, ahead: F64, width: F64) -> Bool {
+  -width / 2.0 < @lead + ahead < @size.x + width / 2.0
+}

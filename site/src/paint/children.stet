@@ -26,14 +26,14 @@ pub fn paint_picnic(pen: Pen, number: Int, wish: Animal?, seen: Animal?, seconds
   paint_blanket(pen, shirts[number % shirts.size])
   pen.at(Vector(-40, -56), () => paint_child(pen, number * 2, pose, seconds))
   pen.at(Vector(150, -60), () => paint_child(pen, number * 2 + 1, pose, seconds))
-  if seen is some(name) {
-    say(pen, name, Vector(if is_granted { 150 } else { 30 }, 44))
-  }
-
   if is_granted {
     paint_confetti(pen, seconds)
   } else if wish is some(animal) {
     pen.at(Vector(215, 105), () => paint_daydream(pen, animal))
+  }
+
+  if seen is some(name) {
+    say(pen, name, Vector(if is_granted { 150 } else { 0 }, 36))
   }
 }
 

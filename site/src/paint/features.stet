@@ -6,74 +6,72 @@ import ../rules/weather { Patch, Weather }
 import ./daylight { Color, Daylight }
 import ./pen { Pen, scatter }
 
-// A label stays below this height, which every screen shows.
-const label_ceiling = 655.0
+// How solid a patch looks, from one of its ends to the other.
+const veil_profile = [0.0, 0.85, 1.0, 1.0, 1.0, 0.85, 0.0]
 
 table tint(weather: Weather) -> Color {
-  :tailwind  => Color(0xa4ffe6)
-  :headwind  => Color(0xdcb4ff)
-  :updraft   => Color(0xffb48e)
-  :downdraft => Color(0x2a3f9e)
+  :tailwind  => Color(0x7cf0d0)
+  :headwind  => Color(0xcfa4fa)
+  :updraft   => Color(0xffa583)
+  :downdraft => Color(0x3f58bd)
   :sunbeam   => Color(0xffe872)
   :mist      => Color(0xffffff)
-}
-
-table effect(weather: Weather) -> Str {
-  :tailwind  => "pulls out a nose"
-  :headwind  => "pulls out a tail"
-  :updraft   => "lifts a neck or a wing"
-  :downdraft => "lets down a leg"
-  :sunbeam   => "melts what sticks out"
-  :mist      => "fills in hollows"
 }
 
 pub fn paint_feature(pen: Pen, feature: Feature, light: Daylight, seconds: F64) {
   match feature {
     :hill(hill) => paint_hill(pen, hill, light)
-    :patch(patch) => pen.at(patch.center, () => match patch.weather {
-      :sunbeam => paint_sunbeam(pen, patch.half, seconds)
-      :mist => paint_mist(pen, patch.half, seconds)
-      else => paint_wind(pen, patch, seconds)
-    })
-  }
-}
-
-pub fn paint_label(pen: Pen, feature: Feature) {
-  match feature {
-    :hill(hill) => write_label(pen, "hilltop", "brush it to rain off your top", Vector(hill.x, 110))
     :patch(patch) => {
-      offset = Vector(0, patch.half.y + 36.0)
-      above = patch.center + offset
-      place = if above.y < label_ceiling { above } else { patch.center - offset }
-      write_label(pen, patch.weather.name, effect(patch.weather), place)
+      paint_veil(pen, patch, seconds)
+      pen.at(patch.center, () => match patch.weather {
+        :sunbeam => paint_sparkles(pen, patch.half, seconds)
+        :mist => paint_wisps(pen, patch.half, seconds)
+        else => paint_gusts(pen, patch, seconds)
+      })
     }
   }
 }
 
-fn write_label(pen: Pen, title: Str, words: Str, place: Vector) {
-  pen.box(place, Vector(pen.width_of(words, 20.0) / 2.0 + 14.0, 28), 14.0, "rgb(22 44 84 / 0.55)")
-  pen.write(title.upper_ascii(), place + Vector(0, 12), 15.0, "#ffe9a8")
-  pen.write(words, place + Vector(0, -10), 20.0, "white")
+// A patch's color, as a few rippling ribbons that overlap to give it a soft edge.
+pub fn paint_veil(pen: Pen, patch: Patch, seconds: F64) {
+  flow = match patch.weather {
+    :sunbeam => Vector(0, -1)
+    :mist => Vector(1, 0)
+    else => patch.weather.direction
+  }
+
+  length = flow * (patch.half.dot(flow).abs() + 20.0)
+  breadth = patch.half.dot(flow.turned_left()).abs() + 8.0
+  density = if patch.weather == :mist { 0.1 } else { 0.22 }
+  ripple = if patch.weather == :sunbeam { 0.0 } else { 6.0 }
+  colors = veil_profile.map(share => tint(patch.weather).css(opacity: share * density))
+  pen.at(patch.center, () => {
+    for layer in [0.0, 1.0, 2.0, 3.0] {
+      pen.trace(ribbon(length, breadth - 5.0 * layer, ripple, layer * 0.9 - seconds * 2.5))
+      pen.blend(-length, length, colors)
+    }
+  })
 }
 
-fn paint_wind(pen: Pen, patch: Patch, seconds: F64) {
+fn ribbon(length: Vector, breadth: F64, ripple: F64, phase: F64) -> List<Vector> {
+  sideways = length.unit().turned_left()
+  spine = List.filled_by(25, i => {
+    length * (F64(i) / 12.0 - 1.0) + sideways * ((F64(i) * 0.45 + phase).sin() * ripple)
+  })
+
+  spine.map(it => it + sideways * breadth) + spine.reversed().map(it => it - sideways * breadth)
+}
+
+fn paint_gusts(pen: Pen, patch: Patch, seconds: F64) {
   direction = patch.weather.direction
   sideways = direction.turned_left()
   (length, breadth) = (patch.half.dot(direction).abs(), patch.half.dot(sideways).abs())
-  color = tint(patch.weather)
-  pen.trace_box(Vector {}, patch.half, 18.0)
-  pen.blend(direction * -length, direction * length, [
-    color.css(opacity: 0.12),
-    color.css(opacity: 0.6),
-    color.css(opacity: 0.5),
-  ])
-
   gusts = 6 + (breadth / 5.0).to_int_clamped(0, 20)
   for i in 0..gusts {
-    progress = (F64(i) * 0.618 + seconds * (0.45 + 0.3 * scatter(i, 5))).floor_mod(1.0)
+    progress = (F64(i) * 0.618 + seconds * 0.6).floor_mod(1.0)
     lane = (2.0 * F64(i) / F64(gusts - 1) - 1.0) * (breadth - 8.0)
     tip = direction * ((2.0 * progress - 1.0) * (length - 20.0) + 20.0) + sideways * lane
-    pen.faded((progress * pi).sin() * 1.2, () => paint_arrow(pen, tip, direction))
+    pen.faded((progress * pi).sin() * 1.4, () => paint_arrow(pen, tip, direction))
   }
 }
 
@@ -82,14 +80,7 @@ fn paint_arrow(pen: Pen, tip: Vector, direction: Vector) {
   pen.line([tip - direction * 44.0, tip, neck + barb, tip, neck - barb], 2.4, "white")
 }
 
-fn paint_sunbeam(pen: Pen, half: Vector, seconds: F64) {
-  gold = tint(:sunbeam)
-  pen.trace_box(Vector {}, half, 18.0)
-  pen.blend(Vector(0, half.y), Vector(0, -half.y), [
-    gold.css(opacity: 0.45),
-    gold.css(opacity: 0.85),
-    gold.css(opacity: 0.6),
-  ])
+fn paint_sparkles(pen: Pen, half: Vector, seconds: F64) {
   for i in 0..14 {
     spot =
       Vector((scatter(i, 6) * 2.0 - 1.0) * (half.x - 9.0), (F64(i) / 6.5 - 1.0) * (half.y - 14.0))
@@ -100,8 +91,7 @@ fn paint_sunbeam(pen: Pen, half: Vector, seconds: F64) {
   }
 }
 
-fn paint_mist(pen: Pen, half: Vector, seconds: F64) {
-  pen.box(Vector {}, half, 18.0, tint(:mist).css(opacity: 0.18))
+fn paint_wisps(pen: Pen, half: Vector, seconds: F64) {
   for i in 0..12 {
     sway = (seconds * 0.4 + F64(i) * 2.4).sin() * (half.x - 70.0)
     level = (F64(i) / 5.5 - 1.0) * (half.y - 7.0)

@@ -24,8 +24,8 @@ pub fn paint_trail(pen: Pen, plan: Plan) {
     move = stretch.move
     if move.puff_from >= move.puff_to { continue }
     bar = [move.puff_from, move.puff_to].map(x => Vector(F64(x), F64(move.height)))
-    pen.line(bar, 12.0, gold_edge)
-    pen.line(bar, 9.0, gold)
+    pen.line(bar, 9.0, gold_edge)
+    pen.line(bar, 6.5, gold)
   }
 }
 

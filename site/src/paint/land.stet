@@ -14,7 +14,7 @@ pub fn paint_sky(pen: Pen, view: Camera, day: F64) {
     light.horizon.css(), middle.css(), light.zenith.css(),
   ])
 
-  sun = Vector(view.size.x * (0.1 + 0.74 * day), 590.0 + 560.0 * day - 980.0 * day * day)
+  sun = Vector(view.size.x * (0.1 + 0.74 * day), 540.0 + 640.0 * day - 1020.0 * day * day)
   for ring in 1..=3 {
     pen.disc(sun, 36.0 + F64(ring * ring) * 9.0, "rgb(255 244 200 / 0.1)")
   }

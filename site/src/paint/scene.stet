@@ -9,6 +9,7 @@ import ./daylight { Daylight }
 import ./doodles
 import ./features
 import ./guides
+import ./labels
 import ./land
 import ./pen { Pen }
 import ./puffs
@@ -37,8 +38,9 @@ pub fn Scene.paint(self, pen: Pen) {
   land.paint_distance(pen, view, light, traveled)
   land.paint_meadow(pen, view, light, traveled)
   pen.at(Vector(view.lead - x, 0), () => {
-    pen.faded(@weather_opacity(), () => @paint_course(pen, light))
+    pen.faded(@weather_opacity(), () => @paint_course(pen, view, light))
     pen.at(Vector(x, @journey.flight.height), () => @paint_cloud(pen, light))
+    pen.faded(@weather_opacity(), () => @paint_guides(pen, x))
     for drop in @drops { drop.paint(pen, x) }
     @paint_children(pen, x)
   })
@@ -49,21 +51,34 @@ fn Scene.weather_opacity(self) -> F64 {
   F64(min(@journey.flight.x, course.length - @journey.flight.x)) / 70.0
 }
 
-fn Scene.paint_course(self, pen: Pen, light: Daylight) {
-  plan = @journey.leg.plan
-  for feature in plan.flat_map(stretch => stretch.features()) {
-    features.paint_feature(pen, feature, light, @seconds)
-  }
+fn Scene.paint_course(self, pen: Pen, view: Camera, light: Daylight) {
+  for index, stretch in @journey.leg.plan {
+    ahead = course.middle_of(index) - F64(@journey.flight.x)
+    if not view.shows(ahead, F64(course.stretch_length)) { continue }
+    for feature in stretch.features() { features.paint_feature(pen, feature, light, @seconds) }
 
-  if @shows_trail { guides.paint_trail(pen, plan) }
-  for stretch in plan { features.paint_label(pen, stretch.feature) }
+    // A label gets out of the way before the cloud reaches it.
+    pen.faded((ahead - 140.0) / 100.0, () => labels.paint(pen, stretch))
+  }
 }
 
 fn Scene.paint_cloud(self, pen: Pen, light: Daylight) {
-  (flown, wish) = (@journey.flight, @journey.leg.wish)
+  flown = @journey.flight
   puffs.paint_cloud(pen, flown.cloud.puffs, light, flown.puffiness, @seconds)
   if @crayon > 0.0 { doodles.paint(pen, @journey.latest().name, @crayon) }
-  pen.faded(@weather_opacity(), () => {
+}
+
+fn Scene.paint_guides(self, pen: Pen, x: F64) {
+  (flown, plan, wish) = (@journey.flight, @journey.leg.plan, @journey.leg.wish)
+
+  // The weather tints whatever part of the cloud it has hold of.
+  for feature in plan[course.stretch_at(flown.x)].features() {
+    :patch(patch) = feature else continue
+    pen.faded(0.5 * flown.puffiness, () => features.paint_veil(pen, patch, @seconds))
+  }
+
+  if @shows_trail { guides.paint_trail(pen, plan) }
+  pen.at(Vector(x, flown.height), () => {
     guides.paint_wish(pen, wish, @journey.latest().name == wish)
     if @shows_trail { guides.paint_bead(pen, flown.puffiness) }
   })
