@@ -187,7 +187,7 @@ ul, ol { margin: 0; padding: 0; list-style: none }
   gap: 2rem 3.5rem;
   overflow: auto;
   padding: 1.5rem;
-  background: linear-gradient(#2c3268, #6a5798 60%, #d98f88);
+  background: linear-gradient(#2c3268, #5d4f92 65%, #a8687e);
   color: var(--paper);
 }
 
@@ -229,7 +229,11 @@ ul, ol { margin: 0; padding: 0; list-style: none }
   display: flex;
   align-items: center;
   gap: 1rem;
-  margin-top: 2rem;
+  margin-top: 1.75rem;
+  padding: 0.4rem 1rem 0.4rem 0.4rem;
+  border-radius: 1.1rem;
+  background: var(--paper);
+  color: var(--ink);
 
   button { flex: none; width: 6rem }
   input { flex: 1; min-width: 0 }
@@ -249,11 +253,59 @@ ul, ol { margin: 0; padding: 0; list-style: none }
     display: grid;
     grid-template-columns: repeat(auto-fill, minmax(6rem, 1fr));
     gap: 0.5rem;
-    max-height: max(56dvh, 14rem);
+    max-height: max(50dvh, 14rem);
     overflow: auto;
     padding: 4px;
   }
 
   li button { display: block; width: 100%; padding: 0.25rem; border-radius: 0.8rem; background: var(--paper); color: var(--ink); font-size: 0.85rem; text-align: center }
   li [aria-current="true"] { background: #ffd95a }
+}
+
+/* On a small screen, the tools are only icons and everything is packed closer. */
+
+@media (width < 56rem) or (height < 34rem) {
+  .top-bar { padding: 0.2rem 0.75rem; h1 { font-size: 1.15rem } }
+  .tools span { position: absolute; width: 1px; overflow: hidden; clip-path: inset(50%) }
+  .note { gap: 0.5rem; padding: 0.8rem 1rem; font-size: 0.9rem; h2 { font-size: 1.35rem } dl { font-size: 0.8rem } }
+  .dashboard { gap: 0.3rem 0.8rem; padding: 0.35rem 0.75rem; section { gap: 0.4rem } b { font-size: 1.05rem } small, ul { font-size: 0.7rem } }
+  .silhouette { width: 2.8rem; height: 2.6rem }
+}
+
+/* On a wide, low screen, there's no room for a card's pictures. */
+
+@media (height < 34rem) and (orientation: landscape) {
+  .note { top: 50%; max-height: 96%; font-size: 0.8rem; line-height: 1.25; dd { margin: 0 } }
+  .comparison .snapshot { display: none }
+  .reader, .contents { flex-basis: 40% }
+  .leaf { max-width: 16rem; margin-inline: auto }
+}
+
+/* On an upright screen, the cards and the button go below the sky, where they can't hide the cloud. */
+
+@media (aspect-ratio < 1.15) {
+  .stage { display: flex; flex-direction: column }
+  #sky { position: static; flex: 1 0 9rem; height: 0 }
+  .note { position: static; width: auto; max-height: none; translate: none; border-radius: 0; box-shadow: none }
+  .comparison { grid-template-columns: repeat(2, minmax(0, 16dvh)); justify-content: center }
+  .puff { position: static; flex: none; height: 4.5rem; margin: 0.75rem; background: #dcebf8; font-size: 1.2rem }
+  .dashboard { border-top: 1px solid #e9e1d0 }
+}
+
+@media (width < 38rem) {
+  .top-bar { flex-wrap: wrap; gap: 0 }
+  .route { flex-basis: 100%; order: 1 }
+  .dashboard { grid-template-columns: repeat(2, minmax(0, 1fr)) }
+  .book { padding: 1.25rem 1.25rem 1.25rem 0.75rem }
+  .contents h2 { font-size: 1.5rem }
+
+  #ledger {
+    grid-column: span 2;
+    justify-content: space-between;
+
+    p { white-space: nowrap }
+    b { display: inline }
+    ul { display: flex; flex-wrap: wrap; justify-content: end; gap: 0 0.5rem }
+    span { min-width: 0 }
+  }
 }

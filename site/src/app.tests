@@ -1,4 +1,4 @@
-import test_tabs { open_tab, wait }
+import test_tabs { css, open_tab, wait }
 import ./playing { canvas, color_at, is_cloud_at, is_puffing, make_crocodile, set_off, steer }
 
 with test_tabs
@@ -71,4 +71,19 @@ test "a pause stops the flight, and forgets a key that was held" {
   expect is_cloud_at(tab, 0.0, 350.0)
   tab.click("Carry on")
   expect not is_puffing(tab)
+}
+
+test "the page fits a phone, either way up" {
+  (width, height) = each((360, 640), (844, 390))
+  tab = open_tab("/")
+  tab.resize(width, height)
+  expect not tab.overflows_horizontally(css("html"))
+  button = tab.bounding_box("Set off")
+  expect button.y + button.height < tab.bounding_box(css(".dashboard")).y
+}
+
+test "nothing that a person does at random makes the page panic" {
+  set_time_limit(4m)
+  tab = set_off()
+  tab.run_random_steps(40)
 }
