@@ -1,6 +1,7 @@
 // The journey's end: a flipbook of everything that the cloud was called.
 import icons { Icon }
 import ./game
+import ./paint/poster
 import ./paint/snapshot { Subject }
 import ./rules/flipbook { Sighting }
 import ./rules/journey { Verdict, picnics }
@@ -57,19 +58,20 @@ pub view Book(pages: List<Sighting>, verdicts: List<Verdict>) {
       <Chapters pages={pages} index={@index} on.turn={turn_to(value)}/>
       <footer>
         <button class="primary" on.click={game.start_over()}>"Start a new day"</button>
+        <button on.click={save_poster(pages)}><Icon name={icons.download}/>"Save a poster"</button>
       </footer>
     </section>
   </div>
 }
 
-fn picture_of(page: Sighting, has_crayon: Bool = true) -> Subject {
-  :cloud(page.outline, page.picnic, if has_crayon { page.name } else { none })
+fn save_poster(pages: [Sighting]) {
+  poster.download(flipbook.chapters(pages).map(chapter => pages[chapter.cover(pages)]))
 }
 
 view Leaf(page: Sighting, is_flipping: Bool) {
   <figure class="leaf" class.riffling={is_flipping and not page.is_at_picnic}>
     <Snapshot
-      subject={picture_of(page, has_crayon: page.is_at_picnic or not is_flipping)}
+      subject={Subject.of(page, has_crayon: page.is_at_picnic or not is_flipping)}
       width={1000}
     />
     <figcaption>
@@ -107,7 +109,7 @@ view Chapters(pages: List<Sighting>, index: Int, on.turn: Int) {
           aria-current={chapter.first <= index <= chapter.last}
           on.click={on.turn(@covers[i])}
         >
-          <Snapshot subject={picture_of(pages[@covers[i]])} width={240}/>
+          <Snapshot subject={Subject.of(pages[@covers[i]])} width={240}/>
           {chapter.name.name}
         </button>
       </li>

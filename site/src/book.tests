@@ -1,4 +1,4 @@
-import test_tabs { BrowserTab, css, wait }
+import test_tabs { BrowserTab, becomes_true, css, wait }
 import ./playing { finish_day, make_crocodile, set_off }
 
 with test_tabs
@@ -49,6 +49,15 @@ fn check_flipping(tab: BrowserTab) {
   expect tab.value("Page") == "321" and tab.is_visible("Flip")
 }
 
+// This day has four chapters, which make two rows. A PNG gives its size at byte 16.
+fn check_poster(tab: BrowserTab) {
+  tab.click("Save a poster")
+  expect becomes_true(5s, () => tab.downloads().size == 1)
+  file = tab.downloads()[0]
+  expect file.name == "my-cloud.png" and tab.count(css(".contents li")) == 4
+  expect file.body.be32(16) == 1080 and file.body.be32(20) == 750
+}
+
 // A day takes long to play, so this one test reads all of the book.
 test "a day ends in a flipbook, and then a new day can start" {
   set_time_limit(6m)
@@ -59,6 +68,7 @@ test "a day ends in a flipbook, and then a new day can start" {
   check_summary(tab)
   check_pages(tab)
   check_flipping(tab)
+  check_poster(tab)
 
   tab.click("Start a new day")
   expect tab.is_visible("Set off") and tab.count(css(".stop.granted")) == 0

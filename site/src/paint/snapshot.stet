@@ -1,5 +1,6 @@
 // A still picture of the cloud as it once was, or of an animal.
 import ../rules/animals { Animal }
+import ../rules/flipbook { Sighting }
 import ../rules/gallery
 import ../rules/journey { picnics }
 import ../rules/naming { Spot }
@@ -13,6 +14,10 @@ const least_view = Vector(380, 290)
 const margin = 30.0
 
 pub type Subject = cloud(outline: List<Spot>, picnic: Int, crayon: Animal?) | animal(Animal)
+
+pub fn Subject.of(page: Sighting, has_crayon: Bool = true) -> Subject {
+  :cloud(page.outline, page.picnic, if has_crayon { page.name } else { none })
+}
 
 pub fn Subject.paint(self, pen: Pen, pixels: Vector) {
   match self {
