@@ -74,6 +74,9 @@ pub fn Cloud.highest(self) -> Int {
 }
 
 fn Cloud.merge_crowded(edit self) {
+  claim @ledger.merged - old @ledger.merged == old @puffs.size - @puffs.size >= 0
+  claim identical(@ledger, Ledger { ..old @ledger, merged: @ledger.merged })
+
   for i in reverse 0..@puffs.size {
     if @puffs.size > fewest_puffs and gap_after(@puffs, i).length() < narrowest_gap {
       _ = @puffs.remove(i)
@@ -83,6 +86,9 @@ fn Cloud.merge_crowded(edit self) {
 }
 
 fn Cloud.fill_gaps(edit self) {
+  claim @ledger.billowed - old @ledger.billowed == @puffs.size - old @puffs.size >= 0
+  claim identical(@ledger, Ledger { ..old @ledger, billowed: @ledger.billowed })
+
   for i in reverse 0..@puffs.size {
     gap = gap_after(@puffs, i)
     if @puffs.size < most_puffs and gap.length() > widest_gap {

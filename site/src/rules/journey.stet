@@ -55,6 +55,7 @@ pub fn Journey.tick(edit self, controls: Controls) {
   claim keeps_pages(old @pages, @pages)
   claim identical(@leg, old @leg)
   claim if old @has_arrived() { identical(self, old self) }
+  claim if @pages.size > old @pages.size { @latest().outline == @flight.outline() }
 
   if @has_arrived() { return }
   fly(edit @flight, @leg.plan, controls)

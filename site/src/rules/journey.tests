@@ -80,3 +80,25 @@ test "a layer that the trial flight passed by still pulls a tail out of a cloud 
 
   expect journey.flight.cloud.puffs.any(puff => puff.x < -180.0)
 }
+
+fn wishes_granted(seed: Int, steer: fn(Journey) -> Controls) -> Int {
+  var journey = Journey(seed)
+  while not journey.is_over() {
+    if journey.has_arrived() { journey.drift_on(next_plan(journey)) }
+    journey.tick(steer(journey))
+  }
+
+  journey.verdicts().count(Verdict.is_granted)
+}
+
+test "a pilot who's late and a little off the trail grants most wishes, and an idle one none" {
+  set_time_limit(4m)
+  seed = each(0..3)
+  sloppy = wishes_granted(seed, journey => {
+    late = pilot(journey.leg.plan, journey.flight.x - 20)
+    Controls { ..late, height: late.height + 10 }
+  })
+
+  expect sloppy >= 4
+  expect wishes_granted(seed, _ => Controls {}) == 0
+}

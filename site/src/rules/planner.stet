@@ -11,6 +11,9 @@ import ./naming
 const good_likeness = 76
 const most_drafts = 4
 
+// If a second animal scores within this many points of the wish, a small slip would lose it.
+const safe_lead = 15
+
 pub type Planner {
   start: Flight,
   goals: List<Animal>,
@@ -39,5 +42,9 @@ pub fn Planner.step(edit self) -> Plan? {
 }
 
 fn Planner.merit(self, leg: Leg) -> Int {
-  if @goals.has(leg.wish) { naming.likeness(leg.trial.outline(), leg.wish) } else { 0 }
+  if not @goals.has(leg.wish) { return 0 }
+  outline = leg.trial.outline()
+  likeness = naming.likeness(outline, leg.wish)
+  lead = likeness - naming.likeness(outline, naming.ranking(outline)[1])
+  likeness - max(safe_lead - lead, 0)
 }
