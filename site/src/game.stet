@@ -32,6 +32,8 @@ pub fn toggle_trail() { @shows_trail = not @shows_trail }
 pub fn take_off() { enter(:flying) }
 
 pub fn pause() {
+  // Otherwise the cloud could leave a picnic while nobody is watching.
+  drift_on.stop()
   if @phase == :flying { enter(:paused) }
 }
 

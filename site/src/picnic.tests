@@ -50,3 +50,15 @@ test "Space that's still held from the flight doesn't skip the picnic" {
   tab.press("space")
   expect tab.attribute("Drift on", "aria-busy") == "true"
 }
+
+test "a Drift on that's still waiting doesn't set off behind the gallery" {
+  set_time_limit(120s)
+  tab = set_off()
+  coast_to_picnic(tab)
+  tab.click("Drift on")
+  tab.click("Gallery")
+  wait(50s)
+  tab.click("Close")
+  expect tab.is_visible("Picnic 1 of 5")
+  drift_on(tab)
+}
