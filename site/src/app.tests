@@ -73,6 +73,15 @@ test "a pause stops the flight, and forgets a key that was held" {
   expect not is_puffing(tab)
 }
 
+test "the hill comes no nearer during a pause" {
+  tab = set_off()
+  wait(2250ms)
+  tab.click("Pause")
+  wait(3s)
+  hill = color_at(tab, 280.0, 205.0)
+  expect hill.g > hill.b
+}
+
 test "the page fits a phone, either way up" {
   (width, height) = each((360, 640), (844, 390))
   tab = open_tab("/")

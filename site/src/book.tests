@@ -1,15 +1,9 @@
 import test_tabs { BrowserTab, becomes_true, css, wait }
-import ./playing { finish_day, make_crocodile, set_off }
+import ./playing { finish_day, has_long_tail, make_crocodile, set_off }
 
 with test_tabs
 
 fn caption(tab: BrowserTab) -> Text { tab.texts(css(".leaf figcaption")).join("") }
-
-// The crocodile's tail reaches this spot, and the rabbit's doesn't.
-fn has_long_tail(tab: BrowserTab) -> Bool {
-  box = tab.bounding_box(css(".leaf canvas"))
-  tab.color_at(css(".leaf canvas"), box.width * 0.17, box.height * 0.53).r > 180
-}
 
 fn check_summary(tab: BrowserTab) {
   names = tab.texts(css(".contents li"))
@@ -24,11 +18,12 @@ fn check_summary(tab: BrowserTab) {
 // Five legs of 32 seconds have 320 glances, and there's one more at dawn.
 fn check_pages(tab: BrowserTab) {
   tab.type("Page", "1")
-  expect caption(tab) == "“A rabbit!” on the way to picnic 1" and not has_long_tail(tab)
+  expect caption(tab) == "“A rabbit!” on the way to picnic 1"
+    and not has_long_tail(tab, ".leaf canvas")
   tab.type("Page", "65")
   wait(2s)
   expect tab.texts(css("#folio")) == ["65 / 321"]
-  expect caption(tab) == "“A crocodile!” at picnic 1" and has_long_tail(tab)
+  expect caption(tab) == "“A crocodile!” at picnic 1" and has_long_tail(tab, ".leaf canvas")
   expect tab.texts(css(".contents [aria-current=true]")) == ["crocodile"]
   tab.click(css(".contents li:first-child button"))
   expect tab.value("Page") == "1"

@@ -1,5 +1,6 @@
 import test_tabs { BrowserTab, css, open_tab, wait }
 import ./playing { color_at, make_crocodile, set_off }
+import ./rules/gallery
 import ./rules/journey { Journey }
 
 with test_tabs
@@ -36,4 +37,11 @@ test "the trail has a gold bar where the trial flight puffed up, and can be hidd
   tab.click("Trail")
   wait(250ms)
   expect color_at(tab, 700.0, 400.0).b > 200
+}
+
+test "the wish is laid over the cloud in red dashes" {
+  tab = set_off()
+  wait(1s)
+  snout = gallery.silhouette(:crocodile)[..6].map(at => color_at(tab, at.x, 360.0 + at.y))
+  expect snout.any(color => color.r > color.b + 60)
 }

@@ -25,7 +25,8 @@ test "the children color in the rabbit, and the crayon is gone once it flies" {
   tab = open_tab("/")
   tab.set_frame_rate(4)
   wait(3s)
-  expect color_at(tab, 0.0, 360.0).g < 235
+  fur = color_at(tab, 0.0, 360.0)
+  expect fur.g < 235 and fur.r > fur.g + 10
   tab.click("Set off")
   wait(500ms)
   expect color_at(tab, -40.0, 360.0).g > 245

@@ -1,5 +1,5 @@
 import test_tabs { css, wait }
-import ./playing { coast_to_picnic, drift_on, make_crocodile, set_off }
+import ./playing { coast_to_picnic, drift_on, has_long_tail, make_crocodile, set_off }
 
 with test_tabs
 
@@ -28,6 +28,8 @@ test "a rabbit disappoints, and trying again overrides a Drift on that's still w
   expect tab.is_visible("Everyone agrees, but Mina was hoping for a crocodile.")
   expect tab.texts(css("figcaption"))
     == ["Your cloud 26% crocodile", "The trial flight 94% crocodile"]
+  expect not has_long_tail(tab, "figure:first-child canvas")
+  expect has_long_tail(tab, "figure:last-child canvas")
   expect tab.count(css(".stop.missed")) == 1
 
   tab.click("Drift on")

@@ -34,6 +34,12 @@ pub fn is_cloud_at(tab: BrowserTab, ahead: F64, height: F64) -> Bool {
   color.r > 225 and color.b > 225
 }
 
+// In a snapshot, the crocodile's tail reaches this spot, and the rabbit's doesn't.
+pub fn has_long_tail(tab: BrowserTab, snapshot: Str) -> Bool {
+  box = tab.bounding_box(css(snapshot))
+  tab.color_at(css(snapshot), box.width * 0.17, box.height * 0.53).r > 180
+}
+
 pub fn is_puffing(tab: BrowserTab) -> Bool { tab.attribute("Puff up", "aria-pressed") == "true" }
 
 // Flies the first leg as roughly as a beginner might: low over the hill, then puffed up through the
@@ -67,6 +73,9 @@ pub fn drift_on(tab: BrowserTab) {
 // Coasts from the first picnic to the last, and opens the flipbook.
 pub fn finish_day(tab: BrowserTab) {
   for _ in 2..=5 {
+    // The weather is worked out afresh for each cloud that arrives, so it isn't ready at once.
+    tab.click("Drift on")
+    expect tab.attribute("Drift on", "aria-busy") == "true"
     drift_on(tab)
     coast_to_picnic(tab)
   }
