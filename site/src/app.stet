@@ -1,5 +1,6 @@
 // Rabbit into Crocodile: steer a cloud through the weather until it looks like another animal.
 import icons { Icon }
+import widgets/tooltips
 import ./book { Book }
 import ./cards
 import ./dashboard { Dashboard }
@@ -33,6 +34,7 @@ fn press_key(event: KeyEvent) {
 view Page() {
   <main class="light" on.keydown={press_key(event)} on.keyup={input.release_key(event)}>
     <TopBar/>
+    <tooltips.Tooltips/>
     if game.phase == :flipbook {
       <Book pages={game.trip.pages} verdicts={game.trip.verdicts()}/>
     } else {
@@ -62,13 +64,24 @@ view TopBar() {
     <h1>"Rabbit " <i>"into"</i> " Crocodile"</h1>
     <Route/>
     <div class="tools">
-      <button class="ghost" aria-pressed={game.shows_trail} on.click={game.toggle_trail()}>
+      <button
+        class="ghost"
+        data-tip="The trial flight's path. Hide it for a harder game."
+        aria-pressed={game.shows_trail}
+        on.click={game.toggle_trail()}
+      >
         <Icon name={icons.route}/><span>"Trail"</span>
       </button>
-      <button class="ghost" on.click={open_gallery()}>
+      <button class="ghost" data-tip="The animals that the children know" on.click={open_gallery()}>
         <Icon name={icons.paw_print}/><span>"Gallery"</span>
       </button>
-      <button class="ghost" disabled={game.phase != :flying} on.click={game.pause()}>
+      <button
+        class="ghost"
+        data-tip="Pause"
+        data-tip-keys="P"
+        disabled={game.phase != :flying}
+        on.click={game.pause()}
+      >
         <Icon name={icons.pause}/><span>"Pause"</span>
       </button>
     </div>
