@@ -115,7 +115,13 @@ ul, ol { margin: 0; padding: 0; list-style: none }
   grid-template-columns: 1fr 1fr;
   gap: 0.75rem;
 
-  figcaption { margin-top: 0.3rem; color: var(--faint-ink); font-size: 0.85rem; line-height: 1.3; text-align: center }
+  figcaption {
+    margin-top: 0.3rem;
+    color: var(--faint-ink);
+    font-size: 0.85rem;
+    line-height: 1.3;
+    text-align: center;
+  }
   b { display: block; color: var(--ink) }
 }
 
@@ -151,13 +157,25 @@ ul, ol { margin: 0; padding: 0; list-style: none }
   border-radius: 1rem;
   background: #e9e1d0;
 
-  span { display: block; height: 100%; border-radius: inherit; background: currentColor; transition: width 0.5s linear }
+  span {
+    display: block;
+    height: 100%;
+    border-radius: inherit;
+    background: currentColor;
+    transition: width 0.5s linear;
+  }
 }
 
 #ledger {
   p { min-width: 3rem; text-align: center }
   ul { display: grid; grid-template-columns: auto auto; gap: 0.2rem 0.6rem }
-  span { display: inline-block; min-width: 2.2rem; color: var(--ink); font-weight: 700; text-align: right }
+  span {
+    display: inline-block;
+    min-width: 2.2rem;
+    color: var(--ink);
+    font-weight: 700;
+    text-align: right;
+  }
 }
 
 /* The gallery. */
@@ -170,7 +188,12 @@ ul, ol { margin: 0; padding: 0; list-style: none }
 
   header { display: flex; align-items: start; justify-content: space-between; gap: 1rem }
   h2 { font-size: 1.5rem }
-  ol { display: grid; grid-template-columns: repeat(auto-fill, minmax(min(10rem, 40%), 1fr)); gap: 0.75rem; margin-top: 1rem }
+  ol {
+    display: grid;
+    grid-template-columns: repeat(auto-fill, minmax(min(10rem, 40%), 1fr));
+    gap: 0.75rem;
+    margin-top: 1rem;
+  }
   li { border: 2px solid #e9e1d0; border-radius: 0.8rem; background: white; text-align: center }
   li:first-child { border-color: var(--leaf); color: var(--leaf) }
   li p { padding-bottom: 0.3rem }
@@ -200,14 +223,24 @@ ul, ol { margin: 0; padding: 0; list-style: none }
   border-radius: 0.4rem 0.8rem 0.8rem 0.4rem;
   background: var(--paper);
   color: var(--faint-ink);
-  box-shadow: 3px 2px 0 #d8ccb4, 6px 4px 0 var(--paper), 9px 6px 0 #d8ccb4, 12px 8px 0 var(--paper), 14px 20px 40px rgb(10 10 40 / 0.45);
+  box-shadow:
+    3px 2px 0 #d8ccb4,
+    6px 4px 0 var(--paper),
+    9px 6px 0 #d8ccb4,
+    12px 8px 0 var(--paper),
+    14px 20px 40px rgb(10 10 40 / 0.45);
   rotate: -1deg;
 
   figcaption { margin-top: 0.5rem; text-align: center }
   b { display: block; color: var(--ink); font: 700 1.9rem/1.2 var(--font-heading) }
 
   /* The stitches in the spine. */
-  &::before { content: ""; position: absolute; inset: 1rem auto 1rem -1rem; border-left: 3px dashed var(--paper) }
+  &::before {
+    content: "";
+    position: absolute;
+    inset: 1rem auto 1rem -1rem;
+    border-left: 3px dashed var(--paper);
+  }
 
   /* The corner that a thumb lets go of. */
   &.riffling::after {
@@ -258,24 +291,54 @@ ul, ol { margin: 0; padding: 0; list-style: none }
     padding: 4px;
   }
 
-  li button { display: block; width: 100%; padding: 0.25rem; border-radius: 0.8rem; background: var(--paper); color: var(--ink); font-size: 0.85rem; text-align: center }
+  li button {
+    display: block;
+    width: 100%;
+    padding: 0.25rem;
+    border-radius: 0.8rem;
+    background: var(--paper);
+    color: var(--ink);
+    font-size: 0.85rem;
+    text-align: center;
+  }
   li [aria-current="true"] { background: #ffd95a }
 }
 
 /* On a small screen, the tools are only icons and everything is packed closer. */
 
 @media (width < 56rem) or (height < 34rem) {
-  .top-bar { padding: 0.2rem 0.75rem; h1 { font-size: 1.15rem } }
+  .top-bar {
+    padding: 0.2rem 0.75rem;
+    h1 { font-size: 1.15rem }
+  }
   .tools span { position: absolute; width: 1px; overflow: hidden; clip-path: inset(50%) }
-  .note { gap: 0.5rem; padding: 0.8rem 1rem; font-size: 0.9rem; h2 { font-size: 1.35rem } dl { font-size: 0.8rem } }
-  .dashboard { gap: 0.3rem 0.8rem; padding: 0.35rem 0.75rem; section { gap: 0.4rem } b { font-size: 1.05rem } small, ul { font-size: 0.7rem } }
+  .note {
+    gap: 0.5rem;
+    padding: 0.8rem 1rem;
+    font-size: 0.9rem;
+    h2 { font-size: 1.35rem }
+    dl { font-size: 0.8rem }
+  }
+  .dashboard {
+    gap: 0.3rem 0.8rem;
+    padding: 0.35rem 0.75rem;
+    section { gap: 0.4rem }
+    b { font-size: 1.05rem }
+    small, ul { font-size: 0.7rem }
+  }
   .silhouette { width: 2.8rem; height: 2.6rem }
 }
 
 /* On a wide, low screen, there's no room for a card's pictures. */
 
 @media (height < 34rem) and (orientation: landscape) {
-  .note { top: 50%; max-height: 96%; font-size: 0.8rem; line-height: 1.25; dd { margin: 0 } }
+  .note {
+    top: 50%;
+    max-height: 96%;
+    font-size: 0.8rem;
+    line-height: 1.25;
+    dd { margin: 0 }
+  }
   .comparison .snapshot { display: none }
   .reader, .contents { flex-basis: 40% }
   .leaf { max-width: 16rem; margin-inline: auto }
@@ -286,9 +349,23 @@ ul, ol { margin: 0; padding: 0; list-style: none }
 @media (aspect-ratio < 1.15) {
   .stage { display: flex; flex-direction: column }
   #sky { position: static; flex: 1 0 9rem; height: 0 }
-  .note { position: static; width: auto; max-height: none; translate: none; border-radius: 0; box-shadow: none }
+  .note {
+    position: static;
+    width: auto;
+    max-height: none;
+    translate: none;
+    border-radius: 0;
+    box-shadow: none;
+  }
   .comparison { grid-template-columns: repeat(2, minmax(0, 16dvh)); justify-content: center }
-  .puff { position: static; flex: none; height: 4.5rem; margin: 0.75rem; background: #dcebf8; font-size: 1.2rem }
+  .puff {
+    position: static;
+    flex: none;
+    height: 4.5rem;
+    margin: 0.75rem;
+    background: #dcebf8;
+    font-size: 1.2rem;
+  }
   .dashboard { border-top: 1px solid #e9e1d0 }
 }
 
