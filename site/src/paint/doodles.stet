@@ -18,7 +18,7 @@ pub fn paint(pen: Pen, animal: Animal, done: F64) {
 
   scale = gallery.side / source.side
   pen.faded(done * 3.0 - 2.0, () => {
-    pen.shape(outline, doodle.color.toward(Color(0xffffff), 0.5).css(opacity: 0.4))
+    pen.shape(outline, doodle.color.toward(Color(0xffffff), 0.5).css(opacity: 0.28))
     pen.at(source.center * -scale, scale: scale, () => {
       for line in doodle.lines { pen.line(line, 3.2 / scale, crayon) }
       for spot in doodle.spots { pen.disc(spot, 2.8, doodle.color.css(opacity: 0.6)) }
