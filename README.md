@@ -29,8 +29,8 @@ The proofs are about calls that return. None says that the page can't panic, or 
 - Only tested: when a puff comes or goes, and how the weather moves it.
 
 **Each requested shape comes from a trial flight through those same winds.**
-- Proved: a wish is the children's name for a cloud that a trial has flown through that leg's weather. The trial sets out with the very cloud that the player does, and neither the weather nor the wish changes during a leg or on a second try.
-- Only tested, on a few days each: that flying as the trial did gives exactly its cloud, that flying a little late and off course still grants most wishes, that doing nothing grants none, and that the wishes differ. The search for weather prefers a fresh animal, but settles for its best after four drafts.
+- Proved: a wish is the children's name for the cloud that the trial flight returns, given that leg's weather. The trial sets out with the very cloud that the player does, and neither the weather nor the wish changes during a leg or on a second try.
+- Only tested, on a few days each: that the trial is a flight like the player's, so that steering as it did gives exactly its cloud, that flying a little late and off course still grants most wishes, that doing nothing grants none, and that the wishes differ. The search for weather prefers a fresh animal, but settles for its best after four drafts.
 
 **The flipbook has everything that the cloud was called.**
 - Proved: each page has the children's name for the outline on it, and flying, trying again and drifting on never remove or change a page.

@@ -33,6 +33,8 @@ pub type Journey {
   claim if @flight.x >= course.length { @pages[@pages.size - 1].outline == @flight.outline() }
 
 pub fn Journey.new(seed: Int) -> Journey {
+  claim identical(result.flight, result.leg.start)
+
   start = Flight { cloud: Cloud.rabbit() }
   Journey {
     seed,
