@@ -17,6 +17,13 @@ const narrowest_gap = 9.0
 
 pub data Ledger { billowed: Int = 0, merged: Int = 0, rained: Int = 0 }
 
+// Nothing that was counted has been forgotten.
+pub spec fn keeps_counts(before: Ledger, after: Ledger) -> Bool {
+  after.billowed >= before.billowed
+    and after.merged >= before.merged
+    and after.rained >= before.rained
+}
+
 // The puffs run counterclockwise, and are measured from the cloud's middle.
 pub type Cloud { pub readonly puffs: List<Vector>, pub readonly ledger: Ledger = Ledger {} }
   // Every gain and every loss is counted.
@@ -26,6 +33,8 @@ pub type Cloud { pub readonly puffs: List<Vector>, pub readonly ledger: Ledger =
   claim fewest_puffs <= @puffs.size <= most_puffs
 
 pub fn Cloud.rabbit() -> Cloud {
+  claim result.ledger == Ledger { billowed: 0, merged: 0, rained: 0 }
+
   points = gallery.silhouette(:rabbit)
   Cloud { puffs: List.filled_by(first_puffs, i => along(points, F64(i) / F64(first_puffs))) }
 }

@@ -1,6 +1,6 @@
 // Flies the cloud along a course, a tick at a time. The player's cloud and the trial flight's both
 // move by this code.
-import ./cloud { Cloud }
+import ./cloud { Cloud, keeps_counts }
 import ./course { Feature, Hill }
 import ./naming { Spot }
 import ./vector { Vector }
@@ -37,6 +37,15 @@ pub data Flight {
 
 // Flying several ticks at once is only a rough guess at flying them one by one.
 pub fn Flight.advance(edit self, features: [Feature], controls: Controls, ticks: Int = 1) {
+  claim @x == old @x + drift * ticks
+  claim keeps_counts(old @cloud.ledger, @cloud.ledger)
+
+  // Only weather changes the cloud, and only a hill makes it rain.
+  claim if features.is_empty() { identical(@cloud, old @cloud) }
+  claim if every feature in features { feature is :patch(_) } {
+    @cloud.ledger.rained == old @cloud.ledger.rained
+  }
+
   @x += drift * ticks
   @steer(controls, F64(ticks))
   for feature in features {

@@ -1,7 +1,7 @@
 // A whole game: the cloud's way past five picnics.
 import random
 import ./animals { Animal }
-import ./cloud { Cloud }
+import ./cloud { Cloud, keeps_counts }
 import ./course
 import ./flight { Controls, Flight }
 import ./flipbook { Sighting }
@@ -29,11 +29,14 @@ pub type Journey {
 }
   claim @pages.size > 0
   claim @earlier.size < picnics
+  // Not even a second try takes back what was counted before this leg.
+  claim keeps_counts(@leg.start.cloud.ledger, @flight.cloud.ledger)
   // At a picnic, the children judge the cloud as it is, and not as they last happened to see it.
   claim if @flight.x >= course.length { @pages[@pages.size - 1].outline == @flight.outline() }
 
 pub fn Journey.new(seed: Int) -> Journey {
   claim identical(result.flight, result.leg.start)
+  claim result.flight.cloud.ledger == cloud.Ledger { billowed: 0, merged: 0, rained: 0 }
 
   start = Flight { cloud: Cloud.rabbit() }
   Journey {
@@ -55,6 +58,7 @@ pub fn Journey.latest(self) -> read Sighting { @pages[@pages.size - 1] }
 
 pub fn Journey.tick(edit self, controls: Controls) {
   claim keeps_pages(old @pages, @pages)
+  claim keeps_counts(old @flight.cloud.ledger, @flight.cloud.ledger)
   claim identical(@leg, old @leg)
   claim if old @has_arrived() { identical(self, old self) }
   claim if @pages.size > old @pages.size { @latest().outline == @flight.outline() }
