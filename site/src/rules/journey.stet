@@ -5,7 +5,7 @@ import ./cloud { Cloud, keeps_counts }
 import ./course
 import ./flight { Controls, Flight }
 import ./flipbook { Sighting }
-import ./leg { Leg, Plan, fly }
+import ./leg { Leg, Plan, after_tick, fly, fly_trial, pilot }
 import ./naming { Percent }
 import ./opening
 import ./planner { Planner }
@@ -29,6 +29,7 @@ pub type Journey {
 }
   claim @pages.size > 0
   claim @earlier.size < picnics
+  claim @leg.start.x == 0 and 0 <= @flight.x <= course.length and @flight.x % flight.drift == 0
   // Not even a second try takes back what was counted before this leg.
   claim keeps_counts(@leg.start.cloud.ledger, @flight.cloud.ledger)
   // At a picnic, the children judge the cloud as it is, and not as they last happened to see it.
@@ -62,6 +63,12 @@ pub fn Journey.tick(edit self, controls: Controls) {
   claim identical(@leg, old @leg)
   claim if old @has_arrived() { identical(self, old self) }
   claim if @pages.size > old @pages.size { @latest().outline == @flight.outline() }
+
+  // The player's cloud moves as the trial flight's does, through this leg's own weather.
+  claim if not old @has_arrived() {
+    identical(@flight, after_tick(old @flight, @leg.plan, controls))
+      and @flight.x == old @flight.x + flight.drift
+  }
 
   if @has_arrived() { return }
   fly(edit @flight, @leg.plan, controls)
@@ -118,6 +125,7 @@ pub fn Journey.verdict(self) -> Verdict? {
   claim if result is some(verdict) {
     verdict.seen.name == naming.name(@flight.outline())
       and verdict.wish == naming.name(@leg.trial.outline())
+      and verdict.is_granted() == (verdict.seen.name == verdict.wish)
   }
 
   if not @has_arrived() { return none }
@@ -131,3 +139,26 @@ pub fn Journey.verdicts(self) -> List<Verdict> {
 
 // How much the cloud looked like the wish, when the children last looked.
 pub fn Journey.likeness(self) -> Percent { naming.likeness(@latest().outline, @leg.wish) }
+
+// No wish is out of reach: whatever has happened so far, a player who starts the leg again and
+// steers as the trial flight did arrives with its very cloud, and grants the wish. Nothing calls
+// this. It isn't a lemma only because a lemma can't make calls that edit.
+pub fn every_wish_can_be_granted(take journey: Journey) -> ProofOnly<Bool> {
+  claim result
+
+  journey.retry()
+  spec current = journey.leg
+  for tick in 0..course.length / flight.drift {
+    invariant identical(journey.leg, current) and journey.flight.x == tick * flight.drift
+    invariant identical(
+      journey.flight,
+      fly_trial.given(current.start, current.plan).after(tick).trial,
+    )
+
+    journey.tick(pilot(journey.leg.plan, journey.flight.x))
+  }
+
+  prove identical(journey.flight, current.trial)
+  is_granted = journey.verdict() is some(verdict) and verdict.is_granted()
+  proof_only(is_granted and identical(journey.flight, current.trial))
+}

@@ -13,6 +13,13 @@ pub data Move { height: Height, puff_from: Int = 0, puff_to: Int = 0 }
 pub data Stretch { feature: Feature, move: Move, spare: Patch? = none }
 
 pub fn Stretch.features(self) -> List<Feature> {
+  claim identical(result.last(), some(@feature))
+  claim if @spare is some(layer) {
+    result.size == 2 and identical(result[0], Feature.patch(layer))
+  } else {
+    result.size == 1
+  }
+
   if @spare is some(layer) { [:patch(layer), @feature] } else { [@feature] }
 }
 
@@ -36,7 +43,9 @@ pub fn Leg.new(take start: Flight, take plan: Plan) -> Leg {
   Leg { start, plan, trial, wish }
 }
 
-fn fly_trial(start: Flight, plan: Plan) -> Flight {
+pub fn fly_trial(start: Flight, plan: Plan) -> Flight {
+  claim result.x == start.x + course.length
+
   var trial = start
   for _ in 0..course.length / flight.drift { fly(edit trial, plan, pilot(plan, trial.x)) }
   trial
@@ -44,7 +53,18 @@ fn fly_trial(start: Flight, plan: Plan) -> Flight {
 
 // One tick of a flight, whether it's the trial's or the player's.
 pub fn fly(edit flown: Flight, plan: Plan, controls: Controls) {
+  claim identical(flown, after_tick(old flown, plan, controls))
+  claim flown.x == old flown.x + flight.drift
+
   flown.advance(plan.flat_map(Stretch.features), controls)
+}
+
+// What claims mean by a tick: a single one, through all of the plan's weather and no other. It's
+// kept apart from `fly`, so that one slip can't change both.
+pub fn after_tick(before: Flight, plan: Plan, controls: Controls) -> Flight {
+  var flown = before
+  flown.advance(plan.flat_map(Stretch.features), controls, ticks: 1)
+  flown
 }
 
 // What the trial flight does with the controls at `x`.
