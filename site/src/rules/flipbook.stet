@@ -12,7 +12,9 @@ pub type Sighting {
   claim @name == naming.name(@outline)
 
 pub fn Sighting.new(take outline: List<Spot>, picnic: Int, is_at_picnic: Bool = false) -> Sighting {
-  claim result.outline == outline and result.picnic == picnic
+  claim result.outline == outline
+    and result.picnic == picnic
+    and result.is_at_picnic == is_at_picnic
 
   name = naming.name(outline)
   Sighting { outline, name, picnic, is_at_picnic }

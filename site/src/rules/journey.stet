@@ -34,9 +34,20 @@ pub type Journey {
   claim keeps_counts(@leg.start.cloud.ledger, @flight.cloud.ledger)
   // At a picnic, the children judge the cloud as it is, and not as they last happened to see it.
   claim if @flight.x >= course.length { @pages[@pages.size - 1].outline == @flight.outline() }
+  // Elsewhere they name it as they last saw it, which was under half a second of flight ago.
+  claim 2 * ticks_since_glance(@flight.x) < flight.ticks_a_second
+  claim if @flight.x > 0 and ticks_since_glance(@flight.x) == 0 {
+    @pages[@pages.size - 1].outline == @flight.outline()
+  }
+
+// The age of the latest page, when the cloud is at `x`. `Journey.tick` claims that this is so.
+spec fn ticks_since_glance(x: Int) -> Int {
+  if x >= course.length { 0 } else { x % glance_spacing / flight.drift }
+}
 
 pub fn Journey.new(seed: Int) -> Journey {
   claim identical(result.flight, result.leg.start)
+  claim result.picnic() == 1 and has_new_page([], result)
   claim result.flight.cloud.ledger == cloud.Ledger { billowed: 0, merged: 0, rained: 0 }
 
   start = Flight { cloud: Cloud.rabbit() }
@@ -64,6 +75,16 @@ pub fn Journey.tick(edit self, controls: Controls) {
   claim if old @has_arrived() { identical(self, old self) }
   claim if @pages.size > old @pages.size { @latest().outline == @flight.outline() }
 
+  // Either the children look up, and there's a page for what they see, or their glance gets older.
+  claim if not old @has_arrived() {
+    if ticks_since_glance(@flight.x) == 0 {
+      has_new_page(old @pages, self)
+    } else {
+      @pages == old @pages
+        and ticks_since_glance(@flight.x) == ticks_since_glance(old @flight.x) + 1
+    }
+  }
+
   // The player's cloud moves as the trial flight's does, through this leg's own weather.
   claim if not old @has_arrived() {
     identical(@flight, after_tick(old @flight, @leg.plan, controls))
@@ -80,7 +101,7 @@ pub fn Journey.tick(edit self, controls: Controls) {
 
 // Winds the cloud and its ledger back to the start of the leg. The flipbook forgets nothing.
 pub fn Journey.retry(edit self) {
-  claim keeps_pages(old @pages, @pages)
+  claim keeps_pages(old @pages, @pages) and has_new_page(old @pages, self)
   claim identical(@leg, old @leg) and identical(@flight, @leg.start)
 
   @flight = @leg.start
@@ -97,8 +118,9 @@ pub fn Journey.drift_on(edit self, take plan: Plan) {
     identical(@flight, @leg.start) and identical(@leg.plan, plan)
   }
 
+  // So the glance that the children took at the picnic is still a fresh one.
   claim identical(@flight.cloud, old @flight.cloud)
-  claim keeps_pages(old @pages, @pages)
+  claim @pages == old @pages
 
   if @is_over() { return }
   verdict = @verdict() else return
@@ -110,6 +132,15 @@ pub fn Journey.drift_on(edit self, take plan: Plan) {
 
 spec fn keeps_pages(before: [Sighting], after: [Sighting]) -> Bool {
   after.size >= before.size and every i in 0..before.size { after[i] == before[i] }
+}
+
+// There's one more page, which has the cloud as it is now, and says where it is.
+spec fn has_new_page(before: [Sighting], now: Journey) -> Bool {
+  page = now.latest()
+  now.pages.size == before.size + 1
+    and page.outline == now.flight.outline()
+    and page.picnic == now.picnic()
+    and page.is_at_picnic == now.has_arrived()
 }
 
 fn Journey.departure(self) -> Flight { Flight { ..@flight, x: 0 } }

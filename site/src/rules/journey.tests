@@ -1,8 +1,8 @@
 import ./leg { pilot }
 import ./polygon
 
-fn follow_trial(edit journey: Journey) {
-  while not journey.has_arrived() { journey.tick(pilot(journey.leg.plan, journey.flight.x)) }
+fn follow_trial(edit journey: Journey, to: Int = course.length) {
+  while journey.flight.x < to { journey.tick(pilot(journey.leg.plan, journey.flight.x)) }
 }
 
 fn coast(edit journey: Journey) {
@@ -27,6 +27,14 @@ test "a cloud that's left alone arrives as a rabbit, and is looked at twice a se
   coast(edit journey)
   expect journey.verdicts().map(it => (it.seen.name, it.is_granted())) == [(:rabbit, false)]
   expect journey.pages.size == 1 + 2 * 32
+}
+
+test "a name may lag behind the cloud, but only until the next glance" {
+  var journey = Journey(1)
+  follow_trial(edit journey, to: 2278)
+  expect journey.latest().name == :tortoise and naming.name(journey.flight.outline()) == :crocodile
+  follow_trial(edit journey, to: 2280)
+  expect journey.latest().name == :crocodile
 }
 
 test "flying as the trial flights did grants five different wishes" {
