@@ -101,6 +101,8 @@ pub fn Flight.ring(self) -> List<Vector> {
 
 // What the children see.
 pub fn Flight.outline(self) -> List<Spot> {
+  claim result.size == @cloud.puffs.size
+
   place = Spot.near(@place())
   @cloud.puffs.map(Spot.near).map(spot => Spot { x: spot.x + place.x, y: spot.y + place.y })
 }

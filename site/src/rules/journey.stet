@@ -34,8 +34,7 @@ pub type Journey {
   claim keeps_counts(@leg.start.cloud.ledger, @flight.cloud.ledger)
   // At a picnic, the children judge the cloud as it is, and not as they last happened to see it.
   claim if @flight.x >= course.length { @pages[@pages.size - 1].outline == @flight.outline() }
-  // Elsewhere they name it as they last saw it, which was under half a second of flight ago.
-  claim 2 * ticks_since_glance(@flight.x) < flight.ticks_a_second
+  // Elsewhere they name it as they last saw it, which is as it is now if they've just looked up.
   claim if @flight.x > 0 and ticks_since_glance(@flight.x) == 0 {
     @pages[@pages.size - 1].outline == @flight.outline()
   }
@@ -43,6 +42,10 @@ pub type Journey {
 // The age of the latest page, when the cloud is at `x`. `Journey.tick` claims that this is so.
 spec fn ticks_since_glance(x: Int) -> Int {
   if x >= course.length { 0 } else { x % glance_spacing / flight.drift }
+}
+
+pub proof fn a_glance_is_under_half_a_second_old(journey: Journey) {
+  claim 0 <= 2 * ticks_since_glance(journey.flight.x) < flight.ticks_a_second
 }
 
 pub fn Journey.new(seed: Int) -> Journey {
@@ -71,7 +74,7 @@ pub fn Journey.latest(self) -> read Sighting { @pages[@pages.size - 1] }
 pub fn Journey.tick(edit self, controls: Controls) {
   claim keeps_pages(old @pages, @pages)
   claim keeps_counts(old @flight.cloud.ledger, @flight.cloud.ledger)
-  claim identical(@leg, old @leg)
+  claim identical(@leg, old @leg) and @earlier == old @earlier
   claim if old @has_arrived() { identical(self, old self) }
   claim if @pages.size > old @pages.size { @latest().outline == @flight.outline() }
 
@@ -103,6 +106,7 @@ pub fn Journey.tick(edit self, controls: Controls) {
 pub fn Journey.retry(edit self) {
   claim keeps_pages(old @pages, @pages) and has_new_page(old @pages, self)
   claim identical(@leg, old @leg) and identical(@flight, @leg.start)
+  claim @earlier == old @earlier
 
   @flight = @leg.start
   @pages.push(Sighting(@flight.outline(), @earlier.size + 1))
@@ -112,6 +116,7 @@ pub fn Journey.retry(edit self) {
 pub fn Journey.drift_on(edit self, take plan: Plan) {
   spec may_leave = old @has_arrived() and old @picnic() < picnics
   claim if may_leave { @picnic() == old @picnic() + 1 } else { identical(self, old self) }
+  claim if may_leave and old @verdict() is some(left) { @earlier == old @earlier + [left] }
 
   // The trial flight sets out with the very cloud that the player does, and no puff is changed.
   claim if may_leave {
@@ -157,6 +162,8 @@ pub fn Journey.verdict(self) -> Verdict? {
     verdict.seen.name == naming.name(@flight.outline())
       and verdict.wish == naming.name(@leg.trial.outline())
       and verdict.is_granted() == (verdict.seen.name == verdict.wish)
+      and verdict.seen.outline == @flight.outline()
+      and verdict.likeness == naming.likeness(verdict.seen.outline, verdict.wish)
   }
 
   if not @has_arrived() { return none }
@@ -165,6 +172,10 @@ pub fn Journey.verdict(self) -> Verdict? {
 
 // Those of every picnic that the cloud has reached.
 pub fn Journey.verdicts(self) -> List<Verdict> {
+  claim result.size == if @has_arrived() { @picnic() } else { @picnic() - 1 }
+  claim every i, verdict in @earlier { result.get(i) == verdict }
+  claim if @has_arrived() { result.last() == @verdict() }
+
   if @verdict() is some(verdict) { @earlier + [verdict] } else { @earlier }
 }
 

@@ -33,8 +33,15 @@ fn closest(shape: [Vector]) -> Animal {
 
 // Every animal, from the closest to the furthest.
 pub fn ranking(outline: [Spot]) -> List<Animal> {
+  claim is_permutation(result, Animal.all)
+  claim every i in 1..result.size {
+    difference(shape_of(outline), result[i - 1]) <= difference(shape_of(outline), result[i])
+  }
+
   shape = shape_of(outline)
-  Animal.all.sorted_by(animal => difference(shape, animal))
+  differences = Animal.all.map(animal => difference(shape, animal))
+  prove every animal: Animal { differences[Int(animal)] == difference(shape, animal) }
+  Animal.all.sorted_by(animal => differences[Int(animal)])
 }
 
 pub fn likeness(outline: [Spot], animal: Animal) -> Percent {

@@ -43,3 +43,8 @@ test "a ranking begins with the name, and its scores never rise" (points: List<(
   scores = ranked.map(animal => likeness(outline, animal))
   expect ranked[0] == name(outline) and scores == scores.sorted().reversed()
 }
+
+test "a tie goes to the first animal, in the name and in the ranking alike" {
+  expect Animal.all.all(animal => difference([], animal) == difference([], :rabbit))
+  expect name([]) == :rabbit and ranking([]) == Animal.all
+}
