@@ -65,7 +65,9 @@ pub view Book(pages: List<Sighting>, verdicts: List<Verdict>) {
 }
 
 fn save_poster(pages: [Sighting]) {
-  poster.download(flipbook.chapters(pages).map(chapter => pages[chapter.cover(pages)]))
+  claim before poster.download(shown) { shown == flipbook.highlights(pages) }
+
+  poster.download(flipbook.highlights(pages))
 }
 
 view Leaf(page: Sighting, is_flipping: Bool) {

@@ -86,7 +86,10 @@ fn tile(corner: Vector, across: Vector, back: Vector) -> List<Vector> {
   [corner, corner + across, corner + across + back, corner + back]
 }
 
-fn say(pen: Pen, name: Animal, tip: Vector) {
+pub fn say(pen: Pen, name: Animal, tip: Vector) {
+  claim Pen.write.calls.size == 1
+  claim before Pen.write(_, written, _, _, _) { written == name.shout() }
+
   words = name.shout()
   center = tip + Vector(0, 32)
   pen.shape([tip, tip + Vector(-4, 14), tip + Vector(14, 14)], "#fffaf0")
@@ -94,7 +97,7 @@ fn say(pen: Pen, name: Animal, tip: Vector) {
   pen.write(words, center, 21.0, ink)
 }
 
-fn paint_daydream(pen: Pen, wish: Animal) {
+pub fn paint_daydream(pen: Pen, wish: Animal) {
   pen.disc(Vector(-50, -72), 4.0, "#fffaf0")
   pen.disc(Vector(-38, -57), 7.0, "#fffaf0")
   pen.oval(Vector {}, Vector(66, 50), "#fffaf0")

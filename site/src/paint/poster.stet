@@ -11,6 +11,15 @@ const margin = 30.0
 const heading = 120.0
 
 pub fn download(pages: [Sighting]) {
+  // Each page is pasted once, in order, with its own picture and its own caption.
+  claim paste.calls.size == pages.size
+  claim before paste(_, _, _, caption) {
+    pages.get(paste.calls.size) is some(page)
+      and caption == page.name.shout()
+      and last Subject.paint(subject, _, _) returned _
+      and subject == Subject.of(page)
+  }
+
   columns = F64(pages.size).sqrt().ceil().to_int_clamped(3, 12)
   size = Vector(
     F64(columns) * cell.x + 2.0 * margin,
@@ -36,6 +45,9 @@ pub fn download(pages: [Sighting]) {
 
 // `top` is the pixel at the middle of the picture's top edge.
 fn paste(sheet: Pen, scrap: Pen, top: Vector, caption: Str) {
+  claim Pen.write.calls.size == 1
+  claim before Pen.write(_, written, _, _, _) { written == caption }
+
   sheet.context.reset_transform()
   sheet.context.draw_image(scrap.context.canvas, top.x - picture.x / 2.0, top.y)
   sheet.aim(top, 1.0)

@@ -26,6 +26,21 @@ pub data Scene {
 }
 
 pub fn Scene.paint(self, pen: Pen) {
+  claim puffs.paint_cloud called and guides.paint_wish called and children.say called
+
+  // Whatever the children shout or draw is their name for the cloud.
+  claim before children.say(_, name, _) { name == @journey.latest().name }
+  claim before doodles.paint(_, animal, _) { animal == @journey.latest().name }
+
+  // The dashes and the daydream are of this leg's wish, and the trail is of its trial flight.
+  claim before guides.paint_wish(_, wish, is_granted) {
+    wish == @journey.leg.wish and is_granted == (@journey.latest().name == wish)
+  }
+
+  claim before children.paint_daydream(_, wish) { wish == @journey.leg.wish }
+  claim before guides.paint_trail(_, plan) { identical(plan, @journey.leg.plan) }
+  claim before puffs.paint_cloud(_, ring, _, _, _) { identical(ring, @journey.flight.cloud.puffs) }
+
   pixels = pen.fit()
   view = Camera(pixels)
   x = F64(@journey.flight.x) + @spare_ticks * F64(drift)
@@ -52,6 +67,15 @@ fn Scene.weather_opacity(self) -> F64 {
 }
 
 fn Scene.paint_course(self, pen: Pen, view: Camera, light: Daylight) {
+  // All the weather of a stretch that's in view is painted, with its spare layer.
+  claim every index, stretch in @journey.leg.plan {
+    if view.shows(course.middle_of(index) - F64(@journey.flight.x), F64(course.stretch_length)) {
+      every feature in stretch.features() {
+        any features.paint_feature(_, painted, _, _) returned _ { identical(painted, feature) }
+      }
+    }
+  }
+
   for index, stretch in @journey.leg.plan {
     ahead = course.middle_of(index) - F64(@journey.flight.x)
     if not view.shows(ahead, F64(course.stretch_length)) { continue }

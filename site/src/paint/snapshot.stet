@@ -16,10 +16,21 @@ const margin = 30.0
 pub type Subject = cloud(outline: List<Spot>, picnic: Int, crayon: Animal?) | animal(Animal)
 
 pub fn Subject.of(page: Sighting, has_crayon: Bool = true) -> Subject {
+  claim result is :cloud(outline, _, crayon)
+    and outline == page.outline
+    and crayon == if has_crayon { some(naming.name(outline)) } else { none }
+
   :cloud(page.outline, page.picnic, if has_crayon { page.name } else { none })
 }
 
 pub fn Subject.paint(self, pen: Pen, pixels: Vector) {
+  claim before doodles.paint(_, drawn, _) {
+    match self {
+      :cloud(_, _, crayon) => crayon == drawn
+      :animal(animal) => animal == drawn
+    }
+  }
+
   match self {
     :cloud(outline, picnic, crayon) => {
       shape = naming.shape_of(outline)

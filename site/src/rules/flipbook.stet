@@ -62,3 +62,11 @@ pub fn Chapter.cover(self, pages: [Sighting]) -> Int {
   numbers = List.filled_by(@last - @first + 1, i => @first + i)
   numbers.max_by(i => naming.likeness(pages[i].outline, @name)) else panic("a chapter has a page")
 }
+
+// The cover of each chapter, in order.
+pub fn highlights(pages: [Sighting]) -> List<Sighting> {
+  claim result.size == chapters(pages).size
+  claim every i, chapter in chapters(pages) { result.get(i)?.name == chapter.name }
+
+  chapters(pages).map(chapter => pages[chapter.cover(pages)])
+}

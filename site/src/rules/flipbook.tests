@@ -24,4 +24,5 @@ test "a chapter's cover is its best likeness" {
   squashed = Sighting(swan.map(spot => Spot { ..spot, y: spot.y * 9 / 10 }), 1)
   pages = pages_of([:cat]) + [squashed, Sighting(swan, 1), squashed]
   expect chapters(pages).map(chapter => chapter.cover(pages)) == [0, 2]
+  expect highlights(pages) == [pages[0], pages[2]]
 }
