@@ -1,4 +1,4 @@
-import test_tabs { css, open_tab, wait }
+import test_tabs { BrowserTab, css, open_tab, wait }
 import ./playing { canvas, color_at, is_cloud_at, is_puffing, make_crocodile, set_off, steer }
 
 with test_tabs
@@ -25,6 +25,29 @@ test "the hill and the tailwind are painted where the cloud will meet them" {
   (hill, above_hill) = (color_at(tab, 280.0, 205.0), color_at(tab, 280.0, 240.0))
   expect hill.g > hill.b and above_hill.b > above_hill.g
   expect color_at(tab, 840.0, 360.0).g > color_at(tab, 840.0, 340.0).g + 20
+}
+
+test "a spare layer is painted before the cloud gets there" {
+  tab = set_off()
+  wait(2250ms)
+
+  // It's a lilac headwind, below the tailwind.
+  (layer, clear_sky) = (color_at(tab, 840.0, 170.0), color_at(tab, 560.0, 170.0))
+  expect layer.r > layer.g and clear_sky.g > clear_sky.r + 20
+}
+
+// A test can't read a canvas's words, but their bubble is cut to fit them.
+fn shout_width(tab: BrowserTab) -> Int {
+  List.filled_by(40, i => color_at(tab, -160.0 - 4.0 * F64(i), 73.0)).count(color => color.r > 250)
+}
+
+test "the children shout the name and not the wish, so their bubble grows with a crocodile" {
+  set_time_limit(120s)
+  tab = set_off()
+  wait(500ms)
+  for_rabbit = shout_width(tab)
+  make_crocodile(tab)
+  expect 0 < for_rabbit < shout_width(tab) - 2
 }
 
 test "the arrow keys raise and lower the cloud, which stays where it's left" {

@@ -15,6 +15,13 @@ fn check_summary(tab: BrowserTab) {
   )
 }
 
+fn check_covers(tab: BrowserTab) {
+  names = tab.texts(css(".contents li"))
+  crocodile = names.find("crocodile") else panic("no crocodile")
+  expect has_long_tail(tab, ".contents li:nth-child({crocodile + 1}) canvas")
+  expect not has_long_tail(tab, ".contents li:first-child canvas")
+}
+
 // Five legs of 32 seconds have 320 glances, and there's one more at dawn.
 fn check_pages(tab: BrowserTab) {
   tab.type("Page", "1")
@@ -61,6 +68,7 @@ test "a day ends in a flipbook, and then a new day can start" {
   tab.resize(390, 700)
   finish_day(tab)
   check_summary(tab)
+  check_covers(tab)
   check_pages(tab)
   check_flipping(tab)
   check_poster(tab)

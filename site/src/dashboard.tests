@@ -1,5 +1,6 @@
 import test_tabs { BrowserTab, css, open_tab, wait }
-import ./playing { color_at, make_crocodile, set_off }
+import ./playing { color_at, drift_on, make_crocodile, set_off, steer }
+import ./rules/animals { Animal }
 import ./rules/gallery
 import ./rules/journey { Journey }
 
@@ -20,7 +21,17 @@ test "the dashboard begins with the wish, the rabbit and an empty ledger" {
   expect tab.texts(css("#ledger")) == ["64 puffs 64 at dawn +0 billowed −0 merged −0 rained"]
 }
 
-test "after a flight, the ledger's lines add up to the puffs" {
+fn aspect(tab: BrowserTab, selector: Str) -> F64 {
+  box = tab.bounding_box(css(selector))
+  box.width / box.height
+}
+
+test "the wish has the long silhouette, and the name has the tall one" {
+  tab = open_tab("/")
+  expect aspect(tab, "#wish polygon") > 3.0 and aspect(tab, "#called polygon") < 1.0
+}
+
+test "after a flight, the ledger's lines add up, and the scores are the picnic's" {
   set_time_limit(120s)
   tab = set_off()
   make_crocodile(tab)
@@ -28,6 +39,10 @@ test "after a flight, the ledger's lines add up to the puffs" {
   expect billowed > 0 and rained < -30 < merged < 0
   expect figures(tab, "#ledger b") == [dawn + billowed + merged + rained]
   expect tab.texts(css(".agreed #called b")) == ["a crocodile"]
+
+  percent = tab.texts(css("#wish .likeness")).join("").replace(" alike", "")
+  expect tab.texts(css("#called .likeness")) == ["{percent} alike"]
+  expect tab.texts(css("figcaption"))[0] == "Your cloud {percent} crocodile"
 }
 
 test "the trail has a gold bar where the trial flight puffed up, and can be hidden" {
@@ -44,4 +59,22 @@ test "the wish is laid over the cloud in red dashes" {
   wait(1s)
   snout = gallery.silhouette(:crocodile)[..6].map(at => color_at(tab, at.x, 360.0 + at.y))
   expect snout.any(color => color.r > color.b + 60)
+}
+
+// Dashes have gaps, so only some of the points on their outline are red.
+fn is_dashed(tab: BrowserTab, animal: Animal, height: F64) -> Bool {
+  colors = gallery.silhouette(animal).map(at => color_at(tab, at.x, height + at.y))
+  colors.count(color => color.r > color.b + 60) > colors.size / 3
+}
+
+test "on the next leg, the dashes are of the next wish" {
+  set_time_limit(120s)
+  tab = set_off()
+  make_crocodile(tab)
+  drift_on(tab)
+  steer(tab, 400.0)
+  wait(1500ms)
+  hoped_for = tab.texts(css("#wish b")).join("")
+  wish = Animal.all.first_where(animal => animal.phrase() == hoped_for) else panic("no such animal")
+  expect is_dashed(tab, wish, 400.0) and not is_dashed(tab, :crocodile, 400.0)
 }

@@ -1,5 +1,5 @@
 import test_tabs { css, open_tab, role, wait }
-import ./playing { color_at, set_off }
+import ./playing { color_at, set_off, steer }
 
 with test_tabs
 
@@ -11,6 +11,18 @@ test "the gallery has all twelve animals, from the closest to the furthest" {
 
   hide = tab.color_at(css(".menagerie li:last-child canvas"), 90.0, 72.0)
   expect hide.g > hide.r + 10
+}
+
+test "in mid-flight, the gallery ranks the cloud that the dashboard scores" {
+  tab = set_off()
+  steer(tab, 210.0)
+
+  // The ears are raining off, and the children's last glance is the same one at both times.
+  wait(each(4500ms, 4750ms))
+  tab.click("Gallery")
+  rows = tab.texts(css(".menagerie li"))
+  expect rows[0] == "rabbit 80%" and rows[11] == "crocodile 28%"
+  expect tab.texts(css(".likeness")) == ["28% alike", "80% alike"]
 }
 
 test "opening the gallery pauses the flight, and closing it with Escape leaves it paused" {
