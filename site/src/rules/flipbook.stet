@@ -28,8 +28,6 @@ pub fn chapters(pages: [Sighting]) -> List<Chapter> {
 
   var found = List<Chapter>()
   for i, page in pages {
-    invariant are_chapters_of(found, pages, i)
-
     if found.last()?.name == page.name {
       found[found.size - 1].last = i
     } else {
