@@ -18,25 +18,33 @@ The page is written in Stet, whose pages are experimental. It has been tried onl
 
 ## The rules that it keeps
 
-The proofs are about calls that return. None says that the page can't panic, or what it draws.
+The proofs are about calls that return. None says that the page can't panic: indexes, overflow and the ranges of types are checked at run time.
 
-**The children always name the closest silhouette, wherever the cloud sits in the sky.**
-- Proved: no animal in the gallery differs less from an outline than the one that's named, or scores higher. Moving an outline changes neither its name nor its scores. A picnic judges the cloud as it is on arrival.
-- Only tested: the measure of difference itself, that size doesn't matter, and the silhouettes that are computed from each animal's bones.
+**The children always name the closest silhouette, wherever the cloud sits in the sky.** They look up twice a second, and at each picnic. The name, the percentages and the gallery are all of their last glance, which a pause doesn't renew. So between glances, another animal may already be closer.
+- Proved: no animal in the gallery differs less from an outline than the one that's named, or scores higher. Moving an outline changes neither its name nor its scores. A ranking has each animal once, from the closest to the furthest.
+- Proved: a glance is of the cloud as it is on that tick, and the last one is always under 30 ticks old, which is half a second of flight. A picnic judges the cloud as it is on arrival, and its verdict never changes once the cloud has drifted on.
+- Only tested: the measure of difference itself, that size doesn't matter, that a ranking begins with the name in a tie, the outline that's made from the puffs, and the silhouettes that are computed from each animal's bones. So is that the page flies 60 ticks a second.
 
 **The cloud is a whole number of puffs, and every gain or loss is counted.**
 - Proved: the count is always the 64 of dawn, plus those that billowed out, less those that merged or fell as rain. It stays from 24 to 160, and leaving a picnic changes no puff.
+- Proved: the ledger begins empty, no tick lowers any of its counts, and there's no rain in a leg without a hill. **Try again** takes it back exactly to the start of the leg.
 - Only tested: when a puff comes or goes, and how the weather moves it.
 
 **Each requested shape comes from a trial flight through those same winds.**
 - Proved: a wish is the children's name for the cloud that the trial flight returns, given that leg's weather. The trial sets out with the very cloud that the player does, and neither the weather nor the wish changes during a leg or on a second try.
-- Only tested, on a few days each: that the trial is a flight like the player's, so that steering as it did gives exactly its cloud, that flying a little late and off course still grants most wishes, that doing nothing grants none, and that the wishes differ. The search for weather prefers a fresh animal, but settles for its best after four drafts.
+- Proved: each tick moves the player's cloud as it would the trial's, through all of that leg's weather and no other. So every wish can be granted: a player who starts a leg again, and steers as the trial did on every tick, arrives with exactly its cloud.
+- Only tested, on a few days each: that flying a little late and off course still grants most wishes, that doing nothing grants none, and that the wishes differ. The search for weather prefers a fresh animal, but settles for its best after four drafts.
 
 **The flipbook has everything that the cloud was called.**
-- Proved: each page has the children's name for the outline on it, and flying, trying again and drifting on never remove or change a page.
-- Only tested: that a page is added twice a second, and the grouping into chapters.
+- Proved: each glance adds one page, which has the children's name for the outline on it. Flying, trying again and drifting on never remove or change a page.
+- Proved: the chapters go through all the pages in order, and a new one begins just where the name changes. The poster is given one page for each chapter, with that chapter's name.
+- Only tested: that a chapter's cover is its best likeness.
 
-Page tests play the game by mouse, keys and touch, and read back its figures, its lists and some pixels of its pictures. Of the poster, they check only the file's name and dimensions.
+**The pictures show what the rules decided.** These proofs stop at what the painting code is asked to draw, and say nothing of where it lands or whether it can be seen. They assume that the page's runtime behaves as Stet's experimental model says.
+- Proved: each frame paints the player's own puffs, a shout and a dashed outline. Any shout or crayon in the sky is of the children's name for the cloud, the dashes and the daydream are of this leg's wish, and the trail is of this leg's plan.
+- Proved: all the weather of each stretch that's in view is painted, with its spare layer. What counts as in view, and that weather lies within its stretch, are only tested.
+- Proved: the poster pastes each of its pages once, in order, with that page's own picture and caption. Tests check only the file's name and dimensions, so nothing checks its layout.
+- Only tested: the pixels, the controls, and what the views are given and show. Page tests play the game by mouse, keys and touch, and read back its figures, its lists and some pixels of its pictures.
 
 ## What the brief left open
 
