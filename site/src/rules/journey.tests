@@ -79,6 +79,18 @@ test "a wild pilot can't tear the cloud apart or lose it, and is still asked for
   }
 }
 
+// With no puff left to fill its gaps, most of this cloud's puffs are crowded along a few wisps.
+test "a cloud that has run out of puffs is still named for its whole outline" {
+  var journey = Journey(1)
+  while not journey.is_over() {
+    if journey.has_arrived() { journey.drift_on(opening.plan()) }
+    journey.tick(Controls { height: 248, is_puffing: true })
+  }
+
+  expect journey.flight.cloud.puffs.size == 160
+  expect journey.latest().name == :whale
+}
+
 test "a layer that the trial flight passed by still pulls a tail out of a cloud that visits it" {
   var journey = Journey(1)
   while journey.flight.x < course.start_of(2) {
