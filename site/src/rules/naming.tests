@@ -9,6 +9,46 @@ test "each animal is known at any size, anywhere in the sky" {
   expect likeness(outline, animal) >= 99
 }
 
+// Such an edge can be cut into as many as six equal pieces, and still have whole numbers.
+const cuttable = 60
+
+fn dented(animal: Animal, dents: [(i8, i8)]) -> List<Spot> {
+  var outline = outline_of(animal, 1.0, Vector {})
+  for i, (across, up) in dents {
+    edit spot = outline[i * 7 % outline.size]
+    spot = Spot { x: spot.x + across, y: spot.y + up }
+  }
+
+  outline.map(spot => Spot { x: spot.x * cuttable, y: spot.y * cuttable })
+}
+
+// The very same outline, listed from another corner and with more spots along its edges.
+fn relisted(outline: [Spot], first: Int, cuts: [u8]) -> List<Spot> {
+  var spots = List<Spot>()
+  for i in 0..outline.size {
+    (from, to) = (outline[(first + i) % outline.size], outline[(first + i + 1) % outline.size])
+    pieces = 1 + Int(cuts.get(i) else 0) % 6
+    (across, up) = ((to.x - from.x) / pieces, (to.y - from.y) / pieces)
+    for k in 0..pieces {
+      spots.push(Spot { x: from.x + across * k, y: from.y + up * k })
+    }
+  }
+
+  spots
+}
+
+test "only the outline is judged, wherever on it the puffs are" (
+  animal: Animal,
+  dents: List<(i8, i8)>,
+  first: u8,
+  cuts: List<u8>,
+) {
+  outline = dented(animal, dents)
+  same = relisted(outline, first, cuts)
+  expect name(same) == name(outline)
+  for other in Animal.all { expect likeness(same, other) == likeness(outline, other) }
+}
+
 test "a long flat streak is a crocodile, and a tall one is a giraffe" {
   oval = List.filled_by(60, i => Vector((F64(i) * 0.1047).cos(), (F64(i) * 0.1047).sin()))
   expect name(oval.map(p => Spot.near(Vector(p.x * 300.0, p.y * 45.0)))) == :crocodile
