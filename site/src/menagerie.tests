@@ -7,7 +7,7 @@ test "the gallery has all twelve animals, from the closest to the furthest" {
   tab = open_tab("/")
   tab.click("Gallery")
   rows = tab.texts(css(".menagerie li"))
-  expect Set.of(rows).size == 12 and rows[0] == "rabbit 97%" and rows[11] == "crocodile 24%"
+  expect Set.of(rows).size == 12 and rows[0] == "rabbit 99%" and rows[11] == "crocodile 24%"
 
   hide = tab.color_at(css(".menagerie li:last-child canvas"), 90.0, 72.0)
   expect hide.g > hide.r + 10
@@ -21,8 +21,8 @@ test "in mid-flight, the gallery ranks the cloud that the dashboard scores" {
   wait(each(4500ms, 4750ms))
   tab.click("Gallery")
   rows = tab.texts(css(".menagerie li"))
-  expect rows[0] == "rabbit 80%" and rows[11] == "crocodile 28%"
-  expect tab.texts(css(".likeness")) == ["28% alike", "80% alike"]
+  expect rows[0] == "rabbit 81%" and rows[11] == "crocodile 29%"
+  expect tab.texts(css(".likeness")) == ["29% alike", "81% alike"]
 }
 
 test "opening the gallery pauses the flight, and closing it with Escape leaves it paused" {

@@ -27,7 +27,7 @@ test "a rabbit disappoints, and trying again overrides a Drift on that's still w
   expect tab.texts(css(".picnic h2")) == ["“A rabbit!”"]
   expect tab.is_visible("Everyone agrees, but Mina was hoping for a crocodile.")
   expect tab.texts(css("figcaption"))
-    == ["Your cloud 26% crocodile", "The trial flight 94% crocodile"]
+    == ["Your cloud 27% crocodile", "The trial flight 94% crocodile"]
   expect not has_long_tail(tab, "figure:first-child canvas")
   expect has_long_tail(tab, "figure:last-child canvas")
   expect tab.count(css(".stop.missed")) == 1

@@ -73,7 +73,11 @@ data Stroke { at: Vector, heading: Vector = Vector {} }
 // Strokes that run opposite ways are as unlike as those that are twice this far apart.
 const heading_weight = 20.0
 
-fn strokes(ring: [Vector]) -> List<Stroke> {
+const strokes_per_shape = 96
+
+// They're evenly spaced, so a part of the outline counts by its length and not by its puffs.
+fn strokes(shape: [Vector]) -> List<Stroke> {
+  ring = polygon.spread(shape, strokes_per_shape)
   List.filled_by(ring.size, i => {
     chord = ring[(i + 1) % ring.size] - ring[(i + ring.size - 1) % ring.size]
     Stroke { at: ring[i], heading: chord.unit() * heading_weight }

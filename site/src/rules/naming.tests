@@ -52,7 +52,10 @@ test "only the outline is judged, wherever on it the puffs are" (
 test "a long flat streak is a crocodile, and a tall one is a giraffe" {
   oval = List.filled_by(60, i => Vector((F64(i) * 0.1047).cos(), (F64(i) * 0.1047).sin()))
   expect name(oval.map(p => Spot.near(Vector(p.x * 300.0, p.y * 45.0)))) == :crocodile
-  expect name(oval.map(p => Spot.near(Vector(p.x * 60.0, p.y * 250.0)))) == :giraffe
+  expect name(oval.map(p => Spot.near(Vector(p.x * 45.0, p.y * 300.0)))) == :giraffe
+
+  stouter = oval.map(p => Spot.near(Vector(p.x * 60.0, p.y * 250.0)))
+  expect ranking(stouter)[..2] == [:rabbit, :giraffe]
 }
 
 test "a gap is measured to the nearest point" {

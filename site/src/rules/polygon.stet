@@ -24,3 +24,34 @@ pub fn resized(corners: [Vector], side: F64) -> List<Vector> {
   found = bulk(corners)
   corners.map(corner => (corner - found.center) * (side / found.side))
 }
+
+// `count` points that are evenly spaced around the shape, from its front. A speck has none.
+pub fn spread(corners: [Vector], count: Size) -> List<Vector> {
+  if corners.is_empty() { return [] }
+  first = front(corners)
+  path = corners[first..] + corners[..first + 1]
+  lengths = List.filled_by(corners.size, i => (path[i + 1] - path[i]).length())
+  spacing = lengths.sum() / F64(count)
+
+  var points = List<Vector>(), along = 0.0
+  for i, length in lengths {
+    while along < length and points.size < count {
+      points.push(path[i].toward(path[i + 1], along / length))
+      along += spacing
+    }
+
+    along -= length
+  }
+
+  points
+}
+
+// The index of the corner that's furthest to the right, or of the highest of those.
+fn front(corners: [Vector]) -> Int {
+  var found = 0
+  for i, corner in corners {
+    if (corner.x, corner.y) > (corners[found].x, corners[found].y) { found = i }
+  }
+
+  found
+}

@@ -14,3 +14,9 @@ test "a shape with no area is a speck" {
   expect bulk([]).side == 1.0
   expect bulk([Vector(3, 4), Vector(9, 4)]) == Bulk { center: Vector(3, 4), side: 1.0 }
 }
+
+test "points are spread evenly around a brick, from the top of its front" {
+  expect spread(brick, 5)
+    == [Vector(18, 22), Vector(14, 22), Vector(10, 22), Vector(12, 20), Vector(16, 20)]
+  expect spread([], 5).is_empty() and spread([Vector(3, 4)], 5).is_empty()
+}
