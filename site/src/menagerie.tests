@@ -25,6 +25,19 @@ test "in mid-flight, the gallery ranks the cloud that the dashboard scores" {
   expect tab.texts(css(".likeness")) == ["29% alike", "81% alike"]
 }
 
+test "a cloud that's paused between two glances is named for what it has become" {
+  tab = set_off()
+  tab.key_down("up")
+  tab.key_down("space")
+  wait(13750ms)
+  expect tab.texts(css("#called b")) == ["a rabbit"]
+
+  tab.click("Gallery")
+  expect tab.texts(css("#called b")) == ["a dinosaur"]
+  rows = tab.texts(css(".menagerie li"))
+  expect rows[0] == "dinosaur 66%" and rows.has("rabbit 56%")
+}
+
 test "opening the gallery pauses the flight, and closing it with Escape leaves it paused" {
   tab = set_off()
   tab.click("Gallery")
