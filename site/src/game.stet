@@ -27,6 +27,9 @@ var next_plan: Plan? = none
 
 pub live wisher = wishers[@trip.picnic() - 1]
 
+// Whatever has stopped the cloud, the children have seen it as it now is.
+tested claim if @phase != :flying { @trip.latest().outline == @trip.flight.outline() }
+
 pub fn toggle_trail() { @shows_trail = not @shows_trail }
 
 pub fn take_off() { enter(:flying) }
@@ -61,7 +64,12 @@ pub fn start_over() {
 
 fn new_journey() -> Journey { Journey(Random.below(1_000_000_000)) }
 
+// To prove a claim about `trip`, the prover needs to be shown that there is such a thing.
+pub spec fn some_journey() -> Journey { Journey(0) }
+
 fn enter(next: Phase) {
+  claim if next != :flying { @trip.latest().outline == @trip.flight.outline() }
+
   @phase = next
   @next_plan = none
   @spare_ticks = 0.0
