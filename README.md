@@ -20,10 +20,10 @@ The page is written in Stet, whose pages are experimental. It has been tried onl
 
 The proofs are about calls that return. None says that the page can't panic: indexes, overflow and the ranges of types are checked at run time.
 
-**The children always name the closest silhouette, wherever the cloud sits in the sky.** They look up twice a second, and at each picnic. The name, the percentages and the gallery are all of their last glance, which a pause doesn't renew. So between glances, another animal may already be closer.
+**The children always name the closest silhouette, wherever the cloud sits in the sky.** They look up twice a second, and whenever the cloud stops, for a picnic or a pause. The name and the percentages are of their last glance. So in flight, another animal may be closer for a moment before they say so.
 - Proved: no animal in the gallery differs less from an outline than the one that's named, or scores higher. Moving an outline changes neither its name nor its scores. A ranking has each animal once, from the closest to the furthest.
-- Proved: a glance is of the cloud as it is on that tick, and the last one is always under 30 ticks old, which is half a second of flight. A picnic judges the cloud as it is on arrival, and its verdict never changes once the cloud has drifted on.
-- Only tested: the measure of difference itself, that size doesn't matter, that a ranking begins with the name in a tie, the outline that's made from the puffs, and the silhouettes that are computed from each animal's bones. So is that the page flies 60 ticks a second.
+- Proved: a glance is of the cloud as it is on that tick, and the last one is always under 30 ticks old, which is half a second of flight. Stopping the cloud leaves them with a glance of it as it is. A picnic judges the cloud as it is on arrival, and its verdict never changes once the cloud has drifted on.
+- Only tested: the measure of difference itself, that neither size nor the spacing of the puffs matters, that a ranking begins with the name in a tie, the outline that's made from the puffs, and the silhouettes that are computed from each animal's bones. So is that the page flies 60 ticks a second.
 
 **The cloud is a whole number of puffs, and every gain or loss is counted.**
 - Proved: the count is always the 64 of dawn, plus those that billowed out, less those that merged or fell as rain. It stays from 24 to 160, and leaving a picnic changes no puff.

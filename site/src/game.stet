@@ -70,6 +70,7 @@ pub spec fn some_journey() -> Journey { Journey(0) }
 fn enter(next: Phase) {
   claim if next != :flying { @trip.latest().outline == @trip.flight.outline() }
 
+  if next != :flying { @trip.look_up() }
   @phase = next
   @next_plan = none
   @spare_ticks = 0.0

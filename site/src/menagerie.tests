@@ -17,12 +17,13 @@ test "in mid-flight, the gallery ranks the cloud that the dashboard scores" {
   tab = set_off()
   steer(tab, 210.0)
 
-  // The ears are raining off, and the children's last glance is the same one at both times.
-  wait(each(4500ms, 4750ms))
+  // The ears are raining off. The first time is that of a glance, and the second is between two.
+  (time, rabbit, crocodile) = each((4500ms, 81, 29), (4750ms, 77, 30))
+  wait(time)
   tab.click("Gallery")
   rows = tab.texts(css(".menagerie li"))
-  expect rows[0] == "rabbit 81%" and rows[11] == "crocodile 29%"
-  expect tab.texts(css(".likeness")) == ["29% alike", "81% alike"]
+  expect rows[0] == "rabbit {rabbit}%" and rows[11] == "crocodile {crocodile}%"
+  expect tab.texts(css(".likeness")) == ["{crocodile}% alike", "{rabbit}% alike"]
 }
 
 test "a cloud that's paused between two glances is named for what it has become" {

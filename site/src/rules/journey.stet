@@ -39,7 +39,7 @@ pub type Journey {
     @pages[@pages.size - 1].outline == @flight.outline()
   }
 
-// The age of the latest page, when the cloud is at `x`. `Journey.tick` claims that this is so.
+// The latest page is no older than this, when the cloud is at `x`. `Journey.tick` claims so.
 spec fn ticks_since_glance(x: Int) -> Int {
   if x >= course.length { 0 } else { x % glance_spacing / flight.drift }
 }
@@ -100,6 +100,22 @@ pub fn Journey.tick(edit self, controls: Controls) {
   if is_at_picnic or @flight.x % glance_spacing == 0 {
     @pages.push(Sighting(@flight.outline(), @earlier.size + 1, is_at_picnic: is_at_picnic))
   }
+}
+
+// Has the children look up out of turn, unless they've already seen the cloud as it is.
+pub fn Journey.look_up(edit self) {
+  claim @latest().outline == @flight.outline()
+  claim keeps_pages(old @pages, @pages)
+  claim if old @latest().outline == @flight.outline() {
+    @pages == old @pages
+  } else {
+    has_new_page(old @pages, self)
+  }
+
+  claim identical(@flight, old @flight) and identical(@leg, old @leg) and @earlier == old @earlier
+
+  outline = @flight.outline()
+  if @latest().outline != outline { @pages.push(Sighting(outline, @earlier.size + 1)) }
 }
 
 // Winds the cloud and its ledger back to the start of the leg. The flipbook forgets nothing.

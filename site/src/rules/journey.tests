@@ -37,6 +37,14 @@ test "a name may lag behind the cloud, but only until the next glance" {
   expect journey.latest().name == :crocodile
 }
 
+test "looking up out of turn adds one page, however often it's asked for" {
+  var journey = Journey(1)
+  follow_trial(edit journey, to: 2278)
+  journey.look_up()
+  journey.look_up()
+  expect journey.latest().name == :crocodile and journey.pages.size == 1 + 37 + 1
+}
+
 test "flying as the trial flights did grants five different wishes" {
   set_time_limit(4m)
   var journey = Journey(each(0..6))
