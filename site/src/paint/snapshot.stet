@@ -35,25 +35,35 @@ pub fn Subject.paint(self, pen: Pen, pixels: Vector) {
     :cloud(outline, picnic, crayon) => {
       shape = naming.shape_of(outline)
       light = Daylight.at(F64(picnic) / F64(picnics))
-      frame(pen, pixels, shape, [light.horizon.css(), light.zenith.css()])
+      frame(pen, pixels, @view(), [light.horizon.css(), light.zenith.css()])
       puffs.paint_cloud(pen, shape, light, 0.0, 0.0)
       if crayon is some(animal) { doodles.paint(pen, animal, 1.0) }
     }
     :animal(animal) => {
-      frame(pen, pixels, gallery.silhouette(animal), ["#ffffff", "#ffffff"])
+      frame(pen, pixels, @view(), ["#ffffff", "#ffffff"])
       doodles.paint(pen, animal, 1.0)
     }
   }
 }
 
-// Paints the backdrop, and aims the pen so that all of the shape will show.
-fn frame(pen: Pen, pixels: Vector, shape: [Vector], backdrop: [Text]) {
+// The width and the height of sky that the picture has to show, around the subject's middle.
+pub fn Subject.view(self) -> Vector {
+  points: List<Vector> = match self {
+    :cloud(outline, _, _) => naming.shape_of(outline)
+    :animal(animal) => gallery.silhouette(animal)
+  }
+
   var view = least_view
-  for point in shape {
+  for point in points {
     view.x = max(view.x, 2.0 * (point.x.abs() + margin))
     view.y = max(view.y, 2.0 * (point.y.abs() + margin))
   }
 
+  view
+}
+
+// Paints the backdrop, and aims the pen so that all of the view will show.
+fn frame(pen: Pen, pixels: Vector, view: Vector, backdrop: [Text]) {
   pen.aim(pixels / 2.0, 1.0)
   pen.trace_box(Vector {}, pixels, 0.0)
   pen.blend(Vector(0, -pixels.y), Vector(0, pixels.y / 2.0), backdrop)
