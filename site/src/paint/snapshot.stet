@@ -49,7 +49,8 @@ pub fn Subject.paint(self, pen: Pen, pixels: Vector) {
 // The width and the height of sky that the picture has to show, around the subject's middle.
 pub fn Subject.view(self) -> Vector {
   points: List<Vector> = match self {
-    :cloud(outline, _, _) => naming.shape_of(outline)
+    :cloud(outline, _, none) => naming.shape_of(outline)
+    :cloud(outline, _, some(animal)) => naming.shape_of(outline) + gallery.silhouette(animal)
     :animal(animal) => gallery.silhouette(animal)
   }
 
