@@ -105,6 +105,13 @@ test "the hill comes no nearer during a pause" {
   expect hill.g > hill.b
 }
 
+test "a reload asks first, once there's a day to lose" {
+  tab = set_off()
+  wait(1s)
+  tab.reload()
+  expect tab.browser_messages() == ["Leave site?"]
+}
+
 test "the page fits a phone, either way up" {
   (width, height) = each((360, 640), (844, 390))
   tab = open_tab("/")

@@ -60,6 +60,14 @@ fn check_poster(tab: BrowserTab) {
   expect file.body.be32(16) == 1080 and file.body.be32(20) == 750
 }
 
+fn check_second_thoughts(tab: BrowserTab) {
+  names = tab.texts(css(".contents li"))
+  tab.click("Start a new day")
+  expect tab.count(css(".book")) == 1
+  tab.click("Keep it")
+  expect tab.texts(css(".contents li")) == names
+}
+
 // A day takes long to play, so this one test reads all of the book.
 test "a day ends in a flipbook, and then a new day can start" {
   set_time_limit(6m)
@@ -72,8 +80,10 @@ test "a day ends in a flipbook, and then a new day can start" {
   check_pages(tab)
   check_flipping(tab)
   check_poster(tab)
+  check_second_thoughts(tab)
 
   tab.click("Start a new day")
+  tab.click("Let it go")
   expect tab.is_visible("Set off") and tab.count(css(".stop.granted")) == 0
   expect tab.texts(css(".dashboard b")) == ["a crocodile", "a rabbit", "64"]
 }
