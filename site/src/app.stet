@@ -1,5 +1,6 @@
 // Rabbit into Crocodile: steer a cloud through the weather until it looks like another animal.
 import icons { Icon }
+import widgets/dialog
 import widgets/tooltips
 import ./book { Book }
 import ./cards
@@ -10,6 +11,9 @@ import ./menagerie { Menagerie }
 import ./picnic { Picnic }
 import ./route { Route }
 import ./sky { Sky }
+
+// No handler, action or task starts a new day unless the player has agreed to lose this one.
+claim before game.start_over() { dialog.confirm returned true }
 
 var shows_gallery = false
 

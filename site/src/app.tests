@@ -1,5 +1,8 @@
 import test_tabs { BrowserTab, css, open_tab, wait }
-import ./playing { canvas, color_at, is_cloud_at, is_puffing, make_crocodile, set_off, steer }
+import ./playing {
+  canvas, coast_to_picnic, color_at, finish_day, is_cloud_at, is_puffing, make_crocodile, set_off,
+  steer,
+}
 
 with test_tabs
 
@@ -105,11 +108,28 @@ test "the hill comes no nearer during a pause" {
   expect hill.g > hill.b
 }
 
-test "a reload asks first, once there's a day to lose" {
-  tab = set_off()
-  wait(1s)
+fn play_until(phase: game.Phase) -> BrowserTab {
+  tab = if phase == :welcome { open_tab("/") } else { set_off() }
+  tab.resize(390, 700)
+  match phase {
+    :welcome | :flying => wait(1s)
+    :paused => tab.click("Pause")
+    :picnic => coast_to_picnic(tab)
+    :flipbook => {
+      coast_to_picnic(tab)
+      finish_day(tab)
+    }
+  }
+
+  tab
+}
+
+test "a reload asks first, whenever there's a day to lose" {
+  set_time_limit(6m)
+  phase = each(game.Phase.all)
+  tab = play_until(phase)
   tab.reload()
-  expect tab.browser_messages() == ["Leave site?"]
+  expect tab.browser_messages().has("Leave site?") == (phase != :welcome)
 }
 
 test "the page fits a phone, either way up" {
