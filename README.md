@@ -53,7 +53,7 @@ The proofs are about calls that return. None says that the page can't panic: ind
 - The first leg is always the same, and each later one is made for the cloud that you bring to it.
 - A missed wish doesn't end the day. **Try again** winds the cloud and its ledger back to the start of the leg, and the flipbook keeps both tries.
 - Animals face the way that the cloud drifts, and a tie goes to the one that's first in `animals.stet`.
-- Nothing is saved, so a reload begins a new day.
+- Nothing is saved, so a reload begins a new day. Once the cloud has set off, the page asks before it's left, and before **Start a new day**.
 
 ## The code
 

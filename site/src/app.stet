@@ -39,6 +39,7 @@ view Page() {
   <main class="light" on.keydown={press_key(event)} on.keyup={input.release_key(event)}>
     <TopBar/>
     <tooltips.Tooltips/>
+    <dialog.ConfirmDialog/>
     if game.phase == :flipbook {
       <Book pages={game.trip.pages} verdicts={game.trip.verdicts()}/>
     } else {

@@ -1,5 +1,6 @@
 // The journey's end: a flipbook of everything that the cloud was called.
 import icons { Icon }
+import widgets/dialog
 import ./game
 import ./paint/poster
 import ./paint/snapshot { Subject }
@@ -57,11 +58,25 @@ pub view Book(pages: List<Sighting>, verdicts: List<Verdict>) {
       <Summary pages={pages} verdicts={verdicts}/>
       <Chapters pages={pages} index={@index} on.turn={turn_to(value)}/>
       <footer>
-        <button class="primary" on.click={game.start_over()}>"Start a new day"</button>
+        <button class="primary" on.click={ask_to_start_over()}>"Start a new day"</button>
         <button on.click={save_poster(pages)}><Icon name={icons.download}/>"Save a poster"</button>
       </footer>
     </section>
   </div>
+}
+
+action ask_to_start_over() {
+  skip if running
+
+  is_agreed = await dialog.confirm(
+    "Let this flipbook go?",
+    detail: "A new day begins with an empty one.",
+    accept: "Let it go",
+    decline: "Keep it",
+    is_destructive: true,
+  )
+
+  if is_agreed { game.start_over() }
 }
 
 fn save_poster(pages: [Sighting]) {

@@ -58,6 +58,9 @@ fn check_poster(tab: BrowserTab) {
   file = tab.downloads()[0]
   expect file.name == "my-cloud.png" and tab.count(css(".contents li")) == 4
   expect file.body.be32(16) == 1080 and file.body.be32(20) == 750
+
+  // A download isn't taken for leaving the page.
+  expect tab.browser_messages().is_empty()
 }
 
 fn check_second_thoughts(tab: BrowserTab) {
@@ -84,6 +87,7 @@ test "a day ends in a flipbook, and then a new day can start" {
 
   tab.click("Start a new day")
   tab.click("Let it go")
+  expect tab.is_focused("Set off")
   expect tab.is_visible("Set off") and tab.count(css(".stop.granted")) == 0
   expect tab.texts(css(".dashboard b")) == ["a crocodile", "a rabbit", "64"]
 }

@@ -1,4 +1,5 @@
 // The state of the game, and the loop that moves it on.
+import router
 import ./input
 import ./paint/rain { Drop }
 import ./rules/flight
@@ -124,4 +125,10 @@ task pause_when_away {
     await Window.wait_for(["blur"])
     pause()
   }
+}
+
+task ask_before_losing_the_day {
+  run while @phase != :welcome
+
+  await router.ask_before_leaving("Leave, and lose this cloud and its flipbook?")
 }
