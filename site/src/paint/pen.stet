@@ -110,6 +110,12 @@ pub fn Pen.write(self, words: Str, center: Vector, size: F64, color: Str) {
   })
 }
 
+// Copies the other pen's canvas, with its top left corner on this pixel. That undoes `aim`.
+pub fn Pen.stamp(self, other: Pen, corner: Vector) {
+  @context.reset_transform()
+  @context.draw_image(other.context.canvas, corner.x, corner.y)
+}
+
 pub fn Pen.width_of(self, words: Str, size: F64) -> F64 {
   @context.font = "700 {size}px {typeface}"
   @context.measure_text(words).width

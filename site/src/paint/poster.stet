@@ -13,10 +13,11 @@ const heading = 120.0
 pub fn download(pages: [Sighting]) {
   // Each page is pasted once, in order, with its own picture and its own caption.
   claim paste.calls.size == pages.size
-  claim before paste(_, _, _, caption) {
+  claim before paste(_, pasted, _, caption) {
     pages.get(paste.calls.size) is some(page)
       and caption == page.name.shout()
-      and last Subject.paint(subject, _, _) returned _
+      and last Subject.paint(subject, painted, _) returned _
+      and identical(pasted, painted)
       and subject == Subject.of(page)
   }
 
@@ -45,11 +46,11 @@ pub fn download(pages: [Sighting]) {
 
 // `top` is the pixel at the middle of the picture's top edge.
 fn paste(sheet: Pen, scrap: Pen, top: Vector, caption: Str) {
-  claim Pen.write.calls.size == 1
+  claim Pen.stamp.calls.size == 1 and Pen.write.calls.size == 1
+  claim before Pen.stamp(onto, from, _) { identical(onto, sheet) and identical(from, scrap) }
   claim before Pen.write(_, written, _, _, _) { written == caption }
 
-  sheet.context.reset_transform()
-  sheet.context.draw_image(scrap.context.canvas, top.x - picture.x / 2.0, top.y)
+  sheet.stamp(scrap, Vector(top.x - picture.x / 2.0, top.y))
   sheet.aim(top, 1.0)
   sheet.write(caption, Vector(0, -picture.y - 24.0), 22.0, "#27365a")
 }

@@ -27,6 +27,8 @@ pub data Scene {
 
 pub fn Scene.paint(self, pen: Pen) {
   claim puffs.paint_cloud called and guides.paint_wish called and children.say called
+  claim Scene.paint_course called
+  claim if @shows_trail { guides.paint_trail called } else { guides.paint_trail never called }
 
   // Whatever the children shout or draw is their name for the cloud.
   claim before children.say(_, name, _) { name == @journey.latest().name }

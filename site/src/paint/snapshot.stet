@@ -24,6 +24,12 @@ pub fn Subject.of(page: Sighting, has_crayon: Bool = true) -> Subject {
 }
 
 pub fn Subject.paint(self, pen: Pen, pixels: Vector) {
+  claim if self is :cloud(_, _, _) { puffs.paint_cloud called }
+  claim before puffs.paint_cloud(_, ring, _, _, _) {
+    self is :cloud(outline, _, _) and identical(ring, naming.shape_of(outline))
+  }
+
+  claim if self is not :cloud(_, _, none) { doodles.paint called }
   claim before doodles.paint(_, drawn, _) {
     match self {
       :cloud(_, _, crayon) => crayon == drawn
