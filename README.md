@@ -8,13 +8,21 @@ You are a cloud that looks like a rabbit, drifting toward a picnic where someone
 | Puff up | Hold its button | Hold Space | Hold **Puff up** |
 | Pause | **Pause** | P or Escape | **Pause** |
 
-Weather takes hold of a puffy cloud, and hardly touches a tight one. The dashed outline is the wish. The dotted trail is how a trial flight got there, with a gold bar wherever it puffed up. Turn off **Trail** for a harder game.
+Weather takes hold of a puffy cloud, and hardly touches a tight one. The dashed outline is the wish. The dotted trail is where a trial flight steered to get there, with a gold bar wherever it puffed up. A hill holds a cloud above the dots. Turn off **Trail** for a harder game.
 
 The page is written in Stet, whose pages are experimental. It has been tried only in Chromium.
 
     stet run --watch    # serves it, with Node 22.15 or later
     stet prove          # proves the claims
     stet test           # runs the tests, some of them in Chromium
+
+## Questions for the owner
+
+- **Should Try again wind back the ledger?** It does, along with the cloud, so the gains and losses of a try that was given up drop out of the count. The ledger could keep them, with a line for the puffs that were given back.
+- **Should a day outlast a reload?** The page asks before it's left, but saves nothing, and a phone may drop a tab without asking. It could save at each picnic.
+- **Should a picnic ignore presses for a moment?** Its buttons work at once. A new press of Space just after arriving drifts on, and on an upright phone a late tap for Puff up lands on Try again or Drift on. Neither can be undone.
+- **May the cloud tangle?** Staying puffed up all day at the top or the bottom of the sky usually pulls it into wisps that cross. It's then judged by its whole edge, even where that's hidden, and can lose a third of its area. Crossed wisps could fall away as counted losses.
+- **Must a wish be a fresh animal?** The search for weather settles for its best after four drafts, so a wish could repeat, or be what the cloud already is. None did in 1,200 simulated days. Searching on would put no limit on the wait.
 
 ## The rules that it keeps
 
@@ -33,22 +41,23 @@ The proofs are about calls that return. None says that the page can't panic: ind
 **Each requested shape comes from a trial flight through those same winds.**
 - Proved: a wish is the children's name for the cloud that the trial flight returns, given that leg's weather. The trial sets out with the very cloud that the player does, and neither the weather nor the wish changes during a leg or on a second try.
 - Proved: each tick moves the player's cloud as it would the trial's, through all of that leg's weather and no other. So every wish can be granted: a player who starts a leg again, and steers as the trial did on every tick, arrives with exactly its cloud.
-- Only tested, on a few days each: that flying a little late and off course still grants most wishes, that doing nothing grants none, and that the wishes differ. The search for weather prefers a fresh animal, but settles for its best after four drafts.
+- Only tested, on a few days each: that steering along the dots grants every wish, that flying a little late and off course still grants most, that doing nothing grants none, and that the wishes differ.
 
 **The flipbook has everything that the cloud was called.**
-- Proved: each glance adds one page, which has the children's name for the outline on it. Flying, trying again and drifting on never remove or change a page.
+- Proved: each glance adds one page, which has the children's name for the outline on it. Flying, pausing, trying again and drifting on never remove or change a page, and **Start a new day** does nothing until a dialog has been answered yes.
 - Proved: the chapters go through all the pages in order, and a new one begins just where the name changes. The poster is given one page for each chapter, with that chapter's name.
-- Only tested: that a chapter's cover is its best likeness.
+- Only tested: that a chapter's cover is its best likeness, and that the page asks before a reload.
 
 **The pictures show what the rules decided.** These proofs stop at what the painting code is asked to draw, and say nothing of where it lands or whether it can be seen. They assume that the page's runtime behaves as Stet's experimental model says.
-- Proved: each frame paints the player's own puffs, a shout and a dashed outline. Any shout or crayon in the sky is of the children's name for the cloud, the dashes and the daydream are of this leg's wish, and the trail is of this leg's plan.
+- Proved: each frame paints the player's own puffs, a shout, a dashed outline, and the trail just when it's turned on. Any shout or crayon in the sky is of the children's name for the cloud, the dashes and the daydream are of this leg's wish, and the trail is of this leg's plan.
 - Proved: all the weather of each stretch that's in view is painted, with its spare layer. What counts as in view, and that weather lies within its stretch, are only tested.
-- Proved: the poster pastes each of its pages once, in order, with that page's own picture and caption. Tests check only the file's name and dimensions, so nothing checks its layout.
+- Proved: a picture of a page paints that page's outline, and its animal if it's to have crayon. That both fit in the frame is only tested.
+- Proved: the poster pastes each of its pages once, in order, with that page's own picture and caption. Tests check only the file's name and dimensions, so nothing checks its pixels or its layout.
 - Only tested: the pixels, the controls, and what the views are given and show. Page tests play the game by mouse, keys and touch, and read back its figures, its lists and some pixels of its pictures.
 
 ## What the brief left open
 
-- The puffs are the bumps around the cloud's edge. Stretching it adds some, and squeezing merges them, while its area stays about the same. Puffing up swells the bumps, but isn't part of the outline that's judged.
+- The puffs are the bumps around the cloud's edge. Stretching it adds some, and squeezing merges them, while its area stays about the same unless it tangles. Puffing up swells the bumps, but isn't part of the outline that's judged.
 - A hilltop shoves the cloud upward, and its highest puffs fall as rain. That's how a hill below takes off the ears above.
 - The first leg is always the same, and each later one is made for the cloud that you bring to it.
 - A missed wish doesn't end the day. **Try again** winds the cloud and its ledger back to the start of the leg, and the flipbook keeps both tries.
