@@ -49,6 +49,12 @@ test "only the outline is judged, wherever on it the puffs are" (
   for other in Animal.all { expect likeness(same, other) == likeness(outline, other) }
 }
 
+test "the tip of a wisp with no width scores the same, however it's listed" {
+  outline = dented(:rabbit, [(-24, 30), (-64, 40)])
+  animal = each(Animal.all)
+  expect likeness(relisted(outline, 0, [2]), animal) == likeness(outline, animal)
+}
+
 test "a long flat streak is a crocodile, and a tall one is a giraffe" {
   oval = List.filled_by(60, i => Vector((F64(i) * 0.1047).cos(), (F64(i) * 0.1047).sin()))
   expect name(oval.map(p => Spot.near(Vector(p.x * 300.0, p.y * 45.0)))) == :crocodile
