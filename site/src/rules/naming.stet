@@ -80,7 +80,10 @@ fn strokes(shape: [Vector]) -> List<Stroke> {
   ring = polygon.spread(shape, strokes_per_shape)
   List.filled_by(ring.size, i => {
     chord = ring[(i + 1) % ring.size] - ring[(i + ring.size - 1) % ring.size]
-    Stroke { at: ring[i], heading: chord.unit() * heading_weight }
+
+    // Where the outline doubles straight back, the chord is only rounding error, and has no
+    // heading.
+    Stroke { at: ring[i], heading: chord / max(chord.length(), 1.0) * heading_weight }
   })
 }
 
