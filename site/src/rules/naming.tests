@@ -55,6 +55,13 @@ test "the tip of a wisp with no width scores the same, however it's listed" {
   expect likeness(relisted(outline, 0, [2]), animal) == likeness(outline, animal)
 }
 
+test "an outline that passes its front twice scores the same, however it's listed" {
+  var outline = dented(:swan, [(-4, 0)])
+  outline[91] = outline[1]
+  animal = each(Animal.all)
+  expect likeness(relisted(outline, 2, []), animal) == likeness(outline, animal)
+}
+
 test "a long flat streak is a crocodile, and a tall one is a giraffe" {
   oval = List.filled_by(60, i => Vector((F64(i) * 0.1047).cos(), (F64(i) * 0.1047).sin()))
   expect name(oval.map(p => Spot.near(Vector(p.x * 300.0, p.y * 45.0)))) == :crocodile
