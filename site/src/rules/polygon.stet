@@ -46,11 +46,17 @@ pub fn spread(corners: [Vector], count: Size) -> List<Vector> {
   points
 }
 
-// The index of the corner that's furthest to the right, or of the highest of those.
+// The index of the corner that's furthest to the right. A tie goes to the highest, and then to the
+// one whose edge leaves most steeply upward, so it doesn't matter which corner is listed first.
 fn front(corners: [Vector]) -> Int {
+  ranks = List.filled_by(corners.size, i => {
+    edge = corners[(i + 1) % corners.size] - corners[i]
+    (corners[i].x, corners[i].y, edge.unit().y)
+  })
+
   var found = 0
-  for i, corner in corners {
-    if (corner.x, corner.y) > (corners[found].x, corners[found].y) { found = i }
+  for i, rank in ranks {
+    if rank > ranks[found] { found = i }
   }
 
   found
