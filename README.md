@@ -16,14 +16,6 @@ The page is written in Stet, whose pages are experimental. It has been tried onl
     stet prove          # proves the claims
     stet test           # runs the tests, some of them in Chromium
 
-## Questions for the owner
-
-- **Should Try again wind back the ledger?** It does, along with the cloud, so the gains and losses of a try that was given up drop out of the count. The ledger could keep them, with a line for the puffs that were given back.
-- **Should a day outlast a reload?** The page asks before it's left, but saves nothing, and a phone may drop a tab without asking. It could save at each picnic.
-- **Should a picnic ignore presses for a moment?** Its buttons work at once. A new press of Space just after arriving drifts on, and on an upright phone a late tap for Puff up lands on Try again or Drift on. Neither can be undone.
-- **May the cloud tangle?** Staying puffed up all day at the top or the bottom of the sky usually pulls it into wisps that cross. It's then judged by its whole edge, even where that's hidden, and can lose a third of its area. Crossed wisps could fall away as counted losses.
-- **Must a wish be a fresh animal?** The search for weather settles for its best after four drafts, so a wish could repeat, or be what the cloud already is. None did in 1,200 simulated days. Searching on would put no limit on the wait.
-
 ## The rules that it keeps
 
 The proofs are about calls that return. None says that the page can't panic: indexes, overflow and the ranges of types are checked at run time.
@@ -58,9 +50,12 @@ The proofs are about calls that return. None says that the page can't panic: ind
 ## What the brief left open
 
 - The puffs are the bumps around the cloud's edge. Stretching it adds some, and squeezing merges them, while its area stays about the same unless it tangles. Puffing up swells the bumps, but isn't part of the outline that's judged.
+- The cloud may tangle into wisps that cross. It's then judged by its whole edge, even where that's hidden.
 - A hilltop shoves the cloud upward, and its highest puffs fall as rain. That's how a hill below takes off the ears above.
-- The first leg is always the same, and each later one is made for the cloud that you bring to it.
-- A missed wish doesn't end the day. **Try again** winds the cloud and its ledger back to the start of the leg, and the flipbook keeps both tries.
+- The first leg is always the same, and each later one is made for the cloud that you bring to it. A wish may repeat, when the search for weather finds nothing fresh in its four drafts.
+- All weather is labeled as it comes near, and that includes the spare layers of wind, which the trial flight had no use for. The labels are clear of each other, and within the sky's height.
+- A picnic's card says "Everyone agrees", or "They have to squint" when the cloud is under 50% like the animal that they name. That changes neither the name nor the verdict.
+- A missed wish doesn't end the day. **Try again** winds the cloud and its ledger back to the start of the leg. The ledger belongs to the cloud, and the flipbook is what remembers both tries.
 - Animals face the way that the cloud drifts, and a tie goes to the one that's first in `animals.stet`.
 - Nothing is saved, so a reload begins a new day. Once the cloud has set off, the page asks before it's left, and before **Start a new day**.
 
