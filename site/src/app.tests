@@ -1,7 +1,7 @@
 import test_tabs { BrowserTab, css, open_tab, wait }
 import ./playing {
   canvas, coast_to_picnic, color_at, finish_day, is_cloud_at, is_puffing, make_crocodile, set_off,
-  steer,
+  set_off_on_phone, steer,
 }
 
 with test_tabs
@@ -97,6 +97,17 @@ test "a pause stops the flight, and forgets a key that was held" {
   expect is_cloud_at(tab, 0.0, 350.0)
   tab.click("Carry on")
   expect not is_puffing(tab)
+}
+
+test "a finger that's still on Puff up at a pause doesn't press the Try again that appears under it" {
+  tab = set_off_on_phone()
+  wait(1s)
+  tab.finger_down("Puff up", 60.0, 40.0)
+  tab.press("p")
+  tab.finger_up()
+  expect tab.is_visible("Carry on")
+  tab.tap("Try again")
+  expect tab.is_visible("Puff up")
 }
 
 test "the hill comes no nearer during a pause" {

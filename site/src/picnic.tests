@@ -1,5 +1,7 @@
-import test_tabs { css, wait }
-import ./playing { coast_to_picnic, drift_on, has_long_tail, make_crocodile, set_off }
+import test_tabs { becomes_true, css, wait }
+import ./playing {
+  arrive, coast_to_picnic, drift_on, has_long_tail, make_crocodile, set_off, set_off_on_phone,
+}
 
 with test_tabs
 
@@ -51,6 +53,46 @@ test "Space that's still held from the flight doesn't skip the picnic" {
   expect tab.attribute("Drift on", "aria-busy") == "false"
   tab.press("space")
   expect tab.attribute("Drift on", "aria-busy") == "true"
+}
+
+test "Space that comes just after the card is ignored, and the next press drifts on" {
+  set_time_limit(4m)
+  tab = set_off()
+  tab.resize(390, 700)
+  arrive(tab)
+  wait(300ms)
+  tab.press("space")
+  wait(40s)
+  expect tab.is_visible("Picnic 1 of 5")
+  tab.press("space")
+  expect becomes_true(60s, () => tab.has_text(css("#wish"), "Otto hopes for"))
+}
+
+test "Space that goes down in the card's first second is ignored, though it's let go later" {
+  set_time_limit(120s)
+  tab = set_off()
+  arrive(tab)
+  wait(500ms)
+  tab.key_down("space")
+  wait(1500ms)
+  tab.key_up("space")
+  wait(1s)
+  expect tab.is_visible("Picnic 1 of 5") and tab.attribute("Drift on", "aria-busy") == "false"
+}
+
+test "on a phone, an early tap on Try again is ignored at each arrival, and a later one isn't" {
+  set_time_limit(120s)
+  tab = set_off_on_phone()
+  for _ in 0..2 {
+    arrive(tab)
+    wait(300ms)
+    tab.finger_down("Try again", 40.0, 20.0)
+    tab.finger_up()
+    wait(1200ms)
+    expect tab.is_visible("Picnic 1 of 5")
+    tab.tap("Try again")
+    expect tab.is_visible("Puff up") and tab.count(css(".stop.missed")) == 0
+  }
 }
 
 test "a Drift on that's still waiting doesn't set off behind the gallery" {

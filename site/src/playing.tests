@@ -1,5 +1,5 @@
 // Ways for a page test to play the game.
-import test_tabs { BrowserTab, TestColor, becomes_true, css, open_tab, wait }
+import test_tabs { BrowserTab, TestColor, becomes_true, css, open_blank_tab, open_tab, wait }
 
 pub fn canvas() -> Text { css("#sky") }
 
@@ -8,6 +8,16 @@ pub fn set_off() -> BrowserTab {
   tab = open_tab("/")
   tab.set_frame_rate(4)
   tab.click("Set off")
+  tab
+}
+
+pub fn set_off_on_phone() -> BrowserTab {
+  tab = open_blank_tab()
+  tab.add_touch_screen()
+  tab.resize(390, 800)
+  tab.visit("/")
+  tab.set_frame_rate(4)
+  tab.tap("Set off")
   tab
 }
 
@@ -58,6 +68,13 @@ fn puff_through(tab: BrowserTab, height: F64) {
   tab.pointer_down()
   wait(5s)
   tab.pointer_up()
+}
+
+// Waits out a leg that has just begun, and returns as the picnic's card appears.
+pub fn arrive(tab: BrowserTab) {
+  wait(31s)
+  expect not tab.is_visible(css(".picnic"))
+  expect becomes_true(2s, () => tab.is_visible(css(".picnic")))
 }
 
 pub fn coast_to_picnic(tab: BrowserTab) {
