@@ -47,6 +47,9 @@ The proofs are about calls that return. None says that the page can't panic: ind
 - Proved: the poster pastes each of its pages once, in order, with that page's own picture and caption. Tests check only the file's name and dimensions, so nothing checks its pixels or its layout.
 - Only tested: the pixels, the controls, and what the views are given and show. Page tests play the game by mouse, keys and touch, and read back its figures, its lists and some pixels of its pictures.
 
+**A press that was meant for the flight never leaves a picnic or restarts a leg.** For one second after each arrival, the card's buttons do nothing, and look as if they aren't ready. A press that begins before then never counts, however late it's let go. Then the main button has the focus, unless the gallery is open. The verdict shows at once, and the top bar works throughout. A pause's buttons work at once, but not for a press that began in flight.
+- Only tested, with Space, Enter, a mouse and a finger.
+
 ## What the brief left open
 
 - The puffs are the bumps around the cloud's edge. Stretching it adds some, and squeezing merges them, while its area stays about the same unless it tangles. Puffing up swells the bumps, but isn't part of the outline that's judged.

@@ -99,14 +99,15 @@ test "a pause stops the flight, and forgets a key that was held" {
   expect not is_puffing(tab)
 }
 
-test "a finger that's still on Puff up at a pause doesn't press the Try again that appears under it" {
+test "a finger that's still on Puff up at a pause doesn't press the button that appears under it" {
+  (x, button) = each((60.0, "Try again"), (300.0, "Carry on"))
   tab = set_off_on_phone()
   wait(1s)
-  tab.finger_down("Puff up", 60.0, 40.0)
+  tab.finger_down("Puff up", x, 40.0)
   tab.press("p")
   tab.finger_up()
   expect tab.is_visible("Carry on")
-  tab.tap("Try again")
+  tab.tap(button)
   expect tab.is_visible("Puff up")
 }
 

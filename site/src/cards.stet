@@ -1,4 +1,5 @@
 // The cards that lie over the sky whenever the cloud is still.
+import ./card_button { CardButton }
 import ./game
 
 pub view Welcome() {
@@ -17,8 +18,8 @@ pub view Paused() {
     <h2>"The wind has dropped."</h2>
     <Instructions/>
     <footer>
-      <button on.click={game.retry()}>"Try again"</button>
-      <button class="primary" autofocus on.click={game.take_off()}>"Carry on"</button>
+      <CardButton on.press={game.retry()}>"Try again"</CardButton>
+      <CardButton class="primary" autofocus on.press={game.take_off()}>"Carry on"</CardButton>
     </footer>
   </section>
 }

@@ -1,8 +1,12 @@
 // The card that says how a picnic went.
+import ./card_button { CardButton }
 import ./game
 import ./rules/journey { Verdict, picnics }
 import ./rules/naming
 import ./shapes { Snapshot }
+
+// For this long after an arrival, a press is taken to have been meant for the flight.
+const settling_time = 1s
 
 pub view Picnic(verdict: Verdict) {
   live trial = game.trip.leg.trial.outline()
@@ -31,22 +35,32 @@ pub view Picnic(verdict: Verdict) {
         </figcaption>
       </figure>
     </div>
-    <footer>
-      <button on.click={game.retry()}>"Try again"</button>
-      if game.trip.is_over() {
-        <button class="primary" autofocus on.click={game.open_flipbook()}>
-          "Open the flipbook"
-        </button>
-      } else {
-        <button
-          class="primary"
-          autofocus
-          aria-busy={game.drift_on.running}
-          on.click={game.drift_on()}
-        >
-          "Drift on"
-        </button>
-      }
-    </footer>
+    <Choices/>
   </section>
+}
+
+view Choices() {
+  var is_ready = false
+
+  task get_ready {
+    await sleep(settling_time)
+    @is_ready = true
+
+    // A late press on the sky may have taken the focus away.
+    Window.focus("onward")
+  }
+
+  <footer>
+    <CardButton is_ready={@is_ready} on.press={game.retry()}>"Try again"</CardButton>
+    <CardButton
+      id="onward"
+      class="primary"
+      autofocus
+      aria-busy={game.drift_on.running}
+      is_ready={@is_ready}
+      on.press={if game.trip.is_over() { game.open_flipbook() } else { game.drift_on() }}
+    >
+      if game.trip.is_over() { "Open the flipbook" } else { "Drift on" }
+    </CardButton>
+  </footer>
 }

@@ -106,3 +106,28 @@ test "a Drift on that's still waiting doesn't set off behind the gallery" {
   expect tab.is_visible("Picnic 1 of 5")
   drift_on(tab)
 }
+
+test "a card's buttons aren't ready for a second, though its verdict and the top bar are" {
+  set_time_limit(120s)
+  tab = set_off_on_phone()
+  arrive(tab)
+  expect tab.is_visible("Everyone agrees, but Mina was hoping for a crocodile.")
+  expect tab.is_disabled("Try again") and tab.is_disabled("Drift on")
+  tab.click("Trail")
+  expect tab.attribute("Trail", "aria-pressed") == "false"
+  tab.press("space")
+  expect tab.attribute("Trail", "aria-pressed") == "true"
+
+  wait(1s)
+  expect tab.is_enabled("Try again") and tab.is_enabled("Drift on")
+  expect tab.is_focused("Drift on")
+}
+
+test "a gallery that's opened in a picnic's first second keeps the focus" {
+  set_time_limit(120s)
+  tab = set_off_on_phone()
+  arrive(tab)
+  tab.tap("Gallery")
+  wait(1500ms)
+  expect tab.is_focused("Close")
+}

@@ -77,9 +77,10 @@ pub fn arrive(tab: BrowserTab) {
   expect becomes_true(2s, () => tab.is_visible(css(".picnic")))
 }
 
+// Returns once the card's buttons are ready.
 pub fn coast_to_picnic(tab: BrowserTab) {
-  wait(33s)
-  expect tab.is_visible(css(".picnic"))
+  arrive(tab)
+  wait(1s)
 }
 
 pub fn drift_on(tab: BrowserTab) {
@@ -94,7 +95,12 @@ pub fn finish_day(tab: BrowserTab) {
     tab.click("Drift on")
     expect tab.attribute("Drift on", "aria-busy") == "true"
     drift_on(tab)
-    coast_to_picnic(tab)
+    arrive(tab)
+
+    // This comes too early to count, at the last picnic as at the others.
+    tab.press("enter")
+    wait(1s)
+    expect tab.attribute(css(".picnic .primary"), "aria-busy") == "false"
   }
 
   tab.click("Open the flipbook")
