@@ -1,6 +1,7 @@
-import test_tabs { becomes_true, css, wait }
+import test_tabs { BrowserTab, becomes_true, css, wait }
 import ./playing {
-  arrive, coast_to_picnic, drift_on, has_long_tail, make_crocodile, set_off, set_off_on_phone,
+  arrive, coast_to_picnic, color_at, drift_on, has_long_tail, make_crocodile, set_off,
+  set_off_on_phone,
 }
 
 with test_tabs
@@ -130,4 +131,34 @@ test "a gallery that's opened in a picnic's first second keeps the focus" {
   tab.tap("Gallery")
   wait(1500ms)
   expect tab.is_focused("Close")
+}
+
+// Counts the runs of paper over the children's heads that have some scenery between them.
+fn count_bubbles(tab: BrowserTab) -> Int {
+  var bubbles = 0, was_paper = false
+  for ahead in -260..270 by 4 {
+    is_paper = [63.0, 52.0, 43.0, 84.0, 105.0].any(height => {
+      color = color_at(tab, F64(ahead), height)
+      color.r > 250 and color.g > 245 and color.b < 245
+    })
+
+    if is_paper and not was_paper { bubbles += 1 }
+    was_paper = is_paper
+  }
+
+  bubbles
+}
+
+test "at a missed picnic, sky shows between two shouts of a long name, and before the daydream" {
+  set_time_limit(4m)
+  tab = set_off()
+  make_crocodile(tab)
+  drift_on(tab)
+  coast_to_picnic(tab)
+  expect tab.texts(css(".picnic h2")) == ["“A crocodile!”"] and tab.count(css(".stop.missed")) == 1
+  for (width, height) in [(1280, 800), (390, 800)] {
+    tab.resize(width, height)
+    wait(250ms)
+    expect count_bubbles(tab) == 3
+  }
 }

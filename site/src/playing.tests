@@ -21,12 +21,11 @@ pub fn set_off_on_phone() -> BrowserTab {
   tab
 }
 
-// Where a point of the world is on the canvas, in a wide window. `ahead` is from the cloud's
-// middle.
+// Where a point of the world is on the canvas. `ahead` is from the cloud's middle.
 fn on_canvas(tab: BrowserTab, ahead: F64, height: F64) -> (F64, F64) {
   box = tab.bounding_box(canvas())
-  scale = box.height / 790.0
-  (box.width * 0.32 + ahead * scale, (690.0 - height) * scale)
+  scale = min(box.width / 840.0, box.height / 790.0)
+  (box.width * 0.32 + ahead * scale, box.height - (100.0 + height) * scale)
 }
 
 pub fn steer(tab: BrowserTab, height: F64) {
