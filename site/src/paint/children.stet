@@ -1,7 +1,7 @@
 // The children: two who chase the cloud, and those who wait at each picnic.
 import ../rules/animals { Animal }
-import ../rules/gallery
 import ../rules/vector { Vector }
+import ./bubbles
 import ./pen { Pen, scatter }
 
 const ink = "#27365a"
@@ -16,11 +16,19 @@ pub fn paint_chasers(pen: Pen, name: Animal, is_running: Bool, is_glad: Bool, se
   pose: Pose = if is_running { :running } else if is_glad { :cheering } else { :standing }
   pen.at(Vector(-168, -72), () => paint_child(pen, 0, pose, seconds))
   pen.at(Vector(-222, -84), () => paint_child(pen, 1, pose, seconds))
-  say(pen, name, Vector(-160, 26))
+  bubbles.say(pen, name, :chaser)
 }
 
 // `seen` is what the children here call the cloud, once it has come.
 pub fn paint_picnic(pen: Pen, number: Int, wish: Animal?, seen: Animal?, seconds: F64) {
+  // One child shouts at most, and never from the place of the chasers' bubble or the daydream.
+  claim bubbles.say.calls.size <= 1
+  claim before bubbles.say(_, _, speaker) {
+    speaker == if seen == wish { :wisher } else { :friend }
+  }
+
+  claim before bubbles.paint_daydream(_, _) { seen != wish }
+
   is_granted = seen is not none and seen == wish
   pose: Pose = if is_granted { :cheering } else { :standing }
   paint_blanket(pen, shirts[number % shirts.size])
@@ -29,11 +37,11 @@ pub fn paint_picnic(pen: Pen, number: Int, wish: Animal?, seen: Animal?, seconds
   if is_granted {
     paint_confetti(pen, seconds)
   } else if wish is some(animal) {
-    pen.at(Vector(215, 105), () => paint_daydream(pen, animal))
+    bubbles.paint_daydream(pen, animal)
   }
 
   if seen is some(name) {
-    say(pen, name, Vector(if is_granted { 150 } else { 0 }, 36))
+    bubbles.say(pen, name, if is_granted { :wisher } else { :friend })
   }
 }
 
@@ -84,24 +92,6 @@ fn paint_blanket(pen: Pen, color: Str) {
 
 fn tile(corner: Vector, across: Vector, back: Vector) -> List<Vector> {
   [corner, corner + across, corner + across + back, corner + back]
-}
-
-pub fn say(pen: Pen, name: Animal, tip: Vector) {
-  claim Pen.write.calls.size == 1
-  claim before Pen.write(_, written, _, _, _) { written == name.shout() }
-
-  words = name.shout()
-  center = tip + Vector(0, 32)
-  pen.shape([tip, tip + Vector(-4, 14), tip + Vector(14, 14)], "#fffaf0")
-  pen.box(center, Vector(pen.width_of(words, 21.0) / 2.0 + 13.0, 20), 16.0, "#fffaf0")
-  pen.write(words, center, 21.0, ink)
-}
-
-pub fn paint_daydream(pen: Pen, wish: Animal) {
-  pen.disc(Vector(-50, -72), 4.0, "#fffaf0")
-  pen.disc(Vector(-38, -57), 7.0, "#fffaf0")
-  pen.oval(Vector {}, Vector(66, 50), "#fffaf0")
-  pen.at(Vector {}, scale: 0.23, () => pen.shape(gallery.silhouette(wish), "#d9482f"))
 }
 
 fn paint_confetti(pen: Pen, seconds: F64) {

@@ -3,6 +3,7 @@ import ../rules/course
 import ../rules/flight { drift }
 import ../rules/journey { Journey, picnics }
 import ../rules/vector { Vector }
+import ./bubbles
 import ./camera { Camera, meadow_depth }
 import ./children
 import ./daylight { Daylight }
@@ -26,12 +27,12 @@ pub data Scene {
 }
 
 pub fn Scene.paint(self, pen: Pen) {
-  claim puffs.paint_cloud called and guides.paint_wish called and children.say called
+  claim puffs.paint_cloud called and guides.paint_wish called and bubbles.say called
   claim Scene.paint_course called
   claim if @shows_trail { guides.paint_trail called } else { guides.paint_trail never called }
 
   // Whatever the children shout or draw is their name for the cloud.
-  claim before children.say(_, name, _) { name == @journey.latest().name }
+  claim before bubbles.say(_, name, _) { name == @journey.latest().name }
   claim before doodles.paint(_, animal, _) { animal == @journey.latest().name }
 
   // The dashes and the daydream are of this leg's wish, and the trail is of its trial flight.
@@ -39,7 +40,7 @@ pub fn Scene.paint(self, pen: Pen) {
     wish == @journey.leg.wish and is_granted == (@journey.latest().name == wish)
   }
 
-  claim before children.paint_daydream(_, wish) { wish == @journey.leg.wish }
+  claim before bubbles.paint_daydream(_, wish) { wish == @journey.leg.wish }
   claim before guides.paint_trail(_, plan) { identical(plan, @journey.leg.plan) }
   claim before puffs.paint_cloud(_, ring, _, _, _) { identical(ring, @journey.flight.cloud.puffs) }
 
