@@ -11,10 +11,11 @@ const type_size = 21.0
 const padding = 13.0
 
 // A chaser always shouts. At a picnic so does the wisher if the wish is granted, or else a friend.
-pub table Speaker | tip: Vector {
-  chaser          | Vector(-160, 26)
-  friend          | Vector(0, 36)
-  wisher          | Vector(150, 36)
+// Each one's bubble points at `tip`, and has the sky from `left` to `right` to itself.
+pub table Speaker | tip: Vector      | left: F64 | right: F64 {
+  chaser          | Vector(-160, 26) | -264.0    | -76.0
+  friend          | Vector(0, 36)    | -60.0     | 128.0
+  wisher          | Vector(150, 36)  | 56.0      | 244.0
 }
 
 data Bubble { center: Vector, half: Vector }
@@ -23,7 +24,9 @@ const daydream = Bubble { center: Vector(215, 105), half: Vector(66, 50) }
 
 // Fonts differ, so only the device knows how wide the words are.
 fn bubble_for(speaker: Speaker, words_width: F64) -> Bubble {
-  Bubble { center: speaker.tip + Vector(0, 32), half: Vector(words_width / 2.0 + padding, 20) }
+  half = min(words_width / 2.0 + padding, (speaker.right - speaker.left) / 2.0)
+  middle = min(max(speaker.tip.x, speaker.left + half), speaker.right - half)
+  Bubble { center: Vector(middle, speaker.tip.y + 32.0), half: Vector(half, 20) }
 }
 
 spec fn has_sky_between(left: Bubble, right: Bubble) -> Bool {
@@ -48,10 +51,14 @@ pub fn say(pen: Pen, name: Animal, speaker: Speaker) {
   }
 
   (words, tip) = (name.shout(), speaker.tip)
-  bubble = bubble_for(speaker, pen.width_of(words, type_size))
+  width = pen.width_of(words, type_size)
+  bubble = bubble_for(speaker, width)
   pen.shape([tip, tip + Vector(-4, 14), tip + Vector(14, 14)], paper)
   pen.box(bubble.center, bubble.half, 16.0, paper)
-  pen.write(words, bubble.center, type_size, ink)
+
+  // In a very wide font, a long name is written smaller to fit.
+  fit = min(2.0 * (bubble.half.x - padding) / width, 1.0)
+  pen.write(words, bubble.center, type_size * fit, ink)
 }
 
 pub fn paint_daydream(pen: Pen, wish: Animal) {
