@@ -10,6 +10,7 @@ const settling_time = 1s
 
 pub view Picnic(verdict: Verdict) {
   live trial = game.trip.leg.trial.outline()
+  live lead = if verdict.takes_a_squint() { "They have to squint" } else { "Everyone agrees" }
 
   <section class="note picnic" class.granted={verdict.is_granted()}>
     <hgroup>
@@ -18,9 +19,9 @@ pub view Picnic(verdict: Verdict) {
     </hgroup>
     <p role="status">
       if verdict.is_granted() {
-        "Everyone agrees, and it's just what {game.wisher} hoped for."
+        "{@lead}, and it's just what {game.wisher} hoped for."
       } else {
-        "Everyone agrees, but {game.wisher} was hoping for {verdict.wish.phrase()}."
+        "{@lead}, but {game.wisher} was hoping for {verdict.wish.phrase()}."
       }
     </p>
     <div class="comparison">

@@ -162,3 +162,15 @@ test "at a missed picnic, sky shows between two shouts of a long name, and befor
     expect count_bubbles(tab) == 3
   }
 }
+
+test "the children squint at a whale that's 46% alike, and agree on one that's 52%" {
+  set_time_limit(4m)
+  (arrow, percent, lead) = each(("up", 46, "They have to squint"), ("down", 52, "Everyone agrees"))
+  tab = set_off_on_phone()
+  tab.key_down("space")
+  tab.key_down(arrow)
+  arrive(tab)
+  expect tab.texts(css("#called p")) == ["The children see a whale", "{percent}% alike"]
+  expect tab.texts(css(".picnic h2")) == ["“A whale!”"]
+  expect tab.is_visible("{lead}, but Mina was hoping for a crocodile.")
+}

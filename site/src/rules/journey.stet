@@ -15,10 +15,18 @@ pub const picnics = 5
 // The children look up each time that the cloud has drifted this far, which is twice a second.
 const glance_spacing = 60
 
+// A cloud that's at least this much like an animal is plain to see.
+const plain_likeness = 50
+
 // How a picnic went. `likeness` is to the wish.
 pub data Verdict { wish: Animal, seen: Sighting, likeness: Percent }
 
 pub fn Verdict.is_granted(self) -> Bool { @seen.name == @wish }
+
+// Whether the cloud is only a little like the animal that it's called, whatever was wished for.
+pub fn Verdict.takes_a_squint(self) -> Bool {
+  naming.likeness(@seen.outline, @seen.name) < plain_likeness
+}
 
 pub type Journey {
   pub readonly seed: Int,

@@ -130,3 +130,15 @@ test "a pilot who's late and a little off the trail grants most wishes, and an i
   expect sloppy >= 4
   expect wishes_granted(seed, _ => Controls {}) == 0
 }
+
+test "a name takes a squint at 49% and not at 50%, whether or not it's the wish" {
+  var journey = Journey(1)
+  while not journey.has_arrived() { journey.tick(Controls { height: 500, is_puffing: true }) }
+  (percent, takes_a_squint) = each((49, true), (50, false))
+  seen = journey.pages.first_where(page => naming.likeness(page.outline, page.name) == percent)
+    else panic("no page has that likeness")
+  for wish in Animal.all {
+    verdict = Verdict { wish, seen, likeness: naming.likeness(seen.outline, wish) }
+    expect verdict.takes_a_squint() == takes_a_squint
+  }
+}
