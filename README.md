@@ -43,7 +43,7 @@ The proofs are about calls that return. None says that the page can't panic: ind
 **The pictures show what the rules decided.** These proofs stop at what the painting code is asked to draw, and say nothing of where it lands or whether it can be seen. They assume that the page's runtime behaves as Stet's experimental model says.
 - Proved: each frame paints the player's own puffs, a shout, a dashed outline, and the trail just when it's turned on. Any shout or crayon in the sky is of the children's name for the cloud, the dashes and the daydream are of this leg's wish, and the trail is of this leg's plan.
 - Proved: the places that are worked out for the shouts leave sky between them, and between them and the daydream, for any name in any font. That they're painted there is only tested, for a crocodile.
-- Proved: all the weather of each stretch that's in view is painted, with its spare layer. What counts as in view, and that weather lies within its stretch, are only tested.
+- Proved: all the weather of each stretch that's in view is painted, with its spare layer, and each patch is given a label for its kind. What counts as in view, that weather lies within its stretch, and where and when a label shows are only tested.
 - Proved: a picture of a page paints that page's outline, and its animal if it's to have crayon. That both fit in the frame is only tested.
 - Proved: the poster pastes each of its pages once, in order, with that page's own picture and caption. Tests check only the file's name and dimensions, so nothing checks its pixels or its layout.
 - Only tested: the pixels, the controls, and what the views are given and show. Page tests play the game by mouse, keys and touch, and read back its figures, its lists and some pixels of its pictures.

@@ -1,8 +1,9 @@
 import test_tabs { BrowserTab, css, open_tab, wait }
 import ./playing {
-  canvas, coast_to_picnic, color_at, finish_day, is_cloud_at, is_puffing, make_crocodile, set_off,
-  set_off_on_phone, steer,
+  canvas, coast_to_picnic, color_at, drift_on, finish_day, is_cloud_at, is_puffing, make_crocodile,
+  set_off, set_off_on_phone, steer,
 }
+import ./rules/course
 
 with test_tabs
 
@@ -37,6 +38,33 @@ test "a spare layer is painted before the cloud gets there" {
   // It's a lilac headwind, below the tailwind.
   (layer, clear_sky) = (color_at(tab, 840.0, 170.0), color_at(tab, 560.0, 170.0))
   expect layer.r > layer.g and clear_sky.g > clear_sky.r + 20
+}
+
+// A label is a dark plate, with no words along its top.
+fn is_label_at(tab: BrowserTab, ahead: F64, height: F64) -> Bool {
+  sky = color_at(tab, ahead - 140.0, height + 24.0)
+  [-50.0, 0.0, 50.0].all(x => color_at(tab, ahead + x, height + 24.0).b < sky.b - 50)
+}
+
+test "each spare layer of the second leg has a label as it comes near, until the cloud reaches it" {
+  set_time_limit(4m)
+  tab = set_off()
+  make_crocodile(tab)
+  drift_on(tab)
+
+  // The cloud drifts 120 a second, and the first frame doesn't move it.
+  var flown = -30.0
+  for (stretch, height) in [(1, 638.0), (3, 238.0), (4, 238.0), (5, 638.0)] {
+    while course.middle_of(stretch) - flown > 420.0 {
+      wait(250ms)
+      flown += 30.0
+    }
+
+    expect is_label_at(tab, course.middle_of(stretch) - flown, height)
+    wait(2500ms)
+    flown += 300.0
+    expect not is_label_at(tab, course.middle_of(stretch) - flown, height)
+  }
 }
 
 // A test can't read a canvas's words, but their bubble is cut to fit them.

@@ -70,12 +70,13 @@ fn Scene.weather_opacity(self) -> F64 {
 }
 
 fn Scene.paint_course(self, pen: Pen, view: Camera, light: Daylight) {
-  // All the weather of a stretch that's in view is painted, with its spare layer.
+  // All the weather of a stretch that's in view is painted and labeled, with its spare layer.
   claim every index, stretch in @journey.leg.plan {
     if view.shows(course.middle_of(index) - F64(@journey.flight.x), F64(course.stretch_length)) {
       every feature in stretch.features() {
         any features.paint_feature(_, painted, _, _) returned _ { identical(painted, feature) }
       }
+        and any labels.paint(_, labeled) returned _ { identical(labeled, stretch) }
     }
   }
 
