@@ -27,6 +27,7 @@ The proofs are about calls that return. None says that the page can't panic: ind
 
 **The cloud is a whole number of puffs, and every gain or loss is counted.**
 - Proved: the count is always the 64 of dawn, plus those that billowed out, less those that merged or fell as rain. It stays from 24 to 160, and leaving a picnic changes no puff.
+- Proved: in each tick, the billowed line goes up by one for each puff that's put in, and the merged line by one for each merge, whatever else comes or goes. So a gain and a loss never cancel out.
 - Proved: the ledger begins empty, no tick lowers any of its counts, and there's no rain in a leg without a hill. **Try again** takes it back exactly to the start of the leg.
 - Only tested: when a puff comes or goes, and how the weather moves it.
 

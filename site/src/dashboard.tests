@@ -1,5 +1,5 @@
 import test_tabs { BrowserTab, css, open_tab, wait }
-import ./playing { color_at, drift_on, make_crocodile, set_off, steer }
+import ./playing { arrive, color_at, drift_on, make_crocodile, set_off, set_off_on_phone, steer }
 import ./rules/animals { Animal }
 import ./rules/gallery
 import ./rules/journey { Journey }
@@ -43,6 +43,14 @@ test "after a flight, the ledger's lines add up, and the scores are the picnic's
   percent = tab.texts(css("#wish .likeness")).join("").replace(" alike", "")
   expect tab.texts(css("#called .likeness")) == ["{percent} alike"]
   expect tab.texts(css("figcaption"))[0] == "Your cloud {percent} crocodile"
+}
+
+test "the ledger shows every gain and every loss, and not just their balance" {
+  set_time_limit(120s)
+  tab = set_off_on_phone()
+  tab.key_down("space")
+  arrive(tab)
+  expect tab.texts(css("#ledger")) == ["81 puffs 64 at dawn +65 billowed −48 merged −0 rained"]
 }
 
 test "the trail has a gold bar where the trial flight puffed up, and can be hidden" {

@@ -75,8 +75,7 @@ fn Scene.paint_course(self, pen: Pen, view: Camera, light: Daylight) {
     if view.shows(course.middle_of(index) - F64(@journey.flight.x), F64(course.stretch_length)) {
       every feature in stretch.features() {
         any features.paint_feature(_, painted, _, _) returned _ { identical(painted, feature) }
-      }
-        and any labels.paint(_, labeled) returned _ { identical(labeled, stretch) }
+      } and any labels.paint(_, labeled) returned _ { identical(labeled, stretch) }
     }
   }
 

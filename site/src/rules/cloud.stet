@@ -24,6 +24,13 @@ pub spec fn keeps_counts(before: Ledger, after: Ledger) -> Bool {
     and after.rained >= before.rained
 }
 
+// Each puff that has billowed out or merged during the call is on its own line, however many others
+// came or went. A Cloud's lines add up to its puffs, so that leaves the right count for rain too.
+pub spec fn counts_each(before: Ledger, after: Ledger) -> Bool {
+  after.billowed == before.billowed + Cloud.billow.calls.size
+    and after.merged == before.merged + Cloud.merge.calls.size
+}
+
 // The puffs run counterclockwise, and are measured from the cloud's middle.
 pub type Cloud { pub readonly puffs: List<Vector>, pub readonly ledger: Ledger = Ledger {} }
   // Every gain and every loss is counted.
@@ -51,6 +58,7 @@ pub fn Cloud.push(edit self, moves: [Vector]) {
   require moves.size == @puffs.size
   claim @ledger.rained == old @ledger.rained
   claim @ledger.billowed >= old @ledger.billowed and @ledger.merged >= old @ledger.merged
+  claim counts_each(old @ledger, @ledger)
 
   moved = List.filled_by(@puffs.size, i => @puffs[i] + moves[i])
   @puffs = polygon.resized(moved, gallery.side).map(within_reach)
@@ -67,6 +75,7 @@ pub fn Cloud.rain(edit self) {
   spec fallen = if old @puffs.size > fewest_puffs { 1 } else { 0 }
   claim @puffs.size == old @puffs.size - fallen and @ledger.rained == old @ledger.rained + fallen
   claim @ledger.billowed == old @ledger.billowed
+  claim counts_each(old @ledger, @ledger)
 
   if @puffs.size == fewest_puffs { return }
   _ = @puffs.remove(@highest())
@@ -85,26 +94,42 @@ pub fn Cloud.highest(self) -> Int {
 fn Cloud.merge_crowded(edit self) {
   claim @ledger.merged - old @ledger.merged == old @puffs.size - @puffs.size >= 0
   claim identical(@ledger, Ledger { ..old @ledger, merged: @ledger.merged })
+  claim counts_each(old @ledger, @ledger)
 
   for i in reverse 0..@puffs.size {
-    if @puffs.size > fewest_puffs and gap_after(@puffs, i).length() < narrowest_gap {
-      _ = @puffs.remove(i)
-      @ledger.merged += 1
-    }
+    if @puffs.size > fewest_puffs and gap_after(@puffs, i).length() < narrowest_gap { @merge(i) }
   }
+}
+
+fn Cloud.merge(edit self, index: Int) {
+  require @puffs.size > fewest_puffs
+  claim @puffs.size == old @puffs.size - 1
+  claim @ledger == Ledger { ..old @ledger, merged: old @ledger.merged + 1 }
+
+  _ = @puffs.remove(index)
+  @ledger.merged += 1
 }
 
 fn Cloud.fill_gaps(edit self) {
   claim @ledger.billowed - old @ledger.billowed == @puffs.size - old @puffs.size >= 0
   claim identical(@ledger, Ledger { ..old @ledger, billowed: @ledger.billowed })
+  claim counts_each(old @ledger, @ledger)
 
   for i in reverse 0..@puffs.size {
     gap = gap_after(@puffs, i)
     if @puffs.size < most_puffs and gap.length() > widest_gap {
-      @puffs.insert(i + 1, @puffs[i] + gap / 2.0)
-      @ledger.billowed += 1
+      @billow(i + 1, @puffs[i] + gap / 2.0)
     }
   }
+}
+
+fn Cloud.billow(edit self, index: Int, puff: Vector) {
+  require @puffs.size < most_puffs
+  claim @puffs.size == old @puffs.size + 1
+  claim @ledger == Ledger { ..old @ledger, billowed: old @ledger.billowed + 1 }
+
+  @puffs.insert(index, puff)
+  @ledger.billowed += 1
 }
 
 fn gap_after(ring: [Vector], index: Int) -> Vector { ring[(index + 1) % ring.size] - ring[index] }

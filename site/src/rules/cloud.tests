@@ -1,3 +1,4 @@
+import random
 import ./naming { Spot }
 
 fn stillness(cloud: Cloud) -> List<Vector> { List.filled(cloud.puffs.size, Vector {}) }
@@ -24,6 +25,34 @@ test "two puffs that are pressed together become one" {
   moves[41] = gap_after(cloud.puffs, 40) / -2.0
   cloud.push(moves)
   expect cloud.puffs.size == 63 and cloud.ledger == Ledger { merged: 1 }
+}
+
+test "puffs that come and go in the same push are each counted" {
+  var cloud = Cloud.rabbit()
+  var moves = stillness(cloud)
+  moves[0] = Vector(30, 0)
+  moves[40] = gap_after(cloud.puffs, 40) / 2.0
+  moves[41] = gap_after(cloud.puffs, 40) / -2.0
+  cloud.push(moves)
+  expect cloud.puffs.size == 65 and cloud.ledger == Ledger { billowed: 2, merged: 1 }
+}
+
+// This goes by the puffs themselves, and knows nothing of when one should come or go.
+test "the ledger counts the very puffs that appear and vanish" (seed: u32, gusts: List<u8>) {
+  var cloud = Cloud.rabbit(), rng = random.new(seed)
+  for gust in gusts {
+    moves = cloud.puffs.map(_ => Vector(rng.float(), rng.float()) * (F64(gust) / 8.0))
+    moved = List.filled_by(moves.size, i => cloud.puffs[i] + moves[i])
+    var vanished = polygon.resized(moved, gallery.side).map(within_reach), appeared = 0
+    before = cloud.ledger
+    cloud.push(moves)
+    for puff in cloud.puffs {
+      if vanished.find(puff) is some(index) { _ = vanished.remove(index) } else { appeared += 1 }
+    }
+
+    expect cloud.ledger.billowed - before.billowed == appeared
+    expect cloud.ledger.merged - before.merged == vanished.size
+  }
 }
 
 test "rain takes the ears first, and stops before the cloud is gone" {

@@ -1,6 +1,6 @@
 // Flies the cloud along a course, a tick at a time. The player's cloud and the trial flight's both
 // move by this code.
-import ./cloud { Cloud, keeps_counts }
+import ./cloud { Cloud, counts_each, keeps_counts }
 import ./course { Feature, Hill }
 import ./naming { Spot }
 import ./vector { Vector }
@@ -39,6 +39,7 @@ pub data Flight {
 pub fn Flight.advance(edit self, features: [Feature], controls: Controls, ticks: Int = 1) {
   claim @x == old @x + drift * ticks
   claim keeps_counts(old @cloud.ledger, @cloud.ledger)
+  claim counts_each(old @cloud.ledger, @cloud.ledger)
 
   // Only weather changes the cloud, and only a hill makes it rain.
   claim if features.is_empty() { identical(@cloud, old @cloud) }

@@ -1,7 +1,7 @@
 // A whole game: the cloud's way past five picnics.
 import random
 import ./animals { Animal }
-import ./cloud { Cloud, keeps_counts }
+import ./cloud { Cloud, counts_each, keeps_counts }
 import ./course
 import ./flight { Controls, Flight }
 import ./flipbook { Sighting }
@@ -82,6 +82,7 @@ pub fn Journey.latest(self) -> read Sighting { @pages[@pages.size - 1] }
 pub fn Journey.tick(edit self, controls: Controls) {
   claim keeps_pages(old @pages, @pages)
   claim keeps_counts(old @flight.cloud.ledger, @flight.cloud.ledger)
+  claim counts_each(old @flight.cloud.ledger, @flight.cloud.ledger)
   claim identical(@leg, old @leg) and @earlier == old @earlier
   claim if old @has_arrived() { identical(self, old self) }
   claim if @pages.size > old @pages.size { @latest().outline == @flight.outline() }
