@@ -5,10 +5,17 @@ import ../rules/vector { Vector }
 import ./pen { Pen }
 import ./snapshot { Subject }
 
-const picture = Vector(320, 240)
-const cell = Vector(340, 300)
-const margin = 30.0
-const heading = 120.0
+const picture = Pixels { x: 320, y: 240 }
+const margin = 30
+const heading = 120
+
+// A cell holds a picture, with its caption below.
+const cell = Pixels { x: 340, y: 300 }
+
+// These are whole, so that a claim can say exactly where a picture goes. Here y points down.
+data Pixels { x: Int, y: Int }
+
+fn Pixels.vector(self) -> Vector { Vector(F64(@x), F64(@y)) }
 
 pub fn download(pages: [Sighting]) {
   // Each page is pasted once, in order, with its own picture and its own caption.
@@ -21,20 +28,43 @@ pub fn download(pages: [Sighting]) {
       and subject == Subject.of(page)
   }
 
+  // The cells are in reading order, and none overlaps another.
+  claim before paste(_, _, corner, _) {
+    every paste(_, _, earlier, _) returned _ { is_clear_after(corner, earlier) }
+  }
+
+  // Each is wholly on the sheet, below the heading.
+  claim before paste(onto, _, corner, _) {
+    any blank(size) returned made { identical(made, onto) and is_on_sheet(corner, size) }
+  }
+
   columns = F64(pages.size).sqrt().ceil().to_int_clamped(3, 12)
-  size = Vector(
-    F64(columns) * cell.x + 2.0 * margin,
-    F64(pages.size.ceil_div(columns)) * cell.y + heading + margin,
-  )
+  size = Pixels {
+    x: columns * cell.x + 2 * margin,
+    y: pages.size.ceil_div(columns) * cell.y + heading + margin,
+  }
+
   (sheet, scrap) = (blank(size), blank(picture))
 
   sheet.aim(Vector {}, 1.0)
-  sheet.box(Vector {}, size, 0.0, "#fffaf0")
-  sheet.write("One cloud, and everything it was called", Vector(size.x / 2.0, -64), 38.0, "#27365a")
+  sheet.box(Vector {}, size.vector(), 0.0, "#fffaf0")
+  sheet.write(
+    "One cloud, and everything it was called",
+    Vector(F64(size.x) / 2.0, -64),
+    38.0,
+    "#27365a",
+  )
   for i, page in pages {
-    Subject.of(page).paint(scrap, picture)
-    middle = Vector(margin + (F64(i % columns) + 0.5) * cell.x, heading + F64(i / columns) * cell.y)
-    paste(sheet, scrap, middle, page.name.shout())
+    invariant every paste(_, _, earlier, _) returned _ {
+      is_clear_after(
+        Pixels { x: margin + (i % columns) * cell.x, y: heading + (i / columns) * cell.y },
+        earlier,
+      )
+    }
+
+    Subject.of(page).paint(scrap, picture.vector())
+    corner = Pixels { x: margin + (i % columns) * cell.x, y: heading + (i / columns) * cell.y }
+    paste(sheet, scrap, corner, page.name.shout())
   }
 
   sheet.context.canvas.to_blob(blob => {
@@ -44,20 +74,29 @@ pub fn download(pages: [Sighting]) {
   })
 }
 
-// `top` is the pixel at the middle of the picture's top edge.
-fn paste(sheet: Pen, scrap: Pen, top: Vector, caption: Str) {
+spec fn is_clear_after(corner: Pixels, earlier: Pixels) -> Bool {
+  corner.y >= earlier.y + cell.y or (corner.y == earlier.y and corner.x >= earlier.x + cell.x)
+}
+
+spec fn is_on_sheet(corner: Pixels, size: Pixels) -> Bool {
+  0 <= corner.x <= size.x - cell.x and heading <= corner.y <= size.y - cell.y
+}
+
+// `corner` is the top left of the picture's cell.
+fn paste(sheet: Pen, scrap: Pen, corner: Pixels, caption: Str) {
   claim Pen.stamp.calls.size == 1 and Pen.write.calls.size == 1
   claim before Pen.stamp(onto, from, _) { identical(onto, sheet) and identical(from, scrap) }
   claim before Pen.write(_, written, _, _, _) { written == caption }
 
-  sheet.stamp(scrap, Vector(top.x - picture.x / 2.0, top.y))
+  top = Vector(F64(corner.x + cell.x / 2), F64(corner.y))
+  sheet.stamp(scrap, top - Vector(F64(picture.x / 2), 0))
   sheet.aim(top, 1.0)
-  sheet.write(caption, Vector(0, -picture.y - 24.0), 22.0, "#27365a")
+  sheet.write(caption, Vector(0, -F64(picture.y + 24)), 22.0, "#27365a")
 }
 
-fn blank(size: Vector) -> Pen {
+fn blank(size: Pixels) -> Pen {
   canvas = document.create_element("canvas")
-  canvas.width = size.x.to_int_clamped()
-  canvas.height = size.y.to_int_clamped()
+  canvas.width = size.x
+  canvas.height = size.y
   Pen { context: canvas.get_context("2d") else panic("a new canvas has no 2D context") }
 }
