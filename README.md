@@ -41,12 +41,12 @@ The proofs are about calls that return. None says that the page can't panic: ind
 - Proved: the chapters go through all the pages in order, and a new one begins just where the name changes. The poster is given one page for each chapter, with that chapter's name.
 - Only tested: that a chapter's cover is its best likeness, and that the page asks before a reload.
 
-**The pictures show what the rules decided.** These proofs stop at what the painting code is asked to draw, and say nothing of where it lands or whether it can be seen. They assume that the page's runtime behaves as Stet's experimental model says.
+**The pictures show what the rules decided.** These proofs stop at what the painting code is asked to draw, and say nothing of where it lands on the canvas or whether it can be seen. They assume that the page's runtime behaves as Stet's experimental model says.
 - Proved: each frame paints the player's own puffs, a shout, a dashed outline, and the trail just when it's turned on. Any shout or crayon in the sky is of the children's name for the cloud, the dashes and the daydream are of this leg's wish, and the trail is of this leg's plan.
 - Proved: the places that are worked out for the shouts leave sky between them, and between them and the daydream, for any name in any font. That they're painted there is only tested, for a crocodile.
 - Proved: all the weather of each stretch that's in view is painted, with its spare layer, and each patch is given a label for its kind. What counts as in view, that weather lies within its stretch, and where and when a label shows are only tested.
 - Proved: a picture of a page paints that page's outline, and its animal if it's to have crayon. That both fit in the frame is only tested.
-- Proved: the poster pastes each of its pages once, in order, with that page's own picture and caption. Tests check only the file's name and dimensions, so nothing checks its pixels or its layout.
+- Proved: the poster pastes each of its pages once, in order, with that page's own picture and caption. Each is given a cell of its own that's wholly on the sheet, in reading order, and no two cells overlap. That a picture and its caption land in their cell is only tested, from the pixels of a saved poster of four chapters.
 - Only tested: the pixels, the controls, and what the views are given and show. Page tests play the game by mouse, keys and touch, and read back its figures, its lists and some pixels of its pictures.
 
 **A press that was meant for the flight never leaves a picnic or restarts a leg.** For one second after each arrival, the card's buttons do nothing, and look as if they aren't ready. A press that begins before then never counts, however late it's let go. Then the main button has the focus, unless the gallery is open. The verdict shows at once, and the top bar works throughout. A pause's buttons work at once, but not for a press that began in flight.

@@ -1,5 +1,6 @@
-import test_tabs { BrowserTab, becomes_true, css, wait }
+import test_tabs { BrowserTab, TestColor, becomes_true, css, wait }
 import ./playing { finish_day, has_long_tail, make_crocodile, set_off }
+import ./png { Picture, read_png }
 
 with test_tabs
 
@@ -51,13 +52,69 @@ fn check_flipping(tab: BrowserTab) {
   expect tab.value("Page") == "321" and tab.is_visible("Flip")
 }
 
-// This day has four chapters, which make two rows. A PNG gives its size at byte 16.
+// The top left corners of the four pictures, which are 320 by 240.
+const places = [(40, 120), (380, 120), (720, 120), (40, 420)]
+
+fn is_paper(color: TestColor) -> Bool { color == TestColor { r: 255, g: 250, b: 240, a: 255 } }
+
+// For each picture, how many of a grid's 165 points differ from a chapter's cover in the contents.
+fn differences(tab: BrowserTab, chapter: Int, sheet: Picture) -> List<Int> {
+  cover = css(".contents li:nth-child({chapter + 1}) canvas")
+  scale = tab.bounding_box(cover).width / 320.0
+  var counts = List.filled(places.size, 0)
+  for x in 20..320 by 20 {
+    for y in 20..240 by 20 {
+      small = tab.color_at(cover, F64(x) * scale, F64(y) * scale)
+      for i, (left, top) in places {
+        large = sheet.color_at(left + x, top + y)
+        if (small.r - large.r).abs() + (small.b - large.b).abs() > 30 { counts[i] += 1 }
+      }
+    }
+  }
+
+  counts
+}
+
+// The columns that have some ink in the 45 rows below a picture, counted from its left edge.
+fn caption_ink(sheet: Picture, left: Int, top: Int) -> List<Int> {
+  rows = List.filled_by(45, i => top + 240 + i)
+  List.filled_by(320, x => x).filter(x => rows.any(y => not is_paper(sheet.color_at(left + x, y))))
+}
+
+fn check_layout(tab: BrowserTab, sheet: Picture) {
+  // Below the heading there's nothing but the pictures and their captions.
+  for y in 100..sheet.height {
+    for x in 0..sheet.width {
+      if is_paper(sheet.color_at(x, y)) { continue }
+      expect places.any(((left, top)) => left <= x < left + 320 and top <= y < top + 285)
+    }
+  }
+
+  for chapter, (left, top) in places {
+    // Each picture has sky all along its edges, and is of its own chapter.
+    for x in 0..320 {
+      expect [0, 239].all(y => not is_paper(sheet.color_at(left + x, top + y)))
+    }
+
+    counts = differences(tab, chapter, sheet)
+    for other, count in counts { expect (count < 12) == (other == chapter) }
+
+    // Its caption is centered, and clear of it.
+    ink = caption_ink(sheet, left, top)
+    expect (ink[0] + ink[ink.size - 1] - 320).abs() < 10
+    for x in ink { expect is_paper(sheet.color_at(left + x, top + 245)) }
+  }
+}
+
+// This day has four chapters, which make two rows.
 fn check_poster(tab: BrowserTab) {
   tab.click("Save a poster")
   expect becomes_true(5s, () => tab.downloads().size == 1)
   file = tab.downloads()[0]
   expect file.name == "my-cloud.png" and tab.count(css(".contents li")) == 4
-  expect file.body.be32(16) == 1080 and file.body.be32(20) == 750
+  sheet = read_png(file.body)
+  expect sheet.width == 1080 and sheet.height == 750
+  check_layout(tab, sheet)
 
   // A download isn't taken for leaving the page.
   expect tab.browser_messages().is_empty()
