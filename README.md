@@ -27,9 +27,9 @@ The proofs are about calls that return. None says that the page can't panic: ind
 
 **The cloud is a whole number of puffs, and every gain or loss is counted.**
 - Proved: the count is always the 64 of dawn, plus those that billowed out, less those that merged or fell as rain. It stays from 24 to 160, and leaving a picnic changes no puff.
-- Proved: in each tick, the billowed line goes up by one for each puff that's put in, and the merged line by one for each merge, whatever else comes or goes. So a gain and a loss never cancel out.
+- Proved: in each tick, the billowed line goes up by one each time that a puff billows out, and the merged line by one for each merge, whatever else comes or goes. So the ledger has every gain and every loss, and not just their balance.
 - Proved: the ledger begins empty, no tick lowers any of its counts, and there's no rain in a leg without a hill. **Try again** takes it back exactly to the start of the leg.
-- Only tested: when a puff comes or goes, and how the weather moves it.
+- Only tested: when a puff comes or goes, that none is swapped for another without a merge and a billow, and how the weather moves it.
 
 **Each requested shape comes from a trial flight through those same winds.**
 - Proved: a wish is the children's name for the cloud that the trial flight returns, given that leg's weather. The trial sets out with the very cloud that the player does, and neither the weather nor the wish changes during a leg or on a second try.
@@ -59,7 +59,7 @@ The proofs are about calls that return. None says that the page can't panic: ind
 - A hilltop shoves the cloud upward, and its highest puffs fall as rain. That's how a hill below takes off the ears above.
 - The first leg is always the same, and each later one is made for the cloud that you bring to it. A wish may repeat, when the search for weather finds nothing fresh in its four drafts.
 - All weather is labeled as it comes near, and that includes the spare layers of wind, which the trial flight had no use for. The labels are clear of each other, and within the sky's height.
-- A picnic's card says "Everyone agrees", or "They have to squint" when the cloud is under 50% like the animal that they name. That changes neither the name nor the verdict.
+- A picnic's card says "Everyone agrees", or "They have to squint" when the cloud is under 50% like the animal that they name. That changes neither the name nor the verdict, and is only tested.
 - A missed wish doesn't end the day. **Try again** winds the cloud and its ledger back to the start of the leg. The ledger belongs to the cloud, and the flipbook is what remembers both tries.
 - Animals face the way that the cloud drifts, and a tie goes to the one that's first in `animals.stet`.
 - Nothing is saved, so a reload begins a new day. Once the cloud has set off, the page asks before it's left, and before **Start a new day**.
