@@ -1,6 +1,6 @@
 # Rabbit into Crocodile
 
-You are a cloud that looks like a rabbit, drifting toward a picnic where someone hopes to see a crocodile. Brush a hilltop to rain off your ears, dip your nose in a fast wind to pull out a snout, and hear what the children call you. A day has five picnics and takes about three minutes. It ends in a flipbook of everything that you were called, which you can save as a poster.
+You are a cloud that looks like a rabbit, drifting toward a picnic where someone hopes to see a crocodile. Brush a hilltop to rain off your ears, dip your nose in a fast wind to pull out a snout, and hear what the children call you. A day has five picnics and takes about three minutes. It ends in a flipbook of everything that you were called, which you can save as a poster. Your best cloud for each wish goes in an album, which lasts from day to day.
 
 | To | Mouse | Keys | Touch |
 |-|-|-|-|
@@ -8,13 +8,22 @@ You are a cloud that looks like a rabbit, drifting toward a picnic where someone
 | Puff up | Hold its button | Hold Space | Hold **Puff up** |
 | Pause | **Pause** | P or Escape | **Pause** |
 
-Weather takes hold of a puffy cloud, and hardly touches a tight one. The dashed outline is the wish. The dotted trail is where a trial flight steered to get there, with a gold bar wherever it puffed up. A hill holds a cloud above the dots. Turn off **Trail** for a harder game.
+Weather takes hold of a puffy cloud, and hardly touches a tight one. The dashed outline is the wish. The dotted trail is where a trial flight steered to get there, with a gold bar wherever it puffed up. A hill holds a cloud above the dots. Turn off **Trail** for a harder game, and another star.
 
 The page is written in Stet, whose pages are experimental. It has been tried only in Chromium.
 
     stet run --watch    # serves it, with Node 22.15 or later
     stet prove          # proves the claims
     stet test           # runs the tests, some of them in Chromium
+
+## Stars and the album
+
+- A missed wish earns no star, and a granted one earns one. It earns another if its percentage is at least the trial flight's less 10, and another if the trail was hidden from setting off to arrival, pauses included. **Try again** and **Drift on** each begin a fresh try. The flipbook counts the last try at each picnic.
+- **Album** opens at any time, and pauses a flight. It has a place for each of the twelve animals, with the best cloud that has granted that wish. More stars is better, then a higher percentage, and a tie keeps the older cloud. A cloud goes in as it arrives, and its date is the player's own.
+- After the first leg, wishes favor animals that the album lacks, and then those with the fewest stars. The search goes by the album as it is once the cloud has arrived, and a leg keeps its wish.
+- The album stays in this browser, and open tabs share it. If the browser won't save a cloud, that tab keeps it until the page is left, says so on the album and on each granted picnic's card, and tries again at each granted wish.
+- A saved place is empty if it's damaged, or if the children wouldn't give its cloud that name and that percentage.
+- **Empty the album** asks first, and empties it in every tab. It leaves the day alone, so a picnic's card still says what happened on arrival.
 
 ## The rules that it keeps
 
@@ -62,7 +71,7 @@ The proofs are about calls that return. None says that the page can't panic: ind
 - A picnic's card says "Everyone agrees", or "They have to squint" when the cloud is under 50% like the animal that they name. That changes neither the name nor the verdict, and is only tested.
 - A missed wish doesn't end the day. **Try again** winds the cloud and its ledger back to the start of the leg. The ledger belongs to the cloud, and the flipbook is what remembers both tries.
 - Animals face the way that the cloud drifts, and a tie goes to the one that's first in `animals.stet`.
-- Nothing is saved, so a reload begins a new day. Once the cloud has set off, the page asks before it's left, and before **Start a new day**.
+- The day isn't saved, so a reload begins a new day. Once the cloud has set off, the page asks before it's left, and before **Start a new day**.
 
 ## The code
 
