@@ -31,7 +31,17 @@ pub live wisher = wishers[@trip.picnic() - 1]
 // Whatever has stopped the cloud, the children have seen it as it now is.
 tested claim if @phase != :flying { @trip.latest().outline == @trip.flight.outline() }
 
-pub fn toggle_trail() { @shows_trail = not @shows_trail }
+// A trail that shows at any time in a try is counted against it, even during a pause.
+tested claim if @shows_trail and @phase is :flying | :paused { @trip.has_seen_trail }
+
+pub fn toggle_trail() {
+  @shows_trail = not @shows_trail
+  notice_trail()
+}
+
+fn notice_trail() {
+  if @shows_trail and @phase is :flying | :paused { @trip.see_trail() }
+}
 
 pub fn take_off() { enter(:flying) }
 
@@ -73,6 +83,7 @@ fn enter(next: Phase) {
 
   if next != :flying { @trip.look_up() }
   @phase = next
+  notice_trail()
   @next_plan = none
   @spare_ticks = 0.0
   input.rest_at(@trip.flight.height)

@@ -9,6 +9,7 @@ import ./leg { Leg, Plan, after_tick, fly, fly_trial, pilot }
 import ./naming { Percent }
 import ./opening
 import ./planner { Planner }
+import ./stars { Stars, close_margin }
 
 pub const picnics = 5
 
@@ -18,10 +19,38 @@ const glance_spacing = 60
 // A cloud that's at least this much like an animal is plain to see.
 const plain_likeness = 50
 
-// How a picnic went. `likeness` is to the wish.
-pub data Verdict { wish: Animal, seen: Sighting, likeness: Percent }
+// How a picnic went. Each likeness is to the wish.
+pub data Verdict {
+  wish: Animal,
+  seen: Sighting,
+  likeness: Percent,
+  trial_likeness: Percent,
+  has_seen_trail: Bool,
+}
 
 pub fn Verdict.is_granted(self) -> Bool { @seen.name == @wish }
+
+// The least percentage that earns the star for a close likeness.
+pub fn Verdict.close_likeness(self) -> Int { @trial_likeness - close_margin }
+
+pub fn Verdict.stars(self) -> Stars? {
+  claim (result is none) == (@seen.name != @wish)
+  claim if result is some(earned) {
+    earned.is_close == (@likeness + 10 >= @trial_likeness) and earned.is_alone != @has_seen_trail
+  }
+
+  if not @is_granted() { return none }
+  Stars { is_close: @likeness >= @close_likeness(), is_alone: not @has_seen_trail }
+}
+
+pub fn Verdict.star_count(self) -> Int {
+  claim if @seen.name != @wish { result == 0 }
+  claim if @seen.name == @wish {
+    result == 1 + [@likeness + 10 >= @trial_likeness, not @has_seen_trail].count(it => it)
+  }
+
+  if @stars() is some(earned) { earned.count() } else { 0 }
+}
 
 // Whether the cloud is only a little like the animal that it's called, whatever was wished for.
 pub fn Verdict.takes_a_squint(self) -> Bool {
@@ -33,6 +62,7 @@ pub type Journey {
   pub readonly leg: Leg,
   pub readonly flight: Flight,
   pub readonly pages: List<Sighting>,
+  pub readonly has_seen_trail: Bool = false,  // At any time in this try.
   earlier: List<Verdict> = [],
 }
   claim @pages.size > 0
@@ -59,6 +89,7 @@ pub proof fn a_glance_is_under_half_a_second_old(journey: Journey) {
 pub fn Journey.new(seed: Int) -> Journey {
   claim identical(result.flight, result.leg.start)
   claim result.picnic() == 1 and has_new_page([], result)
+  claim not result.has_seen_trail
   claim result.flight.cloud.ledger == cloud.Ledger { billowed: 0, merged: 0, rained: 0 }
 
   start = Flight { cloud: Cloud.rabbit() }
@@ -84,6 +115,7 @@ pub fn Journey.tick(edit self, controls: Controls) {
   claim keeps_counts(old @flight.cloud.ledger, @flight.cloud.ledger)
   claim counts_each(old @flight.cloud.ledger, @flight.cloud.ledger)
   claim identical(@leg, old @leg) and @earlier == old @earlier
+  claim @has_seen_trail == old @has_seen_trail
   claim if old @has_arrived() { identical(self, old self) }
   claim if @pages.size > old @pages.size { @latest().outline == @flight.outline() }
 
@@ -122,9 +154,21 @@ pub fn Journey.look_up(edit self) {
   }
 
   claim identical(@flight, old @flight) and identical(@leg, old @leg) and @earlier == old @earlier
+  claim @has_seen_trail == old @has_seen_trail
 
   outline = @flight.outline()
   if @latest().outline != outline { @pages.push(Sighting(outline, @earlier.size + 1)) }
+}
+
+// The trail is showing, so this try isn't flown alone. Once it has arrived, that comes too late.
+pub fn Journey.see_trail(edit self) {
+  claim if old @has_arrived() {
+    identical(self, old self)
+  } else {
+    identical(self, Journey { ..old self, has_seen_trail: true })
+  }
+
+  if not @has_arrived() { @has_seen_trail = true }
 }
 
 // Winds the cloud and its ledger back to the start of the leg. The flipbook forgets nothing.
@@ -132,8 +176,10 @@ pub fn Journey.retry(edit self) {
   claim keeps_pages(old @pages, @pages) and has_new_page(old @pages, self)
   claim identical(@leg, old @leg) and identical(@flight, @leg.start)
   claim @earlier == old @earlier
+  claim not @has_seen_trail
 
   @flight = @leg.start
+  @has_seen_trail = false
   @pages.push(Sighting(@flight.outline(), @earlier.size + 1))
 }
 
@@ -142,6 +188,7 @@ pub fn Journey.drift_on(edit self, take plan: Plan) {
   spec may_leave = old @has_arrived() and old @picnic() < picnics
   claim if may_leave { @picnic() == old @picnic() + 1 } else { identical(self, old self) }
   claim if may_leave and old @verdict() is some(left) { @earlier == old @earlier + [left] }
+  claim if may_leave { not @has_seen_trail }
 
   // The trial flight sets out with the very cloud that the player does, and no puff is changed.
   claim if may_leave {
@@ -158,6 +205,7 @@ pub fn Journey.drift_on(edit self, take plan: Plan) {
   @earlier.push(verdict)
   @leg = Leg(start, plan)
   @flight = start
+  @has_seen_trail = false
 }
 
 spec fn keeps_pages(before: [Sighting], after: [Sighting]) -> Bool {
@@ -189,10 +237,18 @@ pub fn Journey.verdict(self) -> Verdict? {
       and verdict.is_granted() == (verdict.seen.name == verdict.wish)
       and verdict.seen.outline == @flight.outline()
       and verdict.likeness == naming.likeness(verdict.seen.outline, verdict.wish)
+      and verdict.trial_likeness == naming.likeness(@leg.trial.outline(), verdict.wish)
+      and verdict.has_seen_trail == @has_seen_trail
   }
 
   if not @has_arrived() { return none }
-  Verdict { wish: @leg.wish, seen: @latest(), likeness: @likeness() }
+  Verdict {
+    wish: @leg.wish,
+    seen: @latest(),
+    likeness: @likeness(),
+    trial_likeness: naming.likeness(@leg.trial.outline(), @leg.wish),
+    has_seen_trail: @has_seen_trail,
+  }
 }
 
 // Those of every picnic that the cloud has reached.

@@ -138,7 +138,54 @@ test "a name takes a squint at 49% and not at 50%, whether or not it's the wish"
   seen = journey.pages.first_where(page => naming.likeness(page.outline, page.name) == percent)
     else panic("no page has that likeness")
   for wish in Animal.all {
-    verdict = Verdict { wish, seen, likeness: naming.likeness(seen.outline, wish) }
+    likeness = naming.likeness(seen.outline, wish)
+    verdict = Verdict { wish, seen, likeness, trial_likeness: 94, has_seen_trail: true }
     expect verdict.takes_a_squint() == takes_a_squint
   }
+}
+
+// Flies the first leg as the trial flight did, but stays tight from `x` on.
+fn give_up_at(edit journey: Journey, x: Int) -> Verdict {
+  while not journey.has_arrived() {
+    controls = pilot(journey.leg.plan, journey.flight.x)
+    journey.tick(Controls { ..controls, is_puffing: controls.is_puffing and journey.flight.x < x })
+  }
+
+  journey.verdict() else panic("it has arrived")
+}
+
+test "with the trail on, a crocodile that's 84% alike earns two stars, and one that's 83% earns one" {
+  (x, likeness, count) = each((2552, 84, 2), (2540, 83, 1))
+  var journey = Journey(1)
+  journey.see_trail()
+  verdict = give_up_at(edit journey, x)
+  expect verdict.is_granted() and verdict.likeness == likeness and verdict.trial_likeness == 94
+  expect verdict.star_count() == count
+}
+
+test "steering as the trial flight did earns three stars, if the trail isn't seen before arrival" {
+  (x, count) = each((0, 2), (course.length - 2, 2), (course.length, 3))
+  var journey = Journey(1)
+  follow_trial(edit journey, to: x)
+  journey.see_trail()
+  follow_trial(edit journey)
+  expect journey.verdicts().map(Verdict.star_count) == [count]
+}
+
+test "a missed wish earns no star, even if it was flown alone" {
+  var journey = Journey(1)
+  coast(edit journey)
+  expect journey.verdicts().map(Verdict.star_count) == [0]
+}
+
+test "trying again and drifting on each begin a try that hasn't seen the trail" {
+  var journey = Journey(1)
+  journey.see_trail()
+  journey.retry()
+  expect not journey.has_seen_trail
+  journey.see_trail()
+  follow_trial(edit journey)
+  journey.drift_on(next_plan(journey))
+  follow_trial(edit journey)
+  expect journey.verdicts().map(Verdict.star_count) == [2, 3]
 }
