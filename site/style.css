@@ -108,6 +108,31 @@ ul, ol { margin: 0; padding: 0; list-style: none }
 
 .picnic.granted h2 { color: var(--leaf) }
 
+/* If a card has to scroll, its buttons stay in view. */
+.picnic footer {
+  position: sticky;
+  bottom: 0;
+  background: var(--paper);
+  box-shadow: 0 1rem 0 0.4rem var(--paper), 0 0 0 0.4rem var(--paper);
+}
+
+.star {
+  display: flex;
+  color: #a39a86;
+
+  &.lit { color: #c98a0c }
+  &.lit svg { fill: #ffd95a }
+}
+
+.earnings {
+  color: var(--faint-ink);
+  font-size: 0.9em;
+  line-height: 1.45;
+
+  li { display: flex; align-items: center; gap: 0.5rem }
+  .earned { color: var(--ink); font-weight: 700 }
+}
+
 .snapshot { display: block; width: 100%; height: auto; border-radius: 0.6rem }
 
 .comparison {
@@ -367,6 +392,16 @@ ul, ol { margin: 0; padding: 0; list-style: none }
     font-size: 1.2rem;
   }
   .dashboard { border-top: 1px solid #e9e1d0 }
+}
+
+/* On a short one, a card's stars take the place of its pictures. */
+
+@media (aspect-ratio < 1.15) and (height < 44rem) {
+  .granted .comparison {
+    grid-template-columns: 1fr 1fr;
+
+    .snapshot { display: none }
+  }
 }
 
 @media (width < 38rem) {

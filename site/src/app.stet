@@ -71,7 +71,7 @@ view TopBar() {
     <div class="tools">
       <button
         class="ghost"
-        data-tip="The trial flight's path. Hide it for a harder game."
+        data-tip="The trial flight's path. Hide it for a harder game, and a star."
         aria-pressed={game.shows_trail}
         on.click={game.toggle_trail()}
       >

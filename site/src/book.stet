@@ -6,6 +6,7 @@ import ./paint/poster
 import ./paint/snapshot { Subject }
 import ./rules/flipbook { Sighting }
 import ./rules/journey { Verdict, picnics }
+import ./rules/stars { most_stars }
 import ./shapes { Snapshot }
 
 const page_time = 60ms
@@ -111,6 +112,7 @@ view Summary(pages: List<Sighting>, verdicts: List<Verdict>) {
     <p>
       "You were {@names.with_noun("animal", "different animals")} today, and granted {@granted} of {picnics} wishes."
     </p>
+    <p>"You earned {verdicts.sum(Verdict.star_count)} of {picnics * most_stars} stars."</p>
   </hgroup>
 }
 

@@ -14,6 +14,8 @@ fn check_summary(tab: BrowserTab) {
   expect tab.is_visible(
     "You were {Set.of(names).size} different animals today, and granted 1 of 5 wishes."
   )
+
+  expect tab.is_visible("You earned 1 of 15 stars.")
 }
 
 fn check_covers(tab: BrowserTab) {

@@ -1,8 +1,8 @@
 // The card that says how a picnic went.
 import ./card_button { CardButton }
+import ./earnings { Earnings }
 import ./game
 import ./rules/journey { Verdict, picnics }
-import ./rules/naming
 import ./shapes { Snapshot }
 
 // For this long after an arrival, a press is taken to have been meant for the flight.
@@ -32,10 +32,11 @@ pub view Picnic(verdict: Verdict) {
       <figure>
         <Snapshot subject={:cloud(@trial, verdict.seen.picnic, none)}/>
         <figcaption>
-          <b>"The trial flight "</b>"{naming.likeness(@trial, verdict.wish)}% {verdict.wish.name}"
+          <b>"The trial flight "</b>"{verdict.trial_likeness}% {verdict.wish.name}"
         </figcaption>
       </figure>
     </div>
+    if verdict.stars() is some(earned) { <Earnings verdict={verdict} earned={earned}/> }
     <Choices/>
   </section>
 }

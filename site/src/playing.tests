@@ -11,6 +11,22 @@ pub fn set_off() -> BrowserTab {
   tab
 }
 
+// A small window is quicker to paint.
+pub fn open_small() -> BrowserTab {
+  tab = open_blank_tab()
+  tab.resize(390, 800)
+  tab.visit("/")
+  tab.set_frame_rate(4)
+  tab
+}
+
+pub fn set_off_alone() -> BrowserTab {
+  tab = open_small()
+  tab.click("Trail")
+  tab.click("Set off")
+  tab
+}
+
 pub fn set_off_on_phone() -> BrowserTab {
   tab = open_blank_tab()
   tab.add_touch_screen()
@@ -62,10 +78,27 @@ pub fn make_crocodile(tab: BrowserTab) {
   wait(12s)
 }
 
-fn puff_through(tab: BrowserTab, height: F64) {
+// Follows the first leg's trail as far as the second tailwind, which pulls out the nostrils for as
+// long as it's told to.
+pub fn make_finer_crocodile(tab: BrowserTab, nostrils: Duration) {
+  steer(tab, 210.0)
+  wait(6750ms)
+  puff_through(tab, 400.0, time: 3250ms)
+  steer(tab, 320.0)
+  wait(2500ms)
+  puff_through(tab, 320.0, time: 1750ms)
+  wait(3750ms)
+  puff_through(tab, 310.0, time: 2500ms)
+  steer(tab, 380.0)
+  wait(500ms)
+  puff_through(tab, 380.0, time: nostrils)
+  wait(12s - nostrils)
+}
+
+fn puff_through(tab: BrowserTab, height: F64, time: Duration = 5s) {
   steer(tab, height)
   tab.pointer_down()
-  wait(5s)
+  wait(time)
   tab.pointer_up()
 }
 

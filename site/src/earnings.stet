@@ -1,0 +1,34 @@
+// Shows the stars that a cloud has earned.
+import icons { Icon }
+import ./rules/journey { Verdict }
+import ./rules/stars { Stars }
+
+// Each of the three stars, with why it was earned or what it would take.
+pub view Earnings(verdict: Verdict, earned: Stars) {
+  <ul class="earnings" aria-label="Stars">
+    <Earning is_earned={true}>"You granted the wish."</Earning>
+    <Earning is_earned={earned.is_close}>
+      if earned.is_close {
+        "You made a close likeness."
+      } else {
+        "Reach {verdict.close_likeness()}% for a close likeness."
+      }
+    </Earning>
+    <Earning is_earned={earned.is_alone}>
+      if earned.is_alone { "You flew alone." } else { "Hide the trail all the way to fly alone." }
+    </Earning>
+  </ul>
+}
+
+view Earning(is_earned: Bool, children: view()) {
+  <li class.earned={is_earned}>
+    <span role="img" aria-label={if is_earned { "Earned" } else { "Not earned" }}>
+      <Star is_earned={is_earned}/>
+    </span>
+    <span>children()</span>
+  </li>
+}
+
+view Star(is_earned: Bool) {
+  <span class="star" class.lit={is_earned}><Icon name={icons.star}/></span>
+}
