@@ -1,0 +1,78 @@
+import ./flight { Controls }
+import ./gallery
+import ./flipbook { Sighting }
+import ./journey { Journey }
+import ./leg { pilot }
+
+pub fn march(day: Int) -> time.Date { time.Date.of(2027, 3, day) else panic("not a day in March") }
+
+// Where to stop puffing up, on the first leg's trail, to arrive this much like a crocodile.
+table last_puff(likeness: Int) -> Int {
+  72   => 2280
+  81   => 2516
+  87   => 2588
+  else => 4000
+}
+
+pub fn crocodile(likeness: Int, is_alone: Bool = false, day: Int = 1) -> Keepsake {
+  var trip = Journey(1)
+  if not is_alone { trip.see_trail() }
+  while not trip.has_arrived() {
+    controls = pilot(trip.leg.plan, trip.flight.x)
+    is_puffing = controls.is_puffing and trip.flight.x < last_puff(likeness)
+    trip.tick(Controls { ..controls, is_puffing })
+  }
+
+  cloud = Keepsake.of(trip.verdicts()[0], march(day)) else panic("it missed the wish")
+  expect cloud.likeness == likeness
+  cloud
+}
+
+// A cloud that's the animal's own silhouette.
+pub fn double_of(animal: Animal, stars: Stars, picnic: Int = 1, day: Int = 1) -> Keepsake {
+  outline = gallery.silhouette(animal).map(Spot.near)
+  likeness = naming.likeness(outline, animal)
+  Keepsake { animal, outline, likeness, stars, picnic, date: march(day) }
+}
+
+test "more stars is better, then a higher percentage, and a tie keeps the older cloud" {
+  var album = Album()
+  arrivals: List<(Keepsake, Gain?, Int, Int)> = [
+    (crocodile(72), :first, 72, 1),
+    (crocodile(81), :best, 81, 1),
+    (crocodile(72, is_alone: true), :best, 72, 2),
+    (crocodile(81), none, 72, 2),
+    (crocodile(87), :best, 87, 2),
+    (crocodile(87, day: 2), none, 87, 2),
+  ]
+
+  for (cloud, gain, likeness, count) in arrivals {
+    expect album.gain_from(cloud) == gain
+    album.offer(cloud)
+    expect album.place(:crocodile)?.likeness == likeness
+    expect album.animal_count() == 1 and album.star_count() == count
+  }
+
+  expect album.place(:crocodile)?.date == march(1)
+}
+
+test "a cloud that misses its wish makes no keepsake, however good a rabbit it is" {
+  seen = Sighting(Journey(1).flight.outline(), 1, is_at_picnic: true)
+  for wish in Animal.all {
+    likeness = naming.likeness(seen.outline, wish)
+    verdict = Verdict { wish, seen, likeness, trial_likeness: 80, has_seen_trail: false }
+    expect (Keepsake.of(verdict, march(1)) is none) == (wish != :rabbit)
+  }
+}
+
+test "the album counts each animal once, with the most stars that it was offered" (
+  offers: List<(Animal, Stars)>,
+) {
+  var album = Album(), most = Map<Animal, Int>()
+  for (animal, stars) in offers {
+    album.offer(double_of(animal, stars))
+    most[animal] = max(most.get(animal) else 0, stars.count())
+  }
+
+  expect album.animal_count() == most.size and album.star_count() == most.values().sum()
+}
