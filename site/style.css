@@ -108,6 +108,18 @@ ul, ol { margin: 0; padding: 0; list-style: none }
 
 .picnic.granted h2 { color: var(--leaf) }
 
+.gain {
+  position: absolute;
+  inset: 1.2rem 1.5rem auto auto;
+  padding: 0.1rem 0.7rem;
+  border-radius: 1rem;
+  background: #ffd95a;
+  color: var(--ink);
+  font-size: 0.85em;
+  font-weight: 700;
+  rotate: 2deg;
+}
+
 /* If a card has to scroll, its buttons stay in view. */
 .picnic footer {
   position: sticky;
@@ -223,6 +235,119 @@ ul, ol { margin: 0; padding: 0; list-style: none }
   li:first-child { border-color: var(--leaf); color: var(--leaf) }
   li p { padding-bottom: 0.3rem }
 }
+
+/* The album. */
+
+.album {
+  --across: 4;
+  --margin: 1.75rem;
+  --spine: 1.75rem;
+
+  width: min(54rem, 96vw);
+  max-width: none;
+  max-height: 96dvh;
+  padding: 0 var(--margin) 1rem;
+  border: none;
+  background: linear-gradient(#2c3268 5rem, #5d4f92 65%, #a8687e);
+  color: var(--paper);
+
+  header {
+    display: flex;
+    align-items: center;
+    justify-content: space-between;
+    gap: 0.5rem;
+    position: sticky;
+    top: 0;
+    z-index: 1;
+    margin: 0 calc(-1 * var(--margin));
+    padding: 0.8rem max(var(--margin), 1rem);
+    background: #2c3268;
+
+    p { color: #ffd95a }
+  }
+  h2 { font-size: 1.8rem; line-height: 1.2 }
+  button { background: var(--paper); color: var(--ink) }
+
+  ol {
+    position: relative;
+    display: grid;
+    grid-template-columns: repeat(var(--across), minmax(0, 1fr));
+    gap: 1rem;
+    margin: 0 9px 6px 0;
+    padding: 1.25rem;
+    border-left: var(--spine) solid var(--crayon);
+    border-radius: 0.4rem 0.8rem 0.8rem 0.4rem;
+    background: #f5ecd8;
+    color: var(--faint-ink);
+    box-shadow:
+      3px 2px 0 #d8ccb4,
+      6px 4px 0 var(--paper),
+      9px 6px 0 #d8ccb4,
+      14px 20px 40px rgb(10 10 40 / 0.45);
+  }
+
+  /* The stitches in the spine. */
+  ol::before {
+    content: "";
+    position: absolute;
+    inset: 1rem auto 1rem calc(var(--spine) / -2 - 1px);
+    border-left: 3px dashed var(--paper);
+  }
+
+  li {
+    position: relative;
+    padding: 0.4rem;
+    border-radius: 0.3rem;
+    line-height: 1.25;
+    text-align: center;
+
+    p { margin-top: 0.35rem; color: inherit }
+  }
+  b { font: 700 1.15rem/1.2 var(--font-heading) }
+  small { display: block; color: inherit; font-size: 0.75rem }
+  time { white-space: nowrap }
+
+  .filled {
+    background: white;
+    box-shadow: 0 2px 6px rgb(60 40 10 / 0.3);
+    rotate: -1deg;
+
+    b { color: var(--ink) }
+    &:nth-child(3n + 2) { rotate: 1.2deg }
+    &:nth-child(5n) { rotate: 0.4deg }
+
+    /* The tape that holds it in. */
+    &::before {
+      content: "";
+      position: absolute;
+      inset: -0.45rem 34% auto;
+      height: 1.1rem;
+      background: rgb(255 217 90 / 0.75);
+      rotate: -3deg;
+    }
+  }
+  .snapshot { border-radius: 0.15rem }
+
+  .star-row {
+    display: flex;
+    width: fit-content;
+    margin: -0.85rem auto -0.3rem;
+    padding: 0.2rem 0.5rem;
+    position: relative;
+    border-radius: 1rem;
+    background: white;
+  }
+
+  .vacant {
+    outline: 2px dashed #d8ccb4;
+    outline-offset: -2px;
+
+    div { position: relative; aspect-ratio: 4 / 3 }
+  }
+  .silhouette { position: absolute; inset: 12%; width: 76%; height: 76%; color: #e0d4ba }
+}
+
+@media (width < 50rem) { .album { --across: 3 } }
 
 /* The flipbook. */
 
@@ -344,6 +469,7 @@ ul, ol { margin: 0; padding: 0; list-style: none }
     h2 { font-size: 1.35rem }
     dl { font-size: 0.8rem }
   }
+  .gain { inset: 0.6rem 1rem auto auto }
   .dashboard {
     gap: 0.3rem 0.8rem;
     padding: 0.35rem 0.75rem;
@@ -375,7 +501,8 @@ ul, ol { margin: 0; padding: 0; list-style: none }
   .stage { display: flex; flex-direction: column }
   #sky { position: static; flex: 1 0 9rem; height: 0 }
   .note {
-    position: static;
+    position: relative;
+    inset: auto;
     width: auto;
     max-height: none;
     translate: none;
@@ -410,6 +537,19 @@ ul, ol { margin: 0; padding: 0; list-style: none }
   .dashboard { grid-template-columns: repeat(2, minmax(0, 1fr)) }
   .book { padding: 1.25rem 1.25rem 1.25rem 0.75rem }
   .contents h2 { font-size: 1.5rem }
+  .top-bar .tools { gap: 0 }
+  .tools button { width: 2.5rem; padding-inline: 0 }
+
+  .album {
+    --across: 2;
+    --margin: 0.6rem;
+    --spine: 0.9rem;
+
+    header { font-size: 0.85rem }
+    h2 { font-size: 1.35rem }
+    ol { gap: 0.9rem 0.6rem; padding: 1rem 0.6rem }
+    b { font-size: 1rem }
+  }
 
   #ledger {
     grid-column: span 2;

@@ -10,16 +10,23 @@ import ./input
 import ./menagerie { Menagerie }
 import ./picnic { Picnic }
 import ./route { Route }
+import ./scrapbook { Scrapbook }
 import ./sky { Sky }
 
 // No handler, action or task starts a new day unless the player has agreed to lose this one.
 claim before game.start_over() { dialog.confirm returned true }
 
 var shows_gallery = false
+var shows_album = false
 
 fn open_gallery() {
   game.pause()
   @shows_gallery = true
+}
+
+fn open_album() {
+  game.pause()
+  @shows_album = true
 }
 
 fn press_key(event: KeyEvent) {
@@ -49,6 +56,7 @@ view Page() {
     if @shows_gallery {
       <Menagerie outline={game.trip.latest().outline} on.close={@shows_gallery = false}/>
     }
+    if @shows_album { <Scrapbook on.close={@shows_album = false}/> }
   </main>
 }
 
@@ -79,6 +87,9 @@ view TopBar() {
       </button>
       <button class="ghost" data-tip="The animals that the children know" on.click={open_gallery()}>
         <Icon name={icons.paw_print}/><span>"Gallery"</span>
+      </button>
+      <button class="ghost" data-tip="Your best cloud for each wish" on.click={open_album()}>
+        <Icon name={icons.book_heart}/><span>"Album"</span>
       </button>
       <button
         class="ghost"

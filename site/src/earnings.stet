@@ -1,7 +1,7 @@
 // Shows the stars that a cloud has earned.
 import icons { Icon }
 import ./rules/journey { Verdict }
-import ./rules/stars { Stars }
+import ./rules/stars { Stars, most_stars }
 
 // Each of the three stars, with why it was earned or what it would take.
 pub view Earnings(verdict: Verdict, earned: Stars) {
@@ -27,6 +27,12 @@ view Earning(is_earned: Bool, children: view()) {
     </span>
     <span>children()</span>
   </li>
+}
+
+pub view StarRow(count: Int) {
+  <span class="star-row" role="img" aria-label={count.with_noun("star", "stars")}>
+    for i in 0..most_stars { <Star is_earned={i < count}/> }
+  </span>
 }
 
 view Star(is_earned: Bool) {

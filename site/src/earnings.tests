@@ -1,5 +1,7 @@
 import test_tabs { BrowserTab, css, open_tab, role, wait }
-import ./playing { coast_to_picnic, make_crocodile, make_finer_crocodile, set_off, set_off_alone }
+import ./playing {
+  coast_to_picnic, make_crocodile, make_finer_crocodile, set_off_alone, set_off_small,
+}
 
 with test_tabs
 
@@ -18,7 +20,7 @@ fn check_stars(tab: BrowserTab, earned: [Text], others: [Text]) {
 
 test "the rough crocodile earns one star with the trail on, and the card says what the others take" {
   set_time_limit(120s)
-  tab = set_off()
+  tab = set_off_small()
   make_crocodile(tab)
   expect tab.texts(css("figcaption"))[0] == "Your cloud 72% crocodile"
   check_stars(tab, [granted], [not_close, not_alone])
@@ -61,10 +63,20 @@ test "a peek at the trail costs a star, even during a pause, and Try again begin
 test "a close likeness that's flown alone earns all three, and a missed wish shows none" {
   set_time_limit(4m)
   tab = set_off_alone()
-  make_finer_crocodile(tab, 2s)
+  make_finer_crocodile(tab, 87)
   check_stars(tab, [granted, close, alone], [])
 
   tab.click("Try again")
   coast_to_picnic(tab)
   expect tab.count(css(".earnings")) == 0
+}
+
+test "with the trail on, 84% is a close likeness and 83% isn't" {
+  set_time_limit(4m)
+  tab = set_off_small()
+  make_finer_crocodile(tab, 84)
+  check_stars(tab, [granted, close], [not_alone])
+  tab.click("Try again")
+  make_finer_crocodile(tab, 83)
+  check_stars(tab, [granted], [not_close, not_alone])
 }

@@ -1,17 +1,20 @@
 // The state of the game, and the loop that moves it on.
+import locale
 import router
 import ./input
 import ./paint/rain { Drop }
+import ./rules/album { Gain, Keepsake }
 import ./rules/flight
 import ./rules/journey { Journey }
 import ./rules/leg { Plan }
+import ./shelf
 
 // A longer gap between frames slows the game down, so that a stall can't skip past a wind.
 const longest_frame_ms = 250.0
 
 const planner_steps_a_frame = 16
 
-const wishers: List<Text> = ["Mina", "Otto", "Priya", "Kofi", "Juniper"]
+pub const wishers: List<Text> = ["Mina", "Otto", "Priya", "Kofi", "Juniper"]
 
 pub type Phase = welcome | flying | paused | picnic | flipbook
 
@@ -22,6 +25,9 @@ pub var drops: List<Drop> = []
 
 // The part of a tick that has passed but hasn't been flown yet.
 pub var spare_ticks = 0.0
+
+// What the last cloud to arrive did for the album.
+pub var gain: Gain? = none
 
 // The next leg's weather, once it has been worked out for the cloud that's at this picnic.
 var next_plan: Plan? = none
@@ -104,7 +110,13 @@ task fly {
   }
 
   @drops = []
+  @gain = offer_to_album()
   enter(:picnic)
+}
+
+fn offer_to_album() -> Gain? {
+  today = locale.local_date(Clock.now()) else panic("the clock has no date")
+  shelf.add(try Keepsake.of(try @trip.verdict(), today))
 }
 
 task plan_ahead {

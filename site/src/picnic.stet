@@ -17,6 +17,11 @@ pub view Picnic(verdict: Verdict) {
       <small>"Picnic {game.trip.picnic()} of {picnics}"</small>
       <h2>"“{verdict.seen.name.shout()}”"</h2>
     </hgroup>
+    match game.gain {
+      some(:first) => <p class="gain">"New in your album"</p>
+      some(:best) => <p class="gain">"Your best {verdict.wish.name} yet"</p>
+      none => {}
+    }
     <p role="status">
       if verdict.is_granted() {
         "{@lead}, and it's just what {game.wisher} hoped for."

@@ -20,6 +20,12 @@ pub fn open_small() -> BrowserTab {
   tab
 }
 
+pub fn set_off_small() -> BrowserTab {
+  tab = open_small()
+  tab.click("Set off")
+  tab
+}
+
 pub fn set_off_alone() -> BrowserTab {
   tab = open_small()
   tab.click("Trail")
@@ -78,9 +84,17 @@ pub fn make_crocodile(tab: BrowserTab) {
   wait(12s)
 }
 
-// Follows the first leg's trail as far as the second tailwind, which pulls out the nostrils for as
-// long as it's told to.
-pub fn make_finer_crocodile(tab: BrowserTab, nostrils: Duration) {
+// At what height and for how long to puff up in the second tailwind, to arrive this much alike.
+table last_puff(likeness: Int) -> (F64, Duration) {
+  81   => (374.0, 250ms)
+  83   => (390.0, 500ms)
+  84   => (374.0, 500ms)
+  else => (390.0, 1250ms)
+}
+
+// Follows the first leg's trail as far as the second tailwind. It can arrive 81, 83, 84 or 87% alike.
+pub fn make_finer_crocodile(tab: BrowserTab, likeness: Int) {
+  (height, time) = last_puff(likeness)
   steer(tab, 210.0)
   wait(6750ms)
   puff_through(tab, 400.0, time: 3250ms)
@@ -89,10 +103,11 @@ pub fn make_finer_crocodile(tab: BrowserTab, nostrils: Duration) {
   puff_through(tab, 320.0, time: 1750ms)
   wait(3750ms)
   puff_through(tab, 310.0, time: 2500ms)
-  steer(tab, 380.0)
+  steer(tab, height)
   wait(500ms)
-  puff_through(tab, 380.0, time: nostrils)
-  wait(12s - nostrils)
+  puff_through(tab, height, time: time)
+  wait(12s - time)
+  expect tab.texts(css("figcaption"))[0] == "Your cloud {likeness}% crocodile"
 }
 
 fn puff_through(tab: BrowserTab, height: F64, time: Duration = 5s) {
@@ -136,4 +151,29 @@ pub fn finish_day(tab: BrowserTab) {
   }
 
   tab.click("Open the flipbook")
+}
+
+// Opens the album for long enough to read its totals, and then each filled place with its stars.
+pub fn read_album(tab: BrowserTab) -> List<Text> {
+  tab.click("Album")
+  var lines = tab.texts(css(".album hgroup p"))
+  for i in 1..=12 {
+    place = ".album .filled:nth-child({i})"
+    for words in tab.texts(css(place)) {
+      lines.push("{words}, {tab.name_of(css("{place} .star-row"))}")
+    }
+  }
+
+  tab.click("Close")
+  lines
+}
+
+pub const empty_album: List<Text> = ["0 of 12 animals, 0 of 36 stars"]
+
+// What `read_album` gives if the album has just Mina's crocodile, from the tests' first day.
+pub fn one_crocodile(likeness: Int, stars: Int) -> List<Text> {
+  [
+    "1 of 12 animals, {stars} of 36 stars",
+    "crocodile {likeness}% for Mina, Mar 1, 2027, {stars.with_noun("star", "stars")}",
+  ]
 }

@@ -1,0 +1,51 @@
+// The album, open at its twelve places.
+import locale
+import widgets/dialog
+import ./earnings { StarRow }
+import ./game
+import ./rules/album { Keepsake }
+import ./rules/animals { Animal }
+import ./rules/stars { most_stars }
+import ./shapes { Silhouette, Snapshot }
+import ./shelf
+
+pub view Scrapbook(on.close) {
+  live animals = "{shelf.kept.animal_count()} of {Animal.all.size} animals"
+  live earned = "{shelf.kept.star_count()} of {Animal.all.size * most_stars} stars"
+
+  <dialog.Dialog class="album" aria-label="Album" on.close={on.close()}>
+    <header>
+      <hgroup>
+        <h2>"Wishes you granted"</h2>
+        <p>"{@animals}, {@earned}"</p>
+      </hgroup>
+      <button autofocus on.click={on.close()}>"Close"</button>
+    </header>
+    <ol>
+      for animal in Animal.all {
+        if shelf.kept.place(animal) is some(cloud) {
+          <FilledPlace cloud={cloud}/>
+        } else {
+          <EmptyPlace animal={animal}/>
+        }
+      }
+    </ol>
+  </dialog.Dialog>
+}
+
+view FilledPlace(cloud: Keepsake) {
+  <li class="filled">
+    <Snapshot subject={:cloud(cloud.outline, cloud.picnic, cloud.animal)} width={480}/>
+    <StarRow count={cloud.stars.count()}/>
+    <p><b>"{cloud.animal.name} "</b>"{cloud.likeness}% "</p>
+    <small>"for {game.wishers[cloud.picnic - 1]}, " <time>{locale.date(cloud.date)}</time></small>
+  </li>
+}
+
+view EmptyPlace(animal: Animal) {
+  <li class="vacant">
+    <div><Silhouette animal={animal}/></div>
+    <p><b>"{animal.name} "</b></p>
+    <small>"not yet"</small>
+  </li>
+}
