@@ -120,6 +120,15 @@ ul, ol { margin: 0; padding: 0; list-style: none }
   rotate: 2deg;
 }
 
+.unsaved {
+  padding: 0.3rem 0.7rem;
+  border-radius: 0.6rem;
+  background: #fde3da;
+  color: #8f2a17;
+  font-size: 0.85em;
+  line-height: 1.3;
+}
+
 /* If a card has to scroll, its buttons stay in view. */
 .picnic footer {
   position: sticky;
@@ -267,6 +276,7 @@ ul, ol { margin: 0; padding: 0; list-style: none }
   }
   h2 { font-size: 1.8rem; line-height: 1.2 }
   button { background: var(--paper); color: var(--ink) }
+  .unsaved { margin-bottom: 0.8rem }
 
   ol {
     position: relative;

@@ -11,6 +11,7 @@ import ./menagerie { Menagerie }
 import ./picnic { Picnic }
 import ./route { Route }
 import ./scrapbook { Scrapbook }
+import ./shelf
 import ./sky { Sky }
 
 // No handler, action or task starts a new day unless the player has agreed to lose this one.
@@ -26,6 +27,7 @@ fn open_gallery() {
 
 fn open_album() {
   game.pause()
+  shelf.catch_up()
   @shows_album = true
 }
 

@@ -3,6 +3,7 @@ import ./card_button { CardButton }
 import ./earnings { Earnings }
 import ./game
 import ./rules/journey { Verdict, picnics }
+import ./scrapbook { SaveWarning }
 import ./shapes { Snapshot }
 
 // For this long after an arrival, a press is taken to have been meant for the flight.
@@ -41,7 +42,10 @@ pub view Picnic(verdict: Verdict) {
         </figcaption>
       </figure>
     </div>
-    if verdict.stars() is some(earned) { <Earnings verdict={verdict} earned={earned}/> }
+    if verdict.stars() is some(earned) {
+      <Earnings verdict={verdict} earned={earned}/>
+      <SaveWarning/>
+    }
     <Choices/>
   </section>
 }

@@ -92,7 +92,8 @@ table last_puff(likeness: Int) -> (F64, Duration) {
   else => (390.0, 1250ms)
 }
 
-// Follows the first leg's trail as far as the second tailwind. It can arrive 81, 83, 84 or 87% alike.
+// Follows the first leg's trail as far as the second tailwind. It can arrive 81, 83, 84 or 87%
+// alike.
 pub fn make_finer_crocodile(tab: BrowserTab, likeness: Int) {
   (height, time) = last_puff(likeness)
   steer(tab, 210.0)

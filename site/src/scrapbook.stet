@@ -21,6 +21,7 @@ pub view Scrapbook(on.close) {
       </hgroup>
       <button autofocus on.click={on.close()}>"Close"</button>
     </header>
+    <SaveWarning/>
     <ol>
       for animal in Animal.all {
         if shelf.kept.place(animal) is some(cloud) {
@@ -31,6 +32,14 @@ pub view Scrapbook(on.close) {
       }
     </ol>
   </dialog.Dialog>
+}
+
+pub view SaveWarning() {
+  if shelf.has_unsaved {
+    <p class="unsaved" role="alert">
+      "Your album couldn't be saved. What's new in it lasts until you leave this page."
+    </p>
+  }
 }
 
 view FilledPlace(cloud: Keepsake) {

@@ -1,21 +1,40 @@
 // The album, which has a place for the best cloud that has granted each wish.
+import json { Json }
 import time
 import ./animals { Animal }
-import ./journey { Verdict }
+import ./cloud { fewest_puffs, most_puffs }
+import ./journey { Verdict, picnics }
 import ./naming { Percent, Spot }
 import ./stars { Stars }
+
+// No cloud is ever this far from the start of its leg. A damaged one may be, and far enough to
+// overflow when it's measured.
+const farthest = 1_000_000
+
+type Outline = List<Spot> where fewest_puffs <= it.size <= most_puffs and it.all(is_in_reach)
+
+fn is_in_reach(spot: Spot) -> Bool {
+  -farthest <= spot.x <= farthest and -farthest <= spot.y <= farthest
+}
+
+type Picnic = Int where 1 <= it <= picnics
 
 // A cloud that granted a wish.
 pub type Keepsake {
   pub readonly animal: Animal,
-  pub readonly outline: List<Spot>,
+  pub readonly outline: Outline,
   pub readonly likeness: Percent,
   pub readonly stars: Stars,
-  pub readonly picnic: Int,  // It counts from 1, and tells who wished.
+  pub readonly picnic: Picnic,  // This tells who wished.
   pub readonly date: time.Date,
 }
   // The children call it that animal, at that percentage.
   claim @animal == naming.name(@outline) and @likeness == naming.likeness(@outline, @animal)
+
+pub Keepsake is Json { is_saved = true }
+
+// It's none if the text is damaged, or if what it has would break the claim above.
+pub fn Keepsake.read(text: Str) -> Keepsake? { json.try_decode<Keepsake>(text) }
 
 // A cloud that missed its wish makes none, whatever it's called.
 pub fn Keepsake.of(verdict: Verdict, date: time.Date) -> Keepsake? {
@@ -71,6 +90,8 @@ pub fn Album.new() -> Album {
 
 pub fn Album.place(self, animal: Animal) -> read Keepsake? { @places.get(animal) }
 
+pub fn Album.clouds(self) -> List<Keepsake> { @places.values() }
+
 // An empty place has none.
 pub fn Album.stars_for(self, animal: Animal) -> Int {
   if @place(animal) is some(kept) { kept.stars.count() } else { 0 }
@@ -96,4 +117,19 @@ pub fn Album.offer(edit self, cloud: Keepsake) {
   }
 
   if @gain_from(cloud) is not none { @places[cloud.animal] = cloud }
+}
+
+// Each place has the better of the two albums' clouds, and this one's in a tie.
+pub fn Album.joined(self, other: Album) -> Album {
+  claim is_no_worse(result, self)
+  claim every animal: Animal {
+    if other.place(animal) is some(cloud) { result.gain_from(cloud) is none }
+  }
+
+  var both = self
+  for animal in Animal.all {
+    if other.place(animal) is some(cloud) { both.offer(cloud) }
+  }
+
+  both
 }

@@ -76,3 +76,28 @@ test "the album counts each animal once, with the most stars that it was offered
 
   expect album.animal_count() == most.size and album.star_count() == most.values().sum()
 }
+
+test "a saved cloud reads back, unless any part of it is damaged" {
+  cloud = crocodile(72)
+  text = json.encode(cloud)
+  expect Keepsake.read(text) == cloud
+
+  first_spot = json.encode(cloud.outline[0])
+  for (part, damage) in [
+    (text, ""),
+    (text, "null"),
+    (`"crocodile"`, `"whale"`),
+    (`"crocodile"`, `"unicorn"`),
+    (`"likeness":72`, `"likeness":99`),
+    (`"picnic":1`, `"picnic":0`),
+    (`"picnic":1`, `"picnic":6`),
+    (`"is_close":false,`, ""),
+    ("2027-03-01", "2027-02-31"),
+    (json.encode(cloud.outline), "[]"),
+    (json.encode(cloud.outline), "[{List.filled(64, first_spot).join(",")}]"),
+    (first_spot, `{"x":0,"y":0}`),
+    (first_spot, `{"x":-9223372036854775808,"y":9007199254740991}`),
+  ] {
+    expect text.contains(part) and Keepsake.read(text.replace(part, damage)) is none
+  }
+}

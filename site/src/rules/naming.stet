@@ -1,4 +1,5 @@
 // How the children decide what a cloud looks like.
+import json { Json }
 import ./animals { Animal }
 import ./gallery
 import ./polygon
@@ -7,6 +8,7 @@ import ./vector { Vector }
 // A point of an outline, as it's seen in the sky. Whole numbers subtract exactly, so where the
 // outline sits can't leave even a rounding error in its shape.
 pub data Spot { x: Int, y: Int }
+pub Spot is Json
 
 pub type Percent = Int where 0 <= it <= 100
 

@@ -1,0 +1,142 @@
+import test_tabs { BrowserTab, css, open_blank_tab, role, wait }
+import ./playing {
+  drift_on, empty_album, make_crocodile, one_crocodile, open_small, read_album, set_off_alone,
+  set_off_small,
+}
+import ./rules/album { crocodile, double_of }
+import ./rules/journey { Journey }
+import ./rules/stars { Stars }
+
+with test_tabs
+
+const one_star = Stars { is_close: false, is_alone: false }
+
+const warning = "Your album couldn't be saved. What's new in it lasts until you leave this page."
+
+// Saves a cloud as another tab would.
+pub fn plant(tab: BrowserTab, cloud: Keepsake, name: Str = "planted", is_heard: Bool = true) {
+  tab.store(:local, "album/{cloud.animal.name}/{name}", json.encode(cloud), is_heard: is_heard)
+}
+
+// A row of pixels across the middle of the crocodile's picture.
+fn picture(tab: BrowserTab) -> List<Int> {
+  tab.click("Album")
+  row = List.filled_by(26, i => tab.color_at(css(".album canvas"), 5.0 * F64(i), 45.0).r)
+  tab.click("Close")
+  row
+}
+
+test "a cloud is still there after a reload at once, though the day is lost" {
+  set_time_limit(120s)
+  tab = set_off_small()
+  make_crocodile(tab)
+  expect tab.is_visible("New in your album") and not tab.is_visible(warning)
+  before = picture(tab)
+  tab.reload()
+  expect tab.browser_messages() == ["Leave site?"] and tab.is_visible("Set off")
+  expect read_album(tab) == one_crocodile(72, 1)
+  expect picture(tab) == before and before.any(red => red > 200) and before.any(red => red < 150)
+}
+
+test "a cloud's date is the player's own" {
+  set_time_limit(120s)
+  tab = open_blank_tab()
+  tab.set_time_zone("Pacific/Honolulu")
+  tab.resize(390, 800)
+  tab.visit("/")
+  tab.set_frame_rate(4)
+  tab.click("Set off")
+  make_crocodile(tab)
+  expect read_album(tab)[1] == "crocodile 72% for Mina, Feb 28, 2027, 1 star"
+}
+
+test "two tabs share the album, and a worse cloud in one leaves the other's alone" {
+  set_time_limit(4m)
+  second = open_small()
+  second.click("Album")
+  first = set_off_alone()
+  make_crocodile(first)
+  expect second.texts(css(".album hgroup p")) == ["1 of 12 animals, 2 of 36 stars"]
+
+  second.click("Close")
+  second.click("Set off")
+  make_crocodile(second)
+  expect second.is_visible(css(".granted .comparison")) and second.count(css(".gain")) == 0
+  expect read_album(first) == one_crocodile(72, 2) and read_album(second) == one_crocodile(72, 2)
+}
+
+test "a tab that never heard of a better cloud doesn't overwrite it" {
+  set_time_limit(120s)
+  tab = set_off_small()
+  plant(tab, crocodile(81), is_heard: false)
+  make_crocodile(tab)
+  expect tab.count(css(".gain")) == 0 and read_album(tab) == one_crocodile(81, 1)
+}
+
+test "if two tabs save at the same moment, the better cloud shows, and a still better one tidies up" {
+  set_time_limit(120s)
+  (better, worse) = each(("a", "b"), ("b", "a"))
+  tab = open_small()
+  plant(tab, crocodile(81), name: better)
+  plant(tab, crocodile(72), name: worse)
+  expect read_album(tab) == one_crocodile(81, 1)
+
+  tab.click("Trail")
+  tab.click("Set off")
+  make_crocodile(tab)
+  expect tab.is_visible("Your best crocodile yet") and read_album(tab) == one_crocodile(72, 2)
+  expect tab.stored_keys(:local).size == 1
+}
+
+test "with the storage full, play goes on, and the card and the album say that it wasn't saved" {
+  set_time_limit(120s)
+  tab = set_off_small()
+  tab.set_storage_full(true)
+  make_crocodile(tab)
+  expect tab.texts(css(".picnic .unsaved")) == [warning] and tab.is_visible("New in your album")
+  drift_on(tab)
+  expect read_album(tab) == one_crocodile(72, 1)
+  tab.click("Album")
+  expect tab.texts(css(".album .unsaved")) == [warning]
+  tab.reload()
+  expect read_album(tab) == empty_album
+}
+
+test "a cloud that can't be saved leaves the saved one alone, and is saved once there's room" {
+  set_time_limit(4m)
+  tab = set_off_alone()
+  plant(tab, crocodile(81))
+  tab.set_storage_full(true)
+  make_crocodile(tab)
+  plant(tab, double_of(:swan, one_star))
+  expect read_album(tab)[..2] == ["2 of 12 animals, 3 of 36 stars", one_crocodile(72, 2)[1]]
+  expect tab.stored(:local, "album/crocodile/planted") == json.encode(crocodile(81))
+
+  tab.set_storage_full(false)
+  tab.click("Try again")
+  make_crocodile(tab)
+  expect not tab.is_visible(warning)
+  tab.reload()
+  expect read_album(tab)[1] == one_crocodile(72, 2)[1]
+}
+
+test "a damaged swan and a rabbit in the whale's place leave just the crocodile" {
+  (swan, whale) = (json.encode(double_of(:swan, one_star)), double_of(:whale, one_star))
+  dawn = json.encode(Journey(1).flight.outline())
+  impostor = each(
+    json.encode(whale).replace(json.encode(whale.outline), dawn),
+    json.encode(double_of(:rabbit, one_star)),
+  )
+
+  tab = open_blank_tab()
+  plant(tab, crocodile(72))
+  plant(tab, whale)
+  tab.store(:local, "album/swan/planted", swan)
+  tab.visit("/")
+  expect read_album(tab)[0] == "3 of 12 animals, 3 of 36 stars"
+
+  tab.store(:local, "album/swan/planted", swan[..200])
+  tab.store(:local, "album/whale/planted", impostor)
+  tab.reload()
+  expect read_album(tab) == one_crocodile(72, 1)
+}
