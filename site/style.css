@@ -117,7 +117,7 @@ ul, ol { margin: 0; padding: 0; list-style: none }
   color: var(--ink);
   font-size: 0.85em;
   font-weight: 700;
-  rotate: 2deg;
+  rotate: 1deg;
 }
 
 .unsaved {
@@ -277,6 +277,7 @@ ul, ol { margin: 0; padding: 0; list-style: none }
   h2 { font-size: 1.8rem; line-height: 1.2 }
   button { background: var(--paper); color: var(--ink) }
   .unsaved { margin-bottom: 0.8rem }
+  footer { display: flex; justify-content: end; margin-top: 1rem }
 
   ol {
     position: relative;
@@ -339,11 +340,11 @@ ul, ol { margin: 0; padding: 0; list-style: none }
   .snapshot { border-radius: 0.15rem }
 
   .star-row {
+    position: relative;
     display: flex;
     width: fit-content;
-    margin: -0.85rem auto -0.3rem;
-    padding: 0.2rem 0.5rem;
-    position: relative;
+    margin: -0.5rem auto -0.45rem;
+    padding: 0.15rem 0.5rem;
     border-radius: 1rem;
     background: white;
   }
@@ -479,7 +480,7 @@ ul, ol { margin: 0; padding: 0; list-style: none }
     h2 { font-size: 1.35rem }
     dl { font-size: 0.8rem }
   }
-  .gain { inset: 0.6rem 1rem auto auto }
+  .gain { inset: 0.45rem 1rem auto auto }
   .dashboard {
     gap: 0.3rem 0.8rem;
     padding: 0.35rem 0.75rem;
@@ -489,6 +490,18 @@ ul, ol { margin: 0; padding: 0; list-style: none }
   }
   .silhouette { width: 2.8rem; height: 2.6rem }
 }
+
+/* In a low window, a card's pictures shrink to make room for its stars, and give way to a warning. */
+
+@media (height < 45rem) and (aspect-ratio >= 1.15) {
+  .picnic.granted {
+    gap: 0.5rem;
+
+    .snapshot { max-width: max(100dvh - 31rem, 4rem); margin-inline: auto }
+  }
+}
+
+@media (height < 50rem) { .picnic:has(.unsaved) .comparison { display: none } }
 
 /* On a wide, low screen, there's no room for a card's pictures. */
 

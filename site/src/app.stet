@@ -17,6 +17,10 @@ import ./sky { Sky }
 // No handler, action or task starts a new day unless the player has agreed to lose this one.
 claim before game.start_over() { dialog.confirm returned true }
 
+// Nor does any empty the album unasked, or touch what's saved in another way.
+claim before shelf.empty() { dialog.confirm returned true }
+claim never uses Storage.set except [shelf.add, shelf.empty]
+
 var shows_gallery = false
 var shows_album = false
 

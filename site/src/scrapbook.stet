@@ -1,4 +1,5 @@
 // The album, open at its twelve places.
+import icons { Icon }
 import locale
 import widgets/dialog
 import ./earnings { StarRow }
@@ -31,7 +32,24 @@ pub view Scrapbook(on.close) {
         }
       }
     </ol>
+    <footer>
+      <button on.click={ask_to_empty()}><Icon name={icons.trash_2}/>"Empty the album"</button>
+    </footer>
   </dialog.Dialog>
+}
+
+action ask_to_empty() {
+  skip if running
+
+  is_agreed = await dialog.confirm(
+    "Empty the album?",
+    detail: "Its clouds and stars will be gone for good. Today's flight and flipbook stay as they are.",
+    accept: "Empty it",
+    decline: "Keep it",
+    is_destructive: true,
+  )
+
+  if is_agreed { shelf.empty() }
 }
 
 pub view SaveWarning() {

@@ -3,6 +3,9 @@ import ./playing {
   coast_to_picnic, empty_album, finish_day, make_crocodile, make_finer_crocodile, one_crocodile,
   read_album, set_off_on_phone, set_off_small,
 }
+import ./rules/album { double_of }
+import ./rules/stars { Stars }
+import ./shelf { plant }
 
 with test_tabs
 
@@ -90,4 +93,61 @@ test "opening the album stops the cloud, which is still paused however the album
   wait(1s)
   expect not tab.is_visible(role(:dialog)) and tab.is_visible("Carry on")
   expect tab.attribute(css(".route li:first-child .gauge span"), "style") == progress
+}
+
+// The stars go 3, 1, 2, and the wishers go round in their order.
+fn fill_album(tab: BrowserTab) {
+  for i, animal in Animal.all {
+    stars = Stars { is_close: i % 3 != 1, is_alone: i % 3 == 0 }
+    plant(tab, double_of(animal, stars, picnic: i % 5 + 1, day: 20 + i))
+  }
+}
+
+test "a full album shows each cloud with its crayon, its stars, who wished and when" {
+  tab = open_tab("/")
+  fill_album(tab)
+  lines = read_album(tab)
+  expect lines.size == 13 and lines[0] == "12 of 12 animals, 24 of 36 stars"
+  expect lines[5] == "whale 99% for Juniper, Mar 24, 2027, 1 star"
+  expect lines[12] == "cat 99% for Otto, Mar 31, 2027, 2 stars"
+
+  tab.click("Album")
+  expect tab.count(css(".album .star.lit")) == 24
+  picture = css(".album li:nth-child(2) canvas")
+  box = tab.bounding_box(picture)
+  hide = tab.color_at(picture, box.width * 0.5, box.height * 0.52)
+  expect hide.g > hide.r + 10 and hide.g > hide.b
+}
+
+fn is_in_view(tab: BrowserTab, target: Str, width: Int, height: Int) -> Bool {
+  tab.bounding_boxes(target).all(box => {
+    0.0 <= box.x <= F64(width) - box.width and 0.0 <= box.y <= F64(height) - box.height
+  })
+}
+
+test "the top bar, a granted picnic's card and a full album all fit a phone, or a low window" {
+  set_time_limit(120s)
+  tab = set_off_on_phone()
+  fill_album(tab)
+
+  // The card is at its tallest when it has a warning too.
+  tab.set_storage_full(true)
+  make_finer_crocodile(tab, 87)
+  for (width, height) in [(390, 800), (360, 640), (844, 390), (1280, 640)] {
+    tab.resize(width, height)
+    expect tab.is_visible("Your best crocodile yet") and tab.is_visible(css(".unsaved"))
+    expect not tab.overflows_horizontally(css("html, .top-bar, .picnic"))
+    expect is_in_view(tab, css(".top-bar button, .picnic button, .earnings li"), width, height)
+    expect not tab.bounding_box(css(".gain")).overlaps(tab.bounding_box(css(".picnic h2")))
+    button = tab.bounding_box("Drift on")
+    expect button.y + button.height <= tab.bounding_box(css(".dashboard")).y
+    expect not button.overlaps(tab.bounding_box(css(".unsaved")))
+
+    tab.tap("Album")
+    expect tab.count(css(".album .filled")) == 12
+    expect not tab.overflows_horizontally(css(".album, .album li"))
+    tab.scroll_by(css(".album"), 0.0, 3000.0)
+    expect is_in_view(tab, css(".album, .album button"), width, height)
+    tab.tap("Close")
+  }
 }

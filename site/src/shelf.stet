@@ -23,7 +23,17 @@ pub live has_unsaved = @kept != @saved
 live other_tabs = storage.watch(root, on.outside_change: catch_up())
 
 // A tab that was asleep may not have heard of another's change.
-pub fn catch_up() { @saved = load() }
+pub fn catch_up() {
+  // Only emptying leaves nothing in a folder. It takes this tab's unsaved clouds too.
+  if @saved.clouds().any(cloud => keys_in(folder(cloud.animal)).is_empty()) { @unsaved = Album() }
+  @saved = load()
+}
+
+pub fn empty() {
+  for key in keys_in(root) { remove(key) }
+  @unsaved = Album()
+  @saved = load()
+}
 
 // Offers a cloud to the album, and saves whatever hasn't been saved yet.
 pub fn add(cloud: Keepsake) -> Gain? {

@@ -50,7 +50,7 @@ test "a cloud's date is the player's own" {
   expect read_album(tab)[1] == "crocodile 72% for Mina, Feb 28, 2027, 1 star"
 }
 
-test "two tabs share the album, and a worse cloud in one leaves the other's alone" {
+test "two tabs share the album, which a worse cloud leaves alone, and emptying empties for both" {
   set_time_limit(4m)
   second = open_small()
   second.click("Album")
@@ -63,6 +63,22 @@ test "two tabs share the album, and a worse cloud in one leaves the other's alon
   make_crocodile(second)
   expect second.is_visible(css(".granted .comparison")) and second.count(css(".gain")) == 0
   expect read_album(first) == one_crocodile(72, 2) and read_album(second) == one_crocodile(72, 2)
+
+  // Emptying it leaves both days alone.
+  days = [first, second].map(tab => tab.texts(css(".route, .picnic, .dashboard")))
+  empty_it(first)
+  wait(5s)
+  expect read_album(first) == empty_album and read_album(second) == empty_album
+  expect [first, second].map(tab => tab.texts(css(".route, .picnic, .dashboard"))) == days
+
+  // Only a later arrival fills it again.
+  drift_on(first)
+  first.close()
+  second.click("Try again")
+  expect read_album(second) == empty_album
+  second.click("Carry on")
+  make_crocodile(second)
+  expect second.is_visible("New in your album") and read_album(second) == one_crocodile(72, 1)
 }
 
 test "a tab that never heard of a better cloud doesn't overwrite it" {
@@ -138,5 +154,46 @@ test "a damaged swan and a rabbit in the whale's place leave just the crocodile"
   tab.store(:local, "album/swan/planted", swan[..200])
   tab.store(:local, "album/whale/planted", impostor)
   tab.reload()
+  expect read_album(tab) == one_crocodile(72, 1)
+}
+
+fn empty_it(tab: BrowserTab) {
+  tab.click("Album")
+  tab.click("Empty the album")
+  tab.click("Empty it")
+  tab.click("Close")
+}
+
+test "emptying asks first, and a no changes nothing, not even a pause" {
+  tab = set_off_small()
+  plant(tab, crocodile(72))
+  tab.click("Album")
+  tab.click("Empty the album")
+  if each(true, false) { tab.click("Keep it") } else { tab.press("escape") }
+  tab.click("Close")
+  expect tab.is_visible("Carry on") and read_album(tab) == one_crocodile(72, 1)
+}
+
+test "emptying takes the clouds that couldn't be saved, in whichever tab it's done" {
+  set_time_limit(120s)
+  other = open_small()
+  tab = set_off_small()
+  plant(tab, double_of(:swan, one_star))
+  tab.set_storage_full(true)
+  make_crocodile(tab)
+  expect read_album(tab)[0] == "2 of 12 animals, 2 of 36 stars"
+
+  empty_it(each(tab, other))
+  expect read_album(tab) == empty_album and not tab.is_visible(warning)
+  expect tab.stored_keys(:local).is_empty()
+}
+
+test "damage to a saved place leaves the clouds that couldn't be saved" {
+  set_time_limit(120s)
+  tab = set_off_small()
+  plant(tab, double_of(:swan, one_star))
+  tab.set_storage_full(true)
+  make_crocodile(tab)
+  tab.store(:local, "album/swan/planted", `{"animal":"swan","outline":[{"x":1e999}`)
   expect read_album(tab) == one_crocodile(72, 1)
 }
