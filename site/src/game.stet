@@ -122,7 +122,7 @@ fn offer_to_album() -> Gain? {
 task plan_ahead {
   run while @phase == :picnic and not @trip.is_over()
 
-  var planner = @trip.planner()
+  var planner = @trip.planner(shelf.kept)
   loop {
     _ = await Window.next_frame()
     for _ in 0..planner_steps_a_frame {

@@ -197,3 +197,21 @@ test "damage to a saved place leaves the clouds that couldn't be saved" {
   tab.store(:local, "album/swan/planted", `{"animal":"swan","outline":[{"x":1e999}`)
   expect read_album(tab) == one_crocodile(72, 1)
 }
+
+test "the next wish is for the animal that the album lacks, and stays whatever happens to the album" {
+  set_time_limit(120s)
+  lacking = each(Animal.camel, Animal.cat)
+  tab = set_off_small()
+  for animal in Animal.all {
+    if animal != lacking { plant(tab, double_of(animal, one_star)) }
+  }
+
+  make_crocodile(tab)
+  drift_on(tab)
+  expect tab.texts(css("#wish b")) == [lacking.phrase()]
+
+  plant(tab, double_of(lacking, one_star))
+  empty_it(tab)
+  tab.click("Try again")
+  expect tab.texts(css("#wish b")) == [lacking.phrase()]
+}

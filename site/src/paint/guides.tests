@@ -1,3 +1,4 @@
+import ../rules/album { Album }
 import ../rules/flight { Controls }
 import ../rules/journey { Journey }
 
@@ -14,7 +15,7 @@ test "a player who steers along the dots, and puffs up on the bars, grants every
 
     expect journey.latest().name == journey.leg.wish
     if journey.is_over() { break }
-    var search = journey.planner()
+    var search = journey.planner(Album())
     while journey.has_arrived() { journey.drift_on(search.step() else continue) }
   }
 }

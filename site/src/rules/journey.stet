@@ -1,5 +1,6 @@
 // A whole game: the cloud's way past five picnics.
 import random
+import ./album { Album }
 import ./animals { Animal }
 import ./cloud { Cloud, counts_each, keeps_counts }
 import ./course
@@ -224,9 +225,9 @@ spec fn has_new_page(before: [Sighting], now: Journey) -> Bool {
 fn Journey.departure(self) -> Flight { Flight { ..@flight, x: 0 } }
 
 // A search for weather that leads on from this picnic, to an animal that hasn't had its turn.
-pub fn Journey.planner(self) -> Planner {
+pub fn Journey.planner(self, album: Album) -> Planner {
   stale = @verdicts().map(verdict => verdict.wish) + [@latest().name]
-  Planner(@departure(), stale, random.stream(@seed, @picnic()))
+  Planner(@departure(), stale, album, random.stream(@seed, @picnic()))
 }
 
 pub fn Journey.verdict(self) -> Verdict? {

@@ -10,7 +10,7 @@ fn coast(edit journey: Journey) {
 }
 
 fn next_plan(journey: Journey) -> Plan {
-  var search = journey.planner()
+  var search = journey.planner(Album())
   loop {
     if search.step() is some(plan) { return plan }
   }
