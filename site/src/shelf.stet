@@ -3,7 +3,6 @@
 // A browser has no lock on its storage, so nothing is ever overwritten. Each cloud is saved under a
 // key of its own, and a place is the best of those that are in its animal's folder. If two tabs
 // save at the same moment, both clouds are there for a while, and the better one shows.
-import json
 import page
 import storage
 import ./rules/album { Album, Gain, Keepsake }
@@ -37,6 +36,8 @@ pub fn empty() {
 
 // Offers a cloud to the album, and saves whatever hasn't been saved yet.
 pub fn add(cloud: Keepsake) -> Gain? {
+  claim never uses Storage.set except [save]
+
   catch_up()
   gain = @kept.gain_from(cloud)
   @unsaved.offer(cloud)
@@ -59,6 +60,7 @@ fn save(cloud: Keepsake) -> Bool {
   }
 
   claim before remove(_) { write(cloud) returned true }
+  claim never uses Storage.set except [write, remove]
 
   keys = keys_in(folder(cloud.animal))
   if load_from(keys).gain_from(cloud) is none { return true }
@@ -68,7 +70,7 @@ fn save(cloud: Keepsake) -> Bool {
 }
 
 fn write(cloud: Keepsake) -> Bool {
-  Storage.set(:local, "{folder(cloud.animal)}{page.uuid()}", json.encode(cloud))
+  Storage.set(:local, "{folder(cloud.animal)}{page.uuid()}", cloud.encode())
 }
 
 fn remove(key: Str) { _ = Storage.set(:local, key, none) }
@@ -80,7 +82,7 @@ fn load_from(keys: [Text]) -> Album {
   var found = Album()
   for key in keys {
     text = Storage.get(:local, key) else continue
-    cloud = Keepsake.read(text) else continue
+    cloud = Keepsake.decode(text) else continue
     if key.starts_with(folder(cloud.animal)) { found.offer(cloud) }
   }
 

@@ -1,3 +1,4 @@
+import json
 import test_tabs { BrowserTab, css, open_blank_tab, role, wait }
 import ./playing {
   drift_on, empty_album, make_crocodile, one_crocodile, open_small, read_album, set_off_alone,
@@ -15,7 +16,7 @@ const warning = "Your album couldn't be saved. What's new in it lasts until you 
 
 // Saves a cloud as another tab would.
 pub fn plant(tab: BrowserTab, cloud: Keepsake, name: Str = "planted", is_heard: Bool = true) {
-  tab.store(:local, "album/{cloud.animal.name}/{name}", json.encode(cloud), is_heard: is_heard)
+  tab.store(:local, "album/{cloud.animal.name}/{name}", cloud.encode(), is_heard: is_heard)
 }
 
 // A row of pixels across the middle of the crocodile's picture.
@@ -126,7 +127,7 @@ test "a cloud that can't be saved leaves the saved one alone, and is saved once 
   make_crocodile(tab)
   plant(tab, double_of(:swan, one_star))
   expect read_album(tab)[..2] == ["2 of 12 animals, 3 of 36 stars", one_crocodile(72, 2)[1]]
-  expect tab.stored(:local, "album/crocodile/planted") == json.encode(crocodile(81))
+  expect tab.stored(:local, "album/crocodile/planted") == crocodile(81).encode()
 
   tab.set_storage_full(false)
   tab.click("Try again")
@@ -137,11 +138,11 @@ test "a cloud that can't be saved leaves the saved one alone, and is saved once 
 }
 
 test "a damaged swan and a rabbit in the whale's place leave just the crocodile" {
-  (swan, whale) = (json.encode(double_of(:swan, one_star)), double_of(:whale, one_star))
+  (swan, whale) = (double_of(:swan, one_star).encode(), double_of(:whale, one_star))
   dawn = json.encode(Journey(1).flight.outline())
   impostor = each(
-    json.encode(whale).replace(json.encode(whale.outline), dawn),
-    json.encode(double_of(:rabbit, one_star)),
+    whale.encode().replace(json.encode(whale.outline), dawn),
+    double_of(:rabbit, one_star).encode(),
   )
 
   tab = open_blank_tab()

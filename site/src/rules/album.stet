@@ -31,10 +31,33 @@ pub type Keepsake {
   // The children call it that animal, at that percentage.
   claim @animal == naming.name(@outline) and @likeness == naming.likeness(@outline, @animal)
 
-pub Keepsake is Json { is_saved = true }
+// What the browser has for a keepsake, which the children haven't looked at yet.
+data Saved {
+  animal: Animal,
+  outline: Outline,
+  likeness: Percent,
+  stars: Stars,
+  picnic: Picnic,
+  date: time.Date,
+}
 
-// It's none if the text is damaged, or if what it has would break the claim above.
-pub fn Keepsake.read(text: Str) -> Keepsake? { json.try_decode<Keepsake>(text) }
+Saved is Json { is_saved = true }
+
+pub fn Keepsake.encode(self) -> Text {
+  Keepsake { animal, outline, likeness, stars, picnic, date } = self
+  json.encode(Saved { animal, outline, likeness, stars, picnic, date })
+}
+
+// It's none if the text is damaged, or if the children don't agree with it.
+pub fn Keepsake.decode(text: Str) -> Keepsake? {
+  Saved { animal, outline, likeness, stars, picnic, date } = try json.try_decode<Saved>(text)
+  if animal != naming.name(outline) or likeness != naming.likeness(outline, animal) { return none }
+  Keepsake { animal, outline, likeness, stars, picnic, date }
+}
+
+pub proof fn a_saved_cloud_reads_back(cloud: Keepsake) {
+  claim Keepsake.decode(cloud.encode()) == cloud
+}
 
 // A cloud that missed its wish makes none, whatever it's called.
 pub fn Keepsake.of(verdict: Verdict, date: time.Date) -> Keepsake? {
@@ -111,7 +134,12 @@ pub fn Album.gain_from(self, cloud: Keepsake) -> Gain? {
 }
 
 pub fn Album.offer(edit self, cloud: Keepsake) {
-  claim if old @gain_from(cloud) is none { self == old self } else { @place(cloud.animal) == cloud }
+  claim if old @gain_from(cloud) is none {
+    identical(self, old self)
+  } else {
+    @place(cloud.animal) == cloud
+  }
+
   claim every other: Animal {
     other == cloud.animal or @place(other) == (old self).place(other)
   }
@@ -127,7 +155,11 @@ pub fn Album.joined(self, other: Album) -> Album {
   }
 
   var both = self
-  for animal in Animal.all {
+  for at, animal in Animal.all {
+    invariant every done in Animal.all[..at] {
+      if other.place(done) is some(cloud) { both.gain_from(cloud) is none }
+    }
+
     if other.place(animal) is some(cloud) { both.offer(cloud) }
   }
 

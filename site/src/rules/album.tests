@@ -79,8 +79,8 @@ test "the album counts each animal once, with the most stars that it was offered
 
 test "a saved cloud reads back, unless any part of it is damaged" {
   cloud = crocodile(72)
-  text = json.encode(cloud)
-  expect Keepsake.read(text) == cloud
+  text = cloud.encode()
+  expect Keepsake.decode(text) == cloud
 
   first_spot = json.encode(cloud.outline[0])
   for (part, damage) in [
@@ -98,6 +98,6 @@ test "a saved cloud reads back, unless any part of it is damaged" {
     (first_spot, `{"x":0,"y":0}`),
     (first_spot, `{"x":-9223372036854775808,"y":9007199254740991}`),
   ] {
-    expect text.contains(part) and Keepsake.read(text.replace(part, damage)) is none
+    expect text.contains(part) and Keepsake.decode(text.replace(part, damage)) is none
   }
 }

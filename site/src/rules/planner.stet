@@ -63,7 +63,7 @@ pub fn Planner.step(edit self) -> Plan? {
 fn Candidate.is_fair(self) -> Bool { @merit >= fair_likeness }
 
 fn favorite(drafted: [Candidate]) -> Candidate {
-  claim drafted.has(result)
+  claim any candidate in drafted { identical(candidate, result) }
 
   // No fair wish is passed over for an unfair one, or for an animal that has more stars.
   claim every other in drafted {
