@@ -10,8 +10,12 @@ import ./rules/animals { Animal }
 
 const root = "album/"
 
+// Each emptying leaves a new mark here, to tell the other tabs.
+const mark_key = "album/emptied"
+
 // What the browser had when it was last asked.
 var saved = load()
+var mark = Storage.get(:local, mark_key)
 
 // The clouds that it wouldn't take.
 var unsaved = Album()
@@ -23,15 +27,22 @@ live other_tabs = storage.watch(root, on.outside_change: catch_up())
 
 // A tab that was asleep may not have heard of another's change.
 pub fn catch_up() {
-  // Only emptying leaves nothing in a folder. It takes this tab's unsaved clouds too.
-  if @saved.clouds().any(cloud => keys_in(folder(cloud.animal)).is_empty()) { @unsaved = Album() }
+  // Emptying takes this tab's unsaved clouds too. If there was no room for its mark, it shows as a
+  // folder that has gone.
+  latest = Storage.get(:local, mark_key)
+  if latest != @mark or @saved.clouds().any(cloud => keys_in(folder(cloud.animal)).is_empty()) {
+    @unsaved = Album()
+  }
+
+  @mark = latest
   @saved = load()
 }
 
 pub fn empty() {
   for key in keys_in(root) { remove(key) }
+  _ = Storage.set(:local, mark_key, page.uuid())
   @unsaved = Album()
-  @saved = load()
+  catch_up()
 }
 
 // Offers a cloud to the album, and saves whatever hasn't been saved yet.

@@ -216,3 +216,33 @@ test "the next wish is for the animal that the album lacks, and stays whatever h
   tab.click("Try again")
   expect tab.texts(css("#wish b")) == [lacking.phrase()]
 }
+
+test "a cloud that another tab never saw isn't saved after that tab has emptied the album" {
+  set_time_limit(4m)
+  other = open_small()
+  tab = set_off_alone()
+  tab.set_storage_full(true)
+  make_crocodile(tab)
+  tab.set_storage_full(false)
+  empty_it(other)
+  other.close()
+  expect read_album(tab) == empty_album
+
+  tab.click("Trail")
+  tab.click("Try again")
+  make_crocodile(tab)
+  expect tab.is_visible("New in your album") and read_album(tab) == one_crocodile(72, 1)
+}
+
+test "no damage to a saved cloud's numbers stops the page from opening" {
+  cloud = double_of(:swan, one_star)
+  spot = json.encode(cloud.outline[0])
+  tab = open_blank_tab()
+  plant(tab, crocodile(72))
+  for x in ["-9223372036854775808", "9007199254740991", "1e999", "0.5", "1000000", "null"] {
+    tab.store(:local, "album/swan/{x}", cloud.encode().replace(spot, `{"y":0,"x":` + x + "}"))
+  }
+
+  tab.visit("/")
+  expect read_album(tab) == one_crocodile(72, 1)
+}
