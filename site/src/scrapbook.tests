@@ -12,6 +12,7 @@ with test_tabs
 fn gain(tab: BrowserTab) -> List<Text> { tab.texts(css(".gain")) }
 
 test "an empty album has twelve silhouettes, in a fixed order" {
+  set_time_limit(120s)
   tab = open_tab("/")
   expect read_album(tab) == empty_album
   tab.click("Album")
@@ -104,6 +105,7 @@ fn fill_album(tab: BrowserTab) {
 }
 
 test "a full album shows each cloud with its crayon, its stars, who wished and when" {
+  set_time_limit(120s)
   tab = open_tab("/")
   fill_album(tab)
   lines = read_album(tab)

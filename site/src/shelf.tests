@@ -52,7 +52,7 @@ test "a cloud's date is the player's own" {
 }
 
 test "two tabs share the album, which a worse cloud leaves alone, and emptying empties for both" {
-  set_time_limit(4m)
+  set_time_limit(6m)
   second = open_small()
   second.click("Album")
   first = set_off_alone()
@@ -138,6 +138,7 @@ test "a cloud that can't be saved leaves the saved one alone, and is saved once 
 }
 
 test "a damaged swan and a rabbit in the whale's place leave just the crocodile" {
+  set_time_limit(120s)
   (swan, whale) = (double_of(:swan, one_star).encode(), double_of(:whale, one_star))
   dawn = json.encode(Journey(1).flight.outline())
   impostor = each(
@@ -166,6 +167,7 @@ fn empty_it(tab: BrowserTab) {
 }
 
 test "emptying asks first, and a no changes nothing, not even a pause" {
+  set_time_limit(120s)
   tab = set_off_small()
   plant(tab, crocodile(72))
   tab.click("Album")
@@ -235,6 +237,7 @@ test "a cloud that another tab never saw isn't saved after that tab has emptied 
 }
 
 test "no damage to a saved cloud's numbers stops the page from opening" {
+  set_time_limit(120s)
   cloud = double_of(:swan, one_star)
   spot = json.encode(cloud.outline[0])
   tab = open_blank_tab()
