@@ -20,10 +20,10 @@ The page is written in Stet, whose pages are experimental. It has been tried onl
 
 - A missed wish earns no star, and a granted one earns one. It earns another if its percentage is at least the trial flight's less 10, and another if the trail was hidden from setting off to arrival, pauses included. **Try again** and **Drift on** each begin a fresh try. The flipbook counts the last try at each picnic.
 - **Album** opens at any time, and pauses a flight. It has a place for each of the twelve animals, with the best cloud that has granted that wish. More stars is better, then a higher percentage, and a tie keeps the older cloud. A cloud goes in as it arrives, and its date is the player's own.
-- After the first leg, wishes favor animals that the album lacks, and then those with the fewest stars. The search goes by the album as it is once the cloud has arrived, and a leg keeps its wish.
+- After the first leg, wishes favor animals that the album lacks, and then those with the fewest stars, so long as the search finds a fair likeness of one. No animal is favored that has had its turn today. The search goes by the album as it is once the cloud has arrived, and a leg keeps its wish.
 - The album stays in this browser, and open tabs share it. If the browser won't save a cloud, that tab keeps it until the page is left, says so on the album and on each granted picnic's card, and tries again at each granted wish.
 - A saved place is empty if it's damaged, or if the children wouldn't give its cloud that name and that percentage.
-- **Empty the album** asks first, and empties it in every tab. It leaves the day alone, so a picnic's card still says what happened on arrival.
+- **Empty the album** asks first, and empties it in every tab. It leaves the day alone, so a picnic's card still says what happened on arrival. If nothing was ever saved and there's still no room, the tabs can't hear each other, and each has its own album.
 
 ## The rules that it keeps
 
@@ -50,6 +50,23 @@ The proofs are about calls that return. None says that the page can't panic: ind
 - Proved: the chapters go through all the pages in order, and a new one begins just where the name changes. The poster is given one page for each chapter, with that chapter's name.
 - Only tested: that a chapter's cover is its best likeness, and that the page asks before a reload.
 
+**Stars are earned as the rules above say.**
+- Proved: a missed wish earns none. A granted one earns one, another just if it's within 10 points of that leg's trial flight or above it, and another just if the try hasn't seen the trail. Flying and pausing never clear that, **Try again** and **Drift on** do, and seeing the trail after arrival changes nothing.
+- Only tested: that the page notices whenever the trail shows in a try, what the card says, and the flipbook's total.
+
+**A place in the album only ever gets better, unless you agree to empty the album.**
+- Proved: a cloud that's offered to an album takes its animal's place just if that's empty, or has fewer stars, or has as many and a lower percentage. Every other place stays as it was.
+- Proved: the page writes to the browser's storage only to save a cloud, or to empty the album once a dialog has been answered yes. Saving removes only what it has just read and found nothing as good in, and only once the new cloud has been written.
+- Only tested: that each arrival is offered, that each cloud has a key of its own, so that no tab can overwrite another's, and what happens with two tabs, a reload or full storage.
+
+**Every cloud in the album is one that the children call that animal, at the percentage shown.**
+- Proved: each place's cloud has that name and the percentage that's kept with it, whether it has just arrived or has been read from any saved text. A missed wish gives no cloud for the album, and a saved cloud reads back exactly.
+- Only tested: what the album's page shows, and that damage empties just its own place. Damage that leaves a believable cloud, such as one good date for another, isn't noticed. A change to the measure of difference would empty each saved place whose percentage it moved.
+
+**Wishes help to fill the album.**
+- Proved: among the search's drafts, a fair one is never passed over for an unfair one, or for one that's marked with more stars.
+- Only tested: that the drafts aim at what the album needs and are marked with its stars, and that a search takes no more steps than the longest did before there was an album. So are the five days to fill an album and the 85% for a late pilot, on ten albums each. In a run by hand of 400 albums each, the exact pilot filled all within four days, and the late one granted 94%.
+
 **The pictures show what the rules decided.** These proofs stop at what the painting code is asked to draw, and say nothing of where it lands on the canvas or whether it can be seen. They assume that the page's runtime behaves as Stet's experimental model says.
 - Proved: each frame paints the player's own puffs, a shout, a dashed outline, and the trail just when it's turned on. Any shout or crayon in the sky is of the children's name for the cloud, the dashes and the daydream are of this leg's wish, and the trail is of this leg's plan.
 - Proved: the places that are worked out for the shouts leave sky between them, and between them and the daydream, for any name in any font. That they're painted there is only tested, for a crocodile.
@@ -58,7 +75,7 @@ The proofs are about calls that return. None says that the page can't panic: ind
 - Proved: the poster pastes each of its pages once, in order, with that page's own picture and caption. Each is given a cell of its own that's wholly on the sheet, in reading order, and no two cells overlap. That a picture and its caption land in their cell is only tested, from the pixels of a saved poster of four chapters.
 - Only tested: the pixels, the controls, and what the views are given and show. Page tests play the game by mouse, keys and touch, and read back its figures, its lists and some pixels of its pictures.
 
-**A press that was meant for the flight never leaves a picnic or restarts a leg.** For one second after each arrival, the card's buttons do nothing, and look as if they aren't ready. A press that begins before then never counts, however late it's let go. Then the main button has the focus, unless the gallery is open. The verdict shows at once, and the top bar works throughout. A pause's buttons work at once, but not for a press that began in flight.
+**A press that was meant for the flight never leaves a picnic or restarts a leg.** For one second after each arrival, the card's buttons do nothing, and look as if they aren't ready. A press that begins before then never counts, however late it's let go. Then the main button has the focus, unless the gallery or the album is open. The verdict shows at once, and the top bar works throughout. A pause's buttons work at once, but not for a press that began in flight.
 - Only tested, with Space, Enter, a mouse and a finger.
 
 ## What the brief left open
@@ -75,8 +92,9 @@ The proofs are about calls that return. None says that the page can't panic: ind
 
 ## The code
 
-- `site/src/rules/` has no vars or views. Start with `journey.stet`. The three rules of the brief are in `naming.stet`, `cloud.stet` and `leg.stet`.
+- `site/src/rules/` has no vars or views. Start with `journey.stet`. The three rules of the brief are in `naming.stet`, `cloud.stet` and `leg.stet`, and the album's are in `album.stet`.
 - `site/src/paint/` draws on a canvas.
-- `site/src/game.stet` and `input.stet` hold the state, and the other files there are views.
+- `site/src/game.stet`, `input.stet` and `shelf.stet` hold the state, and the other files there are views.
+- `saved/` records the layout of a saved cloud. After changing that, run `stet accept`.
 
-The page uses Stet's look, icons, dialog and tooltips. It leaves out widgets/shortcuts, which runs a command for each press, since flying needs to know how long a key is held.
+The page uses Stet's look, icons, dialog and tooltips. It leaves out widgets/shortcuts, which runs a command for each press, since flying needs to know how long a key is held. The album uses `Storage` in place of `storage.slot` or `storage.records`, where the later of two tabs' saves can win though it's the worse cloud.
