@@ -56,7 +56,7 @@ The proofs are about calls that return. None says that the page can't panic: ind
 
 **A place in the album only ever gets better, unless you agree to empty the album.**
 - Proved: a cloud that's offered to an album takes its animal's place just if that's empty, or has fewer stars, or has as many and a lower percentage. Every other place stays as it was.
-- Proved: the page writes to the browser's storage only to save a cloud, or to empty the album once a dialog has been answered yes. Saving removes only what it has just read and found nothing as good in, and only once the new cloud has been written.
+- Proved: the page writes to the browser's storage only to save a cloud, or to empty the album once a dialog has been answered yes. Saving removes an older cloud only if it has just been read and found worse or damaged, and the new one has been written.
 - Only tested: that each arrival is offered, that each cloud has a key of its own, so that no tab can overwrite another's, and what happens with two tabs, a reload or full storage.
 
 **Every cloud in the album is one that the children call that animal, at the percentage shown.**
