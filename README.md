@@ -20,10 +20,19 @@ The page is written in Stet, whose pages are experimental. It has been tried onl
 
 - A missed wish earns no star, and a granted one earns one. It earns another if its percentage is at least the trial flight's less 10, and another if the trail was hidden from setting off to arrival, pauses included. **Try again** and **Drift on** each begin a fresh try. The flipbook counts the last try at each picnic.
 - **Album** opens at any time, and pauses a flight. It has a place for each of the twelve animals, with the best cloud that has granted that wish. More stars is better, then a higher percentage, and a tie keeps the older cloud. A cloud goes in as it arrives, and its date is the player's own.
-- After the first leg, wishes favor animals that the album lacks, and then those with the fewest stars, so long as the search finds a fair likeness of one. No animal is favored that has had its turn today. The search goes by the album as it is once the cloud has arrived, and a leg keeps its wish.
+- After the first leg, a wish that you haven't picked favors animals that the album lacks, and then those with the fewest stars, so long as the search finds a fair likeness of one. No animal is favored that has had its turn today. The search goes by the album as it is once the cloud has arrived, and a leg keeps its wish.
 - The album stays in this browser, and open tabs share it. If the browser won't save a cloud, that tab keeps it until the page is left, says so on the album and on each granted picnic's card, and tries again at each granted wish.
 - A saved place is empty if it's damaged, or if the children wouldn't give its cloud that name and that percentage.
 - **Empty the album** asks first, and empties it in every tab. It leaves the day alone, so a picnic's card still says what happened on arrival. If nothing was ever saved and there's still no room, the tabs can't hear each other, and each has its own album.
+
+## Picking the next wish
+
+- At each of the first four picnics, every place in the album has **Ask for this next**, but for the animals that have been wished for today and the one that the cloud is now called. Pressing it closes the album, and gives **Drift on** the focus.
+- The card says "Asking the wind…" while the page searches for weather that leads to that animal, and then "Next, Otto hopes for a swan." A press of **Drift on** waits for that.
+- The search usually takes a second or two. After eight seconds it takes any weather that leads to the animal, however rough the likeness. If it then has none, and has made at least four drafts, it drops the pick and the card says so. A waiting **Drift on** is called off, and asking again begins a different search. So a device that can't make four drafts in ten seconds may wait longer.
+- A later pick replaces an earlier one, and **Surprise me** drops it. The next wish is then the one that it would have been with no pick.
+- A pick lasts through **Try again**, and is got ready afresh for the cloud that arrives. If that's called the very animal, the pick is dropped.
+- A pick is for one leg, in this tab alone, and isn't saved. Emptying the album doesn't drop it. A picked wish earns stars and a place as any other does.
 
 ## The rules that it keeps
 
