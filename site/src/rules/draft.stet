@@ -15,6 +15,10 @@ const nudges = 40
 // A guess is flown this many ticks at a time.
 const rough_ticks = 5
 
+// Being like the goal counts this many times as much as being unlike its rival. With much less, the
+// cloud ends up like neither.
+const rival_discount = 4
+
 // A leg uses each of these at most once, which keeps it varied. None is a hill.
 const supply: List<Weather?> = [
   :tailwind, :tailwind, :headwind, :headwind, :updraft, :updraft, :downdraft, :downdraft, :sunbeam,
@@ -23,6 +27,7 @@ const supply: List<Weather?> = [
 
 pub type Draft {
   goal: Animal,
+  rival: Animal?,  // One that the goal is apt to be mistaken for.
   flown: Flight,  // The cloud after the stretches that are settled.
   settled: List<Stretch> = [],
   unused: List<Weather?> = supply,
@@ -33,7 +38,9 @@ pub type Draft {
 
 data Guess { sketch: Sketch, difference: Int }
 
-pub fn Draft.new(take start: Flight, goal: Animal) -> Draft { Draft { goal, flown: start } }
+pub fn Draft.new(take start: Flight, goal: Animal, rival: Animal? = none) -> Draft {
+  Draft { goal, rival, flown: start }
+}
 
 // Tries one guess, and gives the plan if that completes it.
 pub fn Draft.step(edit self, edit rng: Rng) -> Plan? {
@@ -62,7 +69,12 @@ fn Draft.difference_after(self, sketch: Sketch) -> Int {
   }
 
   cross(edit flown, stretch, end, rough_ticks)
-  naming.difference(flown.cloud.puffs, @goal)
+  rival = @rival else return naming.difference(flown.cloud.puffs, @goal)
+
+  // A tangle's puffs can trace the goal while enclosing next to nothing, which doesn't fool the
+  // children. So a draft that follows a miss looks at the cloud just as they do.
+  shape = naming.shape_of(flown.outline())
+  naming.difference(shape, @goal) - naming.difference(shape, rival) / rival_discount
 }
 
 fn Draft.settle(edit self, sketch: Sketch, edit rng: Rng) {

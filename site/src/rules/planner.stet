@@ -10,12 +10,12 @@ import ./naming
 
 // A trial flight that's this much like one of the neediest fresh animals ends the search. Those are
 // the ones that have the fewest stars in the album.
-const good_likeness = 76
+pub const good_likeness = 76
 const most_drafts = 4
 
 // One that's this much like a fresh animal is worth wishing for, if the album needs it more than a
 // better likeness. Camels and cats are seldom much better.
-const fair_likeness = 68
+pub const fair_likeness = 68
 
 // If a second animal scores within this many points of the wish, a small slip would lose it.
 const safe_lead = 15
@@ -81,7 +81,11 @@ fn favorite(drafted: [Candidate]) -> Candidate {
 }
 
 fn Planner.merit(self, leg: Leg) -> Int {
-  if not @goals.has(leg.wish) { return 0 }
+  if @goals.has(leg.wish) { merit_of(leg) } else { 0 }
+}
+
+// How like its wish a leg's trial flight is, less something if another animal comes close.
+pub fn merit_of(leg: Leg) -> Int {
   outline = leg.trial.outline()
   likeness = naming.likeness(outline, leg.wish)
   lead = likeness - naming.likeness(outline, naming.ranking(outline)[1])
