@@ -1,9 +1,10 @@
 // A whole game: the cloud's way past five picnics.
-import random
+import random { Rng }
 import ./album { Album }
 import ./animals { Animal }
 import ./cloud { Cloud, counts_each, keeps_counts }
 import ./course
+import ./errand { Errand }
 import ./flight { Controls, Flight }
 import ./flipbook { Sighting }
 import ./leg { Leg, Plan, after_tick, fly, fly_trial, pilot }
@@ -58,12 +59,16 @@ pub fn Verdict.takes_a_squint(self) -> Bool {
   naming.likeness(@seen.outline, @seen.name) < plain_likeness
 }
 
+// The next wish, as the player has asked for it. It's ready once it has the weather for that leg.
+pub data Pick { animal: Animal, plan: Plan? = none }
+
 pub type Journey {
   pub readonly seed: Int,
   pub readonly leg: Leg,
   pub readonly flight: Flight,
   pub readonly pages: List<Sighting>,
   pub readonly has_seen_trail: Bool = false,  // At any time in this try.
+  pub readonly pick: Pick? = none,
   earlier: List<Verdict> = [],
 }
   claim @pages.size > 0
@@ -77,6 +82,25 @@ pub type Journey {
   claim if @flight.x > 0 and ticks_since_glance(@flight.x) == 0 {
     @pages[@pages.size - 1].outline == @flight.outline()
   }
+  // A pick never repeats one of today's wishes, and there's none for after the last picnic.
+  claim if @pick is some(asked) {
+    @earlier.size < picnics - 1
+      and asked.animal != @leg.wish
+      and every verdict in @earlier { verdict.wish != asked.animal }
+  }
+  // Nor is it for what the cloud has arrived as.
+  claim if @pick is some(asked) and @flight.x >= course.length {
+    asked.animal != @pages[@pages.size - 1].name
+  }
+  // Its weather turns the very cloud that's at this picnic into that animal.
+  claim if @pick is some(asked) and asked.plan is some(plan) {
+    @flight.x >= course.length and wish_after(@flight, plan) == asked.animal
+  }
+
+// What would be wished for, if a cloud that has arrived drifted on through this weather.
+fn wish_after(arrived: Flight, plan: Plan) -> Animal { Leg(departure(arrived), plan).wish }
+
+fn departure(arrived: Flight) -> Flight { Flight { ..arrived, x: 0 } }
 
 // The latest page is no older than this, when the cloud is at `x`. `Journey.tick` claims so.
 spec fn ticks_since_glance(x: Int) -> Int {
@@ -90,7 +114,7 @@ pub proof fn a_glance_is_under_half_a_second_old(journey: Journey) {
 pub fn Journey.new(seed: Int) -> Journey {
   claim identical(result.flight, result.leg.start)
   claim result.picnic() == 1 and has_new_page([], result)
-  claim not result.has_seen_trail
+  claim not result.has_seen_trail and result.pick is none
   claim result.flight.cloud.ledger == cloud.Ledger { billowed: 0, merged: 0, rained: 0 }
 
   start = Flight { cloud: Cloud.rabbit() }
@@ -136,12 +160,21 @@ pub fn Journey.tick(edit self, controls: Controls) {
       and @flight.x == old @flight.x + flight.drift
   }
 
+  // A pick lasts, unless the cloud arrives as that very animal.
+  claim if @has_arrived() and old @pick?.animal == @latest().name {
+    @pick is none
+  } else {
+    identical(@pick, old @pick)
+  }
+
   if @has_arrived() { return }
   fly(edit @flight, @leg.plan, controls)
   is_at_picnic = @flight.x >= course.length
   if is_at_picnic or @flight.x % glance_spacing == 0 {
     @pages.push(Sighting(@flight.outline(), @earlier.size + 1, is_at_picnic: is_at_picnic))
   }
+
+  if is_at_picnic and @pick?.animal == @pages[@pages.size - 1].name { @pick = none }
 }
 
 // Has the children look up out of turn, unless they've already seen the cloud as it is.
@@ -155,7 +188,7 @@ pub fn Journey.look_up(edit self) {
   }
 
   claim identical(@flight, old @flight) and identical(@leg, old @leg) and @earlier == old @earlier
-  claim @has_seen_trail == old @has_seen_trail
+  claim @has_seen_trail == old @has_seen_trail and identical(@pick, old @pick)
 
   outline = @flight.outline()
   if @latest().outline != outline { @pages.push(Sighting(outline, @earlier.size + 1)) }
@@ -178,23 +211,36 @@ pub fn Journey.retry(edit self) {
   claim identical(@leg, old @leg) and identical(@flight, @leg.start)
   claim @earlier == old @earlier
   claim not @has_seen_trail
+  claim @pick?.animal == old @pick?.animal
 
+  // The pick's weather was for the cloud that had arrived.
+  if edit @pick is some(asked) { asked.plan = none }
   @flight = @leg.start
   @has_seen_trail = false
   @pages.push(Sighting(@flight.outline(), @earlier.size + 1))
 }
 
-// Leaves a picnic for the next one. It does nothing on the way, or at the last picnic.
-pub fn Journey.drift_on(edit self, take plan: Plan) {
-  spec may_leave = old @has_arrived() and old @picnic() < picnics
+// The weather for the next leg, if it's ready. `surprise` is the planner's, for when there's no
+// pick.
+pub fn Journey.onward_plan(self, surprise: Plan?) -> Plan? {
+  if @pick is some(asked) { asked.plan } else { surprise }
+}
+
+// Leaves a picnic for the next one. It does nothing on the way, at the last picnic, or before the
+// weather is ready.
+pub fn Journey.drift_on(edit self, surprise: Plan?) {
+  spec is_ready = if old @pick is none { surprise is not none } else { old @promise() is not none }
+  spec may_leave = old @has_arrived() and old @picnic() < picnics and is_ready
   claim if may_leave { @picnic() == old @picnic() + 1 } else { identical(self, old self) }
   claim if may_leave and old @verdict() is some(left) { @earlier == old @earlier + [left] }
   claim if may_leave { not @has_seen_trail }
 
   // The trial flight sets out with the very cloud that the player does, and no puff is changed.
-  claim if may_leave {
-    identical(@flight, @leg.start) and identical(@leg.plan, plan)
-  }
+  claim if may_leave { identical(@flight, @leg.start) }
+  claim if may_leave and old @pick is none { identical(some(@leg.plan), surprise) }
+
+  // A promise is always kept, and is for this one leg.
+  claim if old @promise() is some(animal) { may_leave and @leg.wish == animal and @pick is none }
 
   // So the glance that the children took at the picnic is still a fresh one.
   claim identical(@flight.cloud, old @flight.cloud)
@@ -202,7 +248,9 @@ pub fn Journey.drift_on(edit self, take plan: Plan) {
 
   if @is_over() { return }
   verdict = @verdict() else return
-  start = @departure()
+  plan = @onward_plan(surprise) else return
+  start = departure(@flight)
+  @pick = none
   @earlier.push(verdict)
   @leg = Leg(start, plan)
   @flight = start
@@ -222,12 +270,70 @@ spec fn has_new_page(before: [Sighting], now: Journey) -> Bool {
     and page.is_at_picnic == now.has_arrived()
 }
 
-fn Journey.departure(self) -> Flight { Flight { ..@flight, x: 0 } }
-
 // A search for weather that leads on from this picnic, to an animal that hasn't had its turn.
 pub fn Journey.planner(self, album: Album) -> Planner {
-  stale = @verdicts().map(verdict => verdict.wish) + [@latest().name]
-  Planner(@departure(), stale, album, random.stream(@seed, @picnic()))
+  Planner(departure(@flight), @stale(), album, random.stream(@seed, @picnic()))
+}
+
+// The animals that have been wished for today, and the one that the cloud is called.
+fn Journey.stale(self) -> List<Animal> {
+  @verdicts().map(verdict => verdict.wish) + [@latest().name]
+}
+
+pub fn Journey.can_ask_for(self, animal: Animal) -> Bool {
+  claim result
+    == (@has_arrived()
+      and @picnic() <= 4
+      and animal != naming.name(@flight.outline())
+      and every verdict in @verdicts() { verdict.wish != animal })
+
+  @has_arrived() and not @is_over() and not @stale().has(animal)
+}
+
+// Picks the next wish, in place of any earlier pick.
+pub fn Journey.ask_for(edit self, animal: Animal) {
+  claim if old @can_ask_for(animal) {
+    identical(self, Journey { ..old self, pick: Pick { animal } })
+  } else {
+    identical(self, old self)
+  }
+
+  if @can_ask_for(animal) { @pick = Pick { animal } }
+}
+
+pub fn Journey.drop_pick(edit self) {
+  claim identical(self, Journey { ..old self, pick: none })
+
+  @pick = none
+}
+
+// The pick that needs weather now.
+pub fn Journey.unready_pick(self) -> Animal? {
+  asked = try @pick
+  if @has_arrived() and asked.plan is none { asked.animal } else { none }
+}
+
+// A search for weather that leads on from this picnic to that animal.
+pub fn Journey.errand(self, animal: Animal, take rng: Rng) -> Errand {
+  Errand(departure(@flight), animal, rng)
+}
+
+// Makes the pick ready, if a trial flight through this weather is called that animal.
+pub fn Journey.prepare_pick(edit self, plan: Plan) {
+  claim if old @unready_pick() is some(animal) and wish_after(@flight, plan) == animal {
+    identical(self, Journey { ..old self, pick: Pick { animal, plan } })
+  } else {
+    identical(self, old self)
+  }
+
+  animal = @unready_pick() else return
+  if wish_after(@flight, plan) == animal { @pick = Pick { animal, plan } }
+}
+
+// What the player can be told that the next child hopes for.
+pub fn Journey.promise(self) -> Animal? {
+  asked = try @pick
+  if asked.plan is none { none } else { asked.animal }
 }
 
 pub fn Journey.verdict(self) -> Verdict? {

@@ -189,3 +189,82 @@ test "trying again and drifting on each begin a try that hasn't seen the trail" 
   follow_trial(edit journey)
   expect journey.verdicts().map(Verdict.star_count) == [2, 3]
 }
+
+fn weather_for(journey: Journey, animal: Animal) -> Plan {
+  var search = journey.errand(animal, random.new(1))
+  loop {
+    if search.step(false) is some(:found(plan)) { return plan }
+  }
+}
+
+fn pick_and_prepare(edit journey: Journey, animal: Animal) {
+  journey.ask_for(animal)
+  journey.prepare_pick(weather_for(journey, animal))
+  expect journey.promise() == animal
+}
+
+fn barred(journey: Journey) -> List<Animal> { Animal.all.filter(it => not journey.can_ask_for(it)) }
+
+test "a day of picks has just those wishes, each for one leg, and none can be asked for twice" {
+  set_time_limit(4m)
+  var journey = Journey(1), wished: List<Animal> = [:crocodile]
+  for animal in [Animal.giraffe, Animal.swan, Animal.whale, Animal.dove] {
+    expect barred(journey) == Animal.all
+    follow_trial(edit journey)
+    expect barred(journey) == wished
+    pick_and_prepare(edit journey, animal)
+    journey.drift_on(opening.plan())
+    expect journey.leg.wish == animal and journey.pick is none
+    wished.push(animal)
+  }
+
+  follow_trial(edit journey)
+  expect barred(journey) == Animal.all
+  expect journey.verdicts().map(it => (it.wish, it.star_count())) == wished.map(it => (it, 3))
+}
+
+test "the missed wish and the cloud's own name can't be asked for, and asking leaves the pick alone" {
+  var journey = Journey(1)
+  coast(edit journey)
+  expect barred(journey) == [:rabbit, :crocodile]
+  journey.ask_for(:swan)
+  journey.ask_for(each(Animal.rabbit, Animal.crocodile))
+  expect journey.unready_pick() == :swan
+}
+
+test "a pick isn't ready with another's weather, and the cloud stays until it's ready or dropped" {
+  set_time_limit(120s)
+  var journey = Journey(1)
+  follow_trial(edit journey)
+  before = copy journey
+  pick_and_prepare(edit journey, :swan)
+  journey.ask_for(:dove)
+  journey.prepare_pick(weather_for(journey, :swan))
+  journey.drift_on(opening.plan())
+  expect journey.promise() is none and journey.picnic() == 1
+  journey.drop_pick()
+  expect journey == before
+}
+
+test "a pick lasts through a second try, but needs new weather for the cloud that then arrives" {
+  set_time_limit(120s)
+  var journey = Journey(1)
+  coast(edit journey)
+
+  // The trial flight's cloud is called a tortoise on the way, which doesn't count.
+  pick_and_prepare(edit journey, :tortoise)
+  journey.retry()
+  expect journey.promise() is none and journey.unready_pick() is none
+  follow_trial(edit journey)
+  expect journey.promise() is none and journey.unready_pick() == :tortoise
+}
+
+test "a pick is dropped if the second try arrives as that animal" {
+  var journey = Journey(1)
+  follow_trial(edit journey)
+  journey.ask_for(:rabbit)
+  journey.retry()
+  expect journey.pick?.animal == :rabbit
+  coast(edit journey)
+  expect journey.pick is none
+}
