@@ -137,6 +137,20 @@ ul, ol { margin: 0; padding: 0; list-style: none }
   box-shadow: 0 1rem 0 0.4rem var(--paper), 0 0 0 0.4rem var(--paper);
 }
 
+.next-wish {
+  display: flex;
+  flex-basis: 100%;
+  align-items: center;
+  justify-content: space-between;
+  gap: 0.5rem;
+  min-height: 2.5rem;
+  padding: 0.25rem 0.25rem 0.25rem 0.7rem;
+  border-radius: 0.8rem;
+  background: #dcebf8;
+
+  p { color: var(--ink); font-size: 0.9em; font-weight: 700; line-height: 1.25 }
+}
+
 .star {
   display: flex;
   color: #a39a86;
@@ -307,12 +321,16 @@ ul, ol { margin: 0; padding: 0; list-style: none }
 
   li {
     position: relative;
+    display: flex;
+    flex-direction: column;
     padding: 0.4rem;
     border-radius: 0.3rem;
     line-height: 1.25;
     text-align: center;
 
     p { margin-top: 0.35rem; color: inherit }
+    small:not(:last-child) { margin-bottom: 0.4rem }
+    button { margin-top: auto; padding-inline: 0.25rem; background: #dcebf8; white-space: normal }
   }
   b { font: 700 1.15rem/1.2 var(--font-heading) }
   small { display: block; color: inherit; font-size: 0.75rem }

@@ -10,6 +10,7 @@ import ./input
 import ./menagerie { Menagerie }
 import ./picnic { Picnic }
 import ./route { Route }
+import ./rules/animals { Animal }
 import ./scrapbook { Scrapbook }
 import ./shelf
 import ./sky { Sky }
@@ -33,6 +34,17 @@ fn open_album() {
   game.pause()
   shelf.catch_up()
   @shows_album = true
+}
+
+action ask_for(animal: Animal) {
+  restart if running
+
+  game.ask_for(animal)
+  @shows_album = false
+
+  // Nothing outside the album can have the focus until it has gone.
+  await next_draw()
+  Window.focus("onward")
 }
 
 fn press_key(event: KeyEvent) {
@@ -62,7 +74,7 @@ view Page() {
     if @shows_gallery {
       <Menagerie outline={game.trip.latest().outline} on.close={@shows_gallery = false}/>
     }
-    if @shows_album { <Scrapbook on.close={@shows_album = false}/> }
+    if @shows_album { <Scrapbook on.close={@shows_album = false} on.ask={ask_for(value)}/> }
   </main>
 }
 

@@ -1,9 +1,11 @@
 // The state of the game, and the loop that moves it on.
 import locale
+import random
 import router
 import ./input
 import ./paint/rain { Drop }
 import ./rules/album { Gain, Keepsake }
+import ./rules/animals { Animal }
 import ./rules/flight
 import ./rules/journey { Journey }
 import ./rules/leg { Plan }
@@ -13,6 +15,11 @@ import ./shelf
 const longest_frame_ms = 250.0
 
 const planner_steps_a_frame = 16
+
+// A pick has ten seconds to get ready, so its search doesn't go by frames, which may be few.
+const errand_steps_a_turn = 16
+const errand_rest = 4ms
+const errand_patience = 8s
 
 pub const wishers: List<Text> = ["Mina", "Otto", "Priya", "Kofi", "Juniper"]
 
@@ -29,8 +36,14 @@ pub var spare_ticks = 0.0
 // What the last cloud to arrive did for the album.
 pub var gain: Gain? = none
 
-// The next leg's weather, once it has been worked out for the cloud that's at this picnic.
+// The next leg's weather if there's no pick, once it has been worked out for the cloud that's at
+// this picnic.
 var next_plan: Plan? = none
+
+// A pick that was dropped at this picnic, since no weather could be found for it.
+pub var refused: Animal? = none
+
+pub live unready_pick = @trip.unready_pick()
 
 pub live wisher = wishers[@trip.picnic() - 1]
 
@@ -67,9 +80,15 @@ pub fn retry() {
 pub action drift_on() {
   skip if running
 
-  await until @next_plan is not none
-  @trip.drift_on(@next_plan else return)
+  await until @trip.onward_plan(@next_plan) is not none
+  if @trip.onward_plan(@next_plan) is none { return }
+  @trip.drift_on(@next_plan)
   enter(:flying)
+}
+
+pub fn ask_for(animal: Animal) {
+  @trip.ask_for(animal)
+  @refused = none
 }
 
 pub fn open_flipbook() { enter(:flipbook) }
@@ -91,6 +110,7 @@ fn enter(next: Phase) {
   @phase = next
   notice_trail()
   @next_plan = none
+  @refused = none
   @spare_ticks = 0.0
   input.rest_at(@trip.flight.height)
 }
@@ -119,6 +139,7 @@ fn offer_to_album() -> Gain? {
   shelf.add(try Keepsake.of(try @trip.verdict(), today))
 }
 
+// It runs even while there's a pick, so dropping that leaves the wish as it would have been.
 task plan_ahead {
   run while @phase == :picnic and not @trip.is_over()
 
@@ -130,6 +151,35 @@ task plan_ahead {
       return
     }
   }
+}
+
+task ask_the_wind {
+  run while @unready_pick is not none
+  restart on @unready_pick
+
+  animal = @unready_pick else return
+  began = Clock.monotonic()
+  var errand = @trip.errand(animal, random.new(Random.below(1_000_000_000)))
+  loop {
+    await sleep(errand_rest)
+    is_late = Clock.monotonic() - began >= errand_patience
+    for _ in 0..errand_steps_a_turn {
+      match errand.step(is_late) {
+        some(:found(plan)) => @trip.prepare_pick(plan)
+        some(:given_up) => refuse(animal)
+        none => continue
+      }
+
+      return
+    }
+  }
+}
+
+fn refuse(animal: Animal) {
+  // A Drift on that's waiting was meant for the pick, and not for a surprise.
+  drift_on.stop()
+  @trip.drop_pick()
+  @refused = animal
 }
 
 fn tick() {

@@ -62,6 +62,7 @@ view Choices() {
   }
 
   <footer>
+    if game.trip.pick is not none or game.refused is not none { <NextWish/> }
     <CardButton is_ready={@is_ready} on.press={game.retry()}>"Try again"</CardButton>
     <CardButton
       id="onward"
@@ -74,4 +75,18 @@ view Choices() {
       if game.trip.is_over() { "Open the flipbook" } else { "Drift on" }
     </CardButton>
   </footer>
+}
+
+view NextWish() {
+  <div class="next-wish">
+    <p role="status">
+      if game.trip.promise() is some(animal) {
+        "Next, {game.wishers[game.trip.picnic()]} hopes for {animal.phrase()}."
+      } else if game.refused is some(animal) {
+        "The wind found no way to {animal.phrase()}. Ask again, or drift on."
+      } else {
+        "Asking the wind…"
+      }
+    </p>
+  </div>
 }

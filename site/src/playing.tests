@@ -160,7 +160,8 @@ pub fn read_album(tab: BrowserTab) -> List<Text> {
   var lines = tab.texts(css(".album hgroup p"))
   for i in 1..=12 {
     place = ".album .filled:nth-child({i})"
-    for words in tab.texts(css(place)) {
+    if tab.count(css(place)) > 0 {
+      words = tab.texts(css("{place} > :is(p, small)")).join(" ")
       lines.push("{words}, {tab.name_of(css("{place} .star-row"))}")
     }
   }

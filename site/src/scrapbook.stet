@@ -10,7 +10,7 @@ import ./rules/stars { most_stars }
 import ./shapes { Silhouette, Snapshot }
 import ./shelf
 
-pub view Scrapbook(on.close) {
+pub view Scrapbook(on.close, on.ask: Animal) {
   live animals = "{shelf.kept.animal_count()} of {Animal.all.size} animals"
   live earned = "{shelf.kept.star_count()} of {Animal.all.size * most_stars} stars"
 
@@ -25,11 +25,7 @@ pub view Scrapbook(on.close) {
     <SaveWarning/>
     <ol>
       for animal in Animal.all {
-        if shelf.kept.place(animal) is some(cloud) {
-          <FilledPlace cloud={cloud}/>
-        } else {
-          <EmptyPlace animal={animal}/>
-        }
+        <Place animal={animal} on.ask={on.ask(animal)}/>
       }
     </ol>
     <footer>
@@ -60,19 +56,28 @@ pub view SaveWarning() {
   }
 }
 
-view FilledPlace(cloud: Keepsake) {
-  <li class="filled">
-    <Snapshot subject={:cloud(cloud.outline, cloud.picnic, cloud.animal)} width={480}/>
-    <StarRow count={cloud.stars.count()}/>
-    <p><b>"{cloud.animal.name} "</b>"{cloud.likeness}% "</p>
-    <small>"for {game.wishers[cloud.picnic - 1]}, " <time>{locale.date(cloud.date)}</time></small>
+view Place(animal: Animal, on.ask) {
+  live cloud = shelf.kept.place(animal)
+
+  <li class={if @cloud is none { "vacant" } else { "filled" }}>
+    if @cloud is some(cloud) { <KeptCloud cloud={cloud}/> } else { <NoCloud animal={animal}/> }
+    if game.trip.can_ask_for(animal) {
+      <button class="small" aria-describedby="place-{animal.name}" on.click={on.ask()}>
+        "Ask for this next"
+      </button>
+    }
   </li>
 }
 
-view EmptyPlace(animal: Animal) {
-  <li class="vacant">
-    <div><Silhouette animal={animal}/></div>
-    <p><b>"{animal.name} "</b></p>
-    <small>"not yet"</small>
-  </li>
+view KeptCloud(cloud: Keepsake) {
+  <Snapshot subject={:cloud(cloud.outline, cloud.picnic, cloud.animal)} width={480}/>
+  <StarRow count={cloud.stars.count()}/>
+  <p><b id="place-{cloud.animal.name}">"{cloud.animal.name} "</b>"{cloud.likeness}% "</p>
+  <small>"for {game.wishers[cloud.picnic - 1]}, " <time>{locale.date(cloud.date)}</time></small>
+}
+
+view NoCloud(animal: Animal) {
+  <div><Silhouette animal={animal}/></div>
+  <p><b id="place-{animal.name}">"{animal.name} "</b></p>
+  <small>"not yet"</small>
 }

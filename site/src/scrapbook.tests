@@ -149,7 +149,7 @@ test "the top bar, a granted picnic's card and a full album all fit a phone, or 
     expect tab.count(css(".album .filled")) == 12
     expect not tab.overflows_horizontally(css(".album, .album li"))
     tab.scroll_by(css(".album"), 0.0, 3000.0)
-    expect is_in_view(tab, css(".album, .album button"), width, height)
+    expect is_in_view(tab, css(".album, .album :is(header, footer) button"), width, height)
     tab.tap("Close")
   }
 }

@@ -1,0 +1,145 @@
+import test_tabs { BrowserTab, becomes_true, css, in_row, role, wait }
+import ./playing {
+  coast_to_picnic, drift_on, empty_album, make_crocodile, one_crocodile, open_small, read_album,
+  set_off_small,
+}
+
+with test_tabs
+
+const ask = "Ask for this next"
+const asking = "Asking the wind…"
+
+fn ask_for(tab: BrowserTab, animal: Str) {
+  tab.click("Album")
+  tab.click(in_row(animal, ask))
+}
+
+// Opens the album for long enough to see which places have no button.
+fn barred(tab: BrowserTab) -> List<Text> {
+  tab.click("Album")
+  names = tab.texts(css(".album li:not(:has(button)) b"))
+  expect tab.count(role(:button, ask)) == 12 - names.size
+  tab.click("Close")
+  names
+}
+
+fn next_line(tab: BrowserTab) -> List<Text> { tab.texts(css(".next-wish p")) }
+
+fn comes_to_say(tab: BrowserTab, line: Str) -> Bool {
+  next_line(tab) == [asking] and becomes_true(10s, () => next_line(tab) == [line])
+}
+
+fn wish(tab: BrowserTab) -> Text { tab.texts(css("#wish p"))[0] }
+
+// All that the page says about the cloud and this picnic.
+fn standing(tab: BrowserTab) -> List<Text> {
+  tab.texts(css(".picnic > :not(footer), .dashboard, .route"))
+}
+
+test "asking for the swan makes it the next wish, for one leg, and changes nothing else" {
+  set_time_limit(4m)
+  tab = set_off_small()
+  make_crocodile(tab)
+  before = standing(tab)
+  expect barred(tab) == ["crocodile"] and next_line(tab).is_empty()
+  ask_for(tab, "swan")
+  expect not tab.is_visible(role(:dialog)) and comes_to_say(tab, "Next, Otto hopes for a swan.")
+  expect standing(tab) == before and read_album(tab) == one_crocodile(72, 1)
+  expect tab.texts(css("figcaption"))[0] == "Your cloud 72% crocodile"
+  expect tab.is_visible("New in your album")
+  expect tab.count(css(".picnic .star.lit")) == 1 and tab.texts(css("#ledger p")) == ["62 puffs"]
+
+  // A pick that's ready leaves nothing to wait for.
+  tab.click("Drift on")
+  expect wish(tab) == "Otto hopes for a swan"
+
+  coast_to_picnic(tab)
+  expect tab.is_visible("Everyone agrees, but Otto was hoping for a swan.")
+  expect next_line(tab).is_empty()
+  expect barred(tab) == ["crocodile", "swan"]
+}
+
+test "the cloud's name has no button, and there are none away from the first four picnics" {
+  set_time_limit(6m)
+  tab = open_small()
+  expect barred(tab).size == 12
+  tab.click("Set off")
+  tab.key_down("space")
+  coast_to_picnic(tab)
+  tab.key_up("space")
+  expect barred(tab) == ["crocodile", "dinosaur"]
+
+  tab.click("Try again")
+  wait(1s)
+  expect barred(tab).size == 12
+  tab.click("Try again")
+  coast_to_picnic(tab)
+  for (animal, line) in [
+    ("elephant", "Otto hopes for an elephant"),
+    ("whale", "Priya hopes for a whale"),
+    ("swan", "Kofi hopes for a swan"),
+    ("dove", "Juniper hopes for a dove"),
+  ] {
+    ask_for(tab, animal)
+    expect comes_to_say(tab, "Next, {line}.")
+    tab.click("Drift on")
+    expect wish(tab) == line
+    coast_to_picnic(tab)
+  }
+
+  expect tab.is_visible("Picnic 5 of 5") and barred(tab).size == 12
+  tab.click("Open the flipbook")
+  expect barred(tab).size == 12
+}
+
+test "a later pick replaces an earlier one, ready or not, and Drift on waits for it" {
+  set_time_limit(4m)
+  tab = set_off_small()
+  make_crocodile(tab)
+  ask_for(tab, "swan")
+  if each(false, true) { expect comes_to_say(tab, "Next, Otto hopes for a swan.") }
+  ask_for(tab, "dove")
+  tab.click("Drift on")
+  expect next_line(tab) == [asking] and tab.attribute("Drift on", "aria-busy") == "true"
+  expect becomes_true(10s, () => tab.is_visible("Puff up"))
+  expect wish(tab) == "Otto hopes for a dove"
+}
+
+test "a pick lasts through Try again, and through emptying the album" {
+  set_time_limit(4m)
+  tab = set_off_small()
+  make_crocodile(tab)
+  ask_for(tab, "whale")
+  expect comes_to_say(tab, "Next, Otto hopes for a whale.")
+  tab.click("Try again")
+  make_crocodile(tab)
+  expect becomes_true(9s, () => next_line(tab) == ["Next, Otto hopes for a whale."])
+
+  tab.click("Album")
+  tab.click("Empty the album")
+  tab.click("Empty it")
+  tab.click("Close")
+  expect read_album(tab) == empty_album and next_line(tab) == ["Next, Otto hopes for a whale."]
+
+  // All that took less than the card's first second.
+  expect tab.is_disabled("Drift on")
+  wait(1s)
+  tab.click("Drift on")
+  expect wish(tab) == "Otto hopes for a whale"
+}
+
+test "a pick is dropped if the second try arrives as that very animal" {
+  set_time_limit(4m)
+  tab = set_off_small()
+  coast_to_picnic(tab)
+  ask_for(tab, "dinosaur")
+  expect comes_to_say(tab, "Next, Otto hopes for a dinosaur.")
+  tab.click("Try again")
+  tab.key_down("space")
+  coast_to_picnic(tab)
+  tab.key_up("space")
+  expect tab.texts(css(".picnic h2")) == ["“A dinosaur!”"] and next_line(tab).is_empty()
+  drift_on(tab)
+  expect wish(tab).starts_with("Otto hopes for")
+  expect wish(tab) is not "Otto hopes for a dinosaur" | "Otto hopes for a crocodile"
+}
