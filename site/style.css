@@ -149,6 +149,7 @@ ul, ol { margin: 0; padding: 0; list-style: none }
   background: #dcebf8;
 
   p { color: var(--ink); font-size: 0.9em; font-weight: 700; line-height: 1.25 }
+  button { flex: none; min-height: 2rem }
 }
 
 .star {

@@ -91,6 +91,8 @@ pub fn ask_for(animal: Animal) {
   @refused = none
 }
 
+pub fn drop_pick() { @trip.drop_pick() }
+
 pub fn open_flipbook() { enter(:flipbook) }
 
 pub fn start_over() {

@@ -1,7 +1,7 @@
 import test_tabs { BrowserTab, becomes_true, css, in_row, role, wait }
 import ./playing {
-  coast_to_picnic, drift_on, empty_album, make_crocodile, one_crocodile, open_small, read_album,
-  set_off_small,
+  arrive, coast_to_picnic, drift_on, empty_album, make_crocodile, one_crocodile, open_small,
+  read_album, set_off_small,
 }
 
 with test_tabs
@@ -55,7 +55,7 @@ test "asking for the swan makes it the next wish, for one leg, and changes nothi
 
   coast_to_picnic(tab)
   expect tab.is_visible("Everyone agrees, but Otto was hoping for a swan.")
-  expect next_line(tab).is_empty()
+  expect next_line(tab).is_empty() and not tab.is_visible("Surprise me")
   expect barred(tab) == ["crocodile", "swan"]
 }
 
@@ -142,4 +142,85 @@ test "a pick is dropped if the second try arrives as that very animal" {
   drift_on(tab)
   expect wish(tab).starts_with("Otto hopes for")
   expect wish(tab) is not "Otto hopes for a dinosaur" | "Otto hopes for a crocodile"
+}
+
+fn has_pick(tab: BrowserTab) -> Bool {
+  expect tab.is_visible("Surprise me") != next_line(tab).is_empty()
+  tab.is_visible("Surprise me")
+}
+
+test "Surprise me drops a pick, ready or not, and the wish is the one that it would have been" {
+  set_time_limit(4m)
+  tab = set_off_small()
+  make_crocodile(tab)
+  wait(1s)
+  if each(false, true) {
+    ask_for(tab, "swan")
+    expect comes_to_say(tab, "Next, Otto hopes for a swan.") and has_pick(tab)
+    tab.click("Surprise me")
+    expect not has_pick(tab)
+
+    ask_for(tab, "dove")
+    tab.click("Drift on")
+    expect next_line(tab) == [asking] and has_pick(tab)
+    tab.click("Surprise me")
+    expect not has_pick(tab) and becomes_true(60s, () => tab.is_visible("Puff up"))
+  } else {
+    drift_on(tab)
+  }
+
+  // A test's random numbers are the same on every run.
+  expect wish(tab) == "Otto hopes for a tortoise"
+}
+
+test "like the card's other buttons, Surprise me does nothing in a picnic's first second" {
+  set_time_limit(4m)
+  tab = set_off_small()
+  make_crocodile(tab)
+  ask_for(tab, "swan")
+  tab.click("Try again")
+  arrive(tab)
+  tab.finger_down("Surprise me", 20.0, 15.0)
+  tab.finger_up()
+  expect has_pick(tab)
+  wait(1s)
+  tab.tap("Surprise me")
+  expect not has_pick(tab)
+  drift_on(tab)
+}
+
+test "a pick can be made, dropped and flown to with the keys alone" {
+  set_time_limit(4m)
+  key = each("enter", "space")
+  tab = set_off_small()
+  coast_to_picnic(tab)
+  for is_kept in [false, true] {
+    tab.press_in("Album", key)
+    for _ in 0..2 { tab.press("tab") }
+    expect tab.is_focused(in_row("swan", ask))
+    expect tab.texts(css("#{tab.attribute(in_row("swan", ask), "aria-describedby") else ""}"))
+      == ["swan"]
+    tab.press(key)
+    expect comes_to_say(tab, "Next, Otto hopes for a swan.") and tab.is_focused("Drift on")
+    if is_kept { break }
+    for _ in 0..2 { tab.press("shift+tab") }
+    tab.press(key)
+    expect not has_pick(tab) and tab.is_focused("Drift on")
+    expect tab.attribute("Drift on", "aria-busy") == "false"
+  }
+
+  tab.press(key)
+  expect wish(tab) == "Otto hopes for a swan"
+}
+
+test "a pick isn't saved, and another tab knows nothing of it" {
+  set_time_limit(4m)
+  (tab, other) = (set_off_small(), set_off_small())
+  coast_to_picnic(tab)
+  ask_for(tab, "swan")
+  expect comes_to_say(tab, "Next, Otto hopes for a swan.") and not has_pick(other)
+  ask_for(other, "dove")
+  expect comes_to_say(other, "Next, Otto hopes for a dove.")
+  expect next_line(tab) == ["Next, Otto hopes for a swan."]
+  expect tab.stored_keys(:local).is_empty() and tab.stored_keys(:session).is_empty()
 }

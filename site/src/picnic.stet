@@ -62,7 +62,7 @@ view Choices() {
   }
 
   <footer>
-    if game.trip.pick is not none or game.refused is not none { <NextWish/> }
+    if game.trip.pick is not none or game.refused is not none { <NextWish is_ready={@is_ready}/> }
     <CardButton is_ready={@is_ready} on.press={game.retry()}>"Try again"</CardButton>
     <CardButton
       id="onward"
@@ -77,7 +77,12 @@ view Choices() {
   </footer>
 }
 
-view NextWish() {
+view NextWish(is_ready: Bool) {
+  fn surprise_me() {
+    game.drop_pick()
+    Window.focus("onward")
+  }
+
   <div class="next-wish">
     <p role="status">
       if game.trip.promise() is some(animal) {
@@ -88,5 +93,8 @@ view NextWish() {
         "Asking the wind…"
       }
     </p>
+    if game.trip.pick is not none {
+      <CardButton class="small" is_ready={is_ready} on.press={surprise_me()}>"Surprise me"</CardButton>
+    }
   </div>
 }
