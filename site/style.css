@@ -149,7 +149,7 @@ ul, ol { margin: 0; padding: 0; list-style: none }
   background: #dcebf8;
 
   p { color: var(--ink); font-size: 0.9em; font-weight: 700; line-height: 1.25 }
-  button { flex: none; min-height: 2rem }
+  button { flex: none; min-height: 2rem; background: var(--paper); color: var(--ink); font-size: 0.85em }
 }
 
 .star {
@@ -271,6 +271,7 @@ ul, ol { margin: 0; padding: 0; list-style: none }
   max-width: none;
   max-height: 96dvh;
   padding: 0 var(--margin) 1rem;
+  scroll-padding-block: 6rem 1rem;
   border: none;
   background: linear-gradient(#2c3268 5rem, #5d4f92 65%, #a8687e);
   color: var(--paper);
@@ -332,6 +333,7 @@ ul, ol { margin: 0; padding: 0; list-style: none }
     p { margin-top: 0.35rem; color: inherit }
     small:not(:last-child) { margin-bottom: 0.4rem }
     button { margin-top: auto; padding-inline: 0.25rem; background: #dcebf8; white-space: normal }
+    button:hover { background: #ffd95a }
   }
   b { font: 700 1.15rem/1.2 var(--font-heading) }
   small { display: block; color: inherit; font-size: 0.75rem }
@@ -522,6 +524,19 @@ ul, ol { margin: 0; padding: 0; list-style: none }
 
 @media (height < 50rem) { .picnic:has(.unsaved) .comparison { display: none } }
 
+/* They shrink further for the next wish, and the card is packed closer. */
+
+@media (height < 54rem) and (aspect-ratio >= 1.15) {
+  .picnic:has(.next-wish) {
+    gap: 0.4rem;
+    padding-block: 1rem;
+
+    .snapshot { max-width: max(100dvh - 34rem, 4rem); margin-inline: auto }
+  }
+}
+
+@media (height < 44rem) { .picnic:has(.next-wish) { gap: 0.25rem } }
+
 /* On a wide, low screen, there's no room for a card's pictures. */
 
 @media (height < 34rem) and (orientation: landscape) {
@@ -533,6 +548,13 @@ ul, ol { margin: 0; padding: 0; list-style: none }
     dd { margin: 0 }
   }
   .comparison .snapshot { display: none }
+  .picnic:has(.next-wish) {
+    gap: 0.15rem;
+    padding-block: 0.5rem;
+
+    footer { gap: 0.25rem 0.5rem; margin-top: 0.3rem }
+    footer > button { min-height: 2.25rem }
+  }
   .reader, .contents { flex-basis: 40% }
   .leaf { max-width: 16rem; margin-inline: auto }
 }

@@ -1,8 +1,9 @@
 import test_tabs { BrowserTab, becomes_true, css, in_row, role, wait }
 import ./playing {
   arrive, coast_to_picnic, drift_on, empty_album, make_crocodile, one_crocodile, open_small,
-  read_album, set_off_small,
+  read_album, set_off_on_phone, set_off_small,
 }
+import ./scrapbook { is_in_view }
 
 with test_tabs
 
@@ -223,4 +224,25 @@ test "a pick isn't saved, and another tab knows nothing of it" {
   expect comes_to_say(other, "Next, Otto hopes for a dove.")
   expect next_line(tab) == ["Next, Otto hopes for a swan."]
   expect tab.stored_keys(:local).is_empty() and tab.stored_keys(:session).is_empty()
+}
+
+test "the album's buttons and a card with a pick fit a phone, or a low window" {
+  set_time_limit(4m)
+  tab = set_off_on_phone()
+  make_crocodile(tab)
+  for (width, height) in [(390, 800), (360, 640), (844, 390), (1280, 640), (1280, 730)] {
+    tab.resize(width, height)
+    tab.tap("Album")
+    expect not tab.overflows_horizontally(css("html, .album, .album li, .album button"))
+    tab.tap(in_row("dove", ask))
+    expect comes_to_say(tab, "Next, Otto hopes for a dove.")
+    expect not tab.overflows_horizontally(css("html, .picnic, .next-wish"))
+    expect tab.count(css(".picnic button")) == 3
+    expect is_in_view(tab, css(".picnic button, .next-wish, .earnings li"), width, height)
+
+    // The stars are above the new line, and the buttons are above the dashboard.
+    (stars, button) = (tab.bounding_box(css(".earnings")), tab.bounding_box("Drift on"))
+    expect stars.y + stars.height <= tab.bounding_box(css(".next-wish")).y
+    expect button.y + button.height <= tab.bounding_box(css(".dashboard")).y
+  }
 }

@@ -121,7 +121,7 @@ test "a full album shows each cloud with its crayon, its stars, who wished and w
   expect hide.g > hide.r + 10 and hide.g > hide.b
 }
 
-fn is_in_view(tab: BrowserTab, target: Str, width: Int, height: Int) -> Bool {
+pub fn is_in_view(tab: BrowserTab, target: Str, width: Int, height: Int) -> Bool {
   tab.bounding_boxes(target).all(box => {
     0.0 <= box.x <= F64(width) - box.width and 0.0 <= box.y <= F64(height) - box.height
   })
