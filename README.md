@@ -29,7 +29,7 @@ The page is written in Stet, whose pages are experimental. It has been tried onl
 
 - At each of the first four picnics, every place in the album has **Ask for this next**, but for the animals that have been wished for today and the one that the cloud is now called. Pressing it closes the album, and gives **Drift on** the focus.
 - The card says "Asking the wind…" while the page searches for weather that leads to that animal, and then "Next, Otto hopes for a swan." A press of **Drift on** waits for that.
-- The search usually takes a second or two. After eight seconds it takes any weather that leads to the animal, however rough the likeness. If it then has none, and has made at least four drafts, it drops the pick and the card says so. A waiting **Drift on** is called off, and asking again begins a different search. So a device that can't make four drafts in ten seconds may wait longer.
+- The search takes about a second for most animals, and several for a camel or a cat. After seven seconds it takes any weather that leads to the animal, however rough the likeness. If it then has none, and has made at least four drafts, it drops the pick and the card says so. A waiting **Drift on** is called off, and asking again begins a different search. So a device that can't make four drafts in ten seconds may wait longer.
 - A later pick replaces an earlier one, and **Surprise me** drops it. The next wish is then the one that it would have been with no pick.
 - A pick lasts through **Try again**, and is got ready afresh for the cloud that arrives. If that's called the very animal, the pick is dropped.
 - A pick is for one leg, in this tab alone, and isn't saved. Emptying the album doesn't drop it. A picked wish earns stars and a place as any other does.

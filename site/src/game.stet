@@ -17,9 +17,9 @@ const longest_frame_ms = 250.0
 const planner_steps_a_frame = 16
 
 // A pick has ten seconds to get ready, so its search doesn't go by frames, which may be few.
-const errand_steps_a_turn = 16
+const errand_steps_a_turn = 32
 const errand_rest = 4ms
-const errand_patience = 8s
+const errand_patience = 7s
 
 pub const wishers: List<Text> = ["Mina", "Otto", "Priya", "Kofi", "Juniper"]
 
