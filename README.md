@@ -1,6 +1,6 @@
 # Rabbit into Crocodile
 
-You are a cloud that looks like a rabbit, drifting toward a picnic where someone hopes to see a crocodile. Brush a hilltop to rain off your ears, dip your nose in a fast wind to pull out a snout, and hear what the children call you. A day has five picnics and takes about three minutes. It ends in a flipbook of everything that you were called, which you can save as a poster. Your best cloud for each wish goes in an album, which lasts from day to day.
+You are a cloud that looks like a rabbit, drifting toward a picnic where someone hopes to see a crocodile. Brush a hilltop to rain off your ears, dip your nose in a fast wind to pull out a snout, and hear what the children call you. A day has five picnics and takes about three minutes. It ends in a flipbook of everything that you were called, which you can save as a poster. Your best cloud for each wish goes in an album, which lasts from day to day. At a picnic, you can pick the next wish from it.
 
 | To | Mouse | Keys | Touch |
 |-|-|-|-|
@@ -74,7 +74,18 @@ The proofs are about calls that return. None says that the page can't panic: ind
 
 **Wishes help to fill the album.**
 - Proved: among the search's drafts, a fair one is never passed over for an unfair one, or for one that's marked with more stars.
-- Only tested: that the drafts aim at what the album needs and are marked with its stars, and that a search takes no more steps than the longest did before there was an album. So are the five days to fill an album and the 85% for a late pilot, on ten albums each. In a run by hand of 400 albums each, the exact pilot filled all within four days, and the late one granted 94%.
+- Only tested: that the drafts aim at what the album needs and are marked with its stars, and that the search for a surprise wish takes no more steps than the longest did before there was an album. So are the five days to fill an album and the 85% for a late pilot, on ten albums each. In a run by hand of 400 albums each, the exact pilot filled all within four days, and the late one granted 94%.
+
+**When the card says what the next child hopes for, that is the next wish.**
+- Proved: a pick is ready only with weather in which a trial flight, setting out with the cloud that's at this picnic, is called that animal. Drifting on then makes it the wish, and uses up the pick. The cloud can't drift on with a pick that isn't ready.
+- Proved: an animal can be asked for just at the first four picnics, and just if it hasn't been wished for today and isn't the cloud's name. A later pick replaces an earlier one. Flying, pausing and trying again keep the animal, unless the cloud arrives as it, which drops the pick.
+- Proved: any weather that the search finds leads to the animal, and it gives up only once it's told that it's late, after four drafts or more.
+- Only tested: that the search finds weather at all, that the card and the album's buttons show what the rules decided, and that with no pick the wish is as it would have been. In a run by hand of 9,459 picks, 1,892 of them for tangled clouds, every search found weather within eight drafts, and the late pilot granted 92%.
+- Only tried by hand, in Chromium: the ten seconds on a real clock, and the card of a search that gives up. For a cloud of 160 puffs, no wait was over eight seconds, even with the processor slowed four times.
+
+**Picking changes nothing about the cloud, this picnic's verdict and stars, the flipbook or the album's clouds.**
+- Proved: making a pick, getting it ready and dropping it change nothing in the journey but the pick. The journey has the cloud, the flipbook's pages, and all that a verdict and its stars are worked out from.
+- Only tested: that the page's buttons do no more than that, and so leave the album and the rest of the card alone.
 
 **The pictures show what the rules decided.** These proofs stop at what the painting code is asked to draw, and say nothing of where it lands on the canvas or whether it can be seen. They assume that the page's runtime behaves as Stet's experimental model says.
 - Proved: each frame paints the player's own puffs, a shout, a dashed outline, and the trail just when it's turned on. Any shout or crayon in the sky is of the children's name for the cloud, the dashes and the daydream are of this leg's wish, and the trail is of this leg's plan.
@@ -92,7 +103,7 @@ The proofs are about calls that return. None says that the page can't panic: ind
 - The puffs are the bumps around the cloud's edge. Stretching it adds some, and squeezing merges them, while its area stays about the same unless it tangles. Puffing up swells the bumps, but isn't part of the outline that's judged.
 - The cloud may tangle into wisps that cross. It's then judged by its whole edge, even where that's hidden.
 - A hilltop shoves the cloud upward, and its highest puffs fall as rain. That's how a hill below takes off the ears above.
-- The first leg is always the same, and each later one is made for the cloud that you bring to it. A wish may repeat, when the search for weather finds nothing fresh in its four drafts.
+- The first leg is always the same, and each later one is made for the cloud that you bring to it. A wish that you haven't picked may repeat, when the search for weather finds nothing fresh in its four drafts.
 - All weather is labeled as it comes near, and that includes the spare layers of wind, which the trial flight had no use for. The labels are clear of each other, and within the sky's height.
 - A picnic's card says "Everyone agrees", or "They have to squint" when the cloud is under 50% like the animal that they name. That changes neither the name nor the verdict, and is only tested.
 - A missed wish doesn't end the day. **Try again** winds the cloud and its ledger back to the start of the leg. The ledger belongs to the cloud, and the flipbook is what remembers both tries.
@@ -101,7 +112,7 @@ The proofs are about calls that return. None says that the page can't panic: ind
 
 ## The code
 
-- `site/src/rules/` has no vars or views. Start with `journey.stet`. The three rules of the brief are in `naming.stet`, `cloud.stet` and `leg.stet`, and the album's are in `album.stet`.
+- `site/src/rules/` has no vars or views. Start with `journey.stet`. The three rules of the brief are in `naming.stet`, `cloud.stet` and `leg.stet`, and the album's are in `album.stet`. `planner.stet` searches for a surprise wish, and `errand.stet` for a picked one.
 - `site/src/paint/` draws on a canvas.
 - `site/src/game.stet`, `input.stet` and `shelf.stet` hold the state, and the other files there are views.
 - `saved/` records the layout of a saved cloud. After changing that, run `stet accept`.

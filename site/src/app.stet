@@ -74,7 +74,9 @@ view Page() {
     if @shows_gallery {
       <Menagerie outline={game.trip.latest().outline} on.close={@shows_gallery = false}/>
     }
-    if @shows_album { <Scrapbook on.close={@shows_album = false} on.ask={ask_for(value)}/> }
+    if @shows_album {
+      <Scrapbook on.close={@shows_album = false} on.ask={ask_for(value)}/>
+    }
   </main>
 }
 

@@ -94,7 +94,9 @@ view NextWish(is_ready: Bool) {
       }
     </p>
     if game.trip.pick is not none {
-      <CardButton class="small" is_ready={is_ready} on.press={surprise_me()}>"Surprise me"</CardButton>
+      <CardButton class="small" is_ready={is_ready} on.press={surprise_me()}>
+        "Surprise me"
+      </CardButton>
     }
   </div>
 }

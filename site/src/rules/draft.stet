@@ -28,7 +28,7 @@ const supply: List<Weather?> = [
 pub type Draft {
   goal: Animal,
   rival: Animal?,  // One that the goal is apt to be mistaken for.
-  flown: Flight,  // The cloud after the stretches that are settled.
+  flown: Flight,   // The cloud after the stretches that are settled.
   settled: List<Stretch> = [],
   unused: List<Weather?> = supply,
   height: Height = 360,

@@ -17,9 +17,10 @@ pub type Errand {
   rng: Rng,
   draft: Draft,
   drafted: Int = 0,
-  rival: Animal? = none,    // What the last draft to miss was called.
-  best: Candidate? = none,  // Among those whose trial flight is called the goal.
+  rival: Animal? = none,  // What the last draft to miss was called.
+  best: Candidate? = none,
 }
+  claim if @best is some(best) { Leg(@start, best.plan).wish == @goal }
 
 data Candidate { plan: Plan, merit: Int }
 
@@ -32,8 +33,12 @@ pub fn Errand.new(start: Flight, goal: Animal, take rng: Rng) -> Errand {
 // Does a little more of the search, and gives the outcome if that ends it. Once it's late, any
 // likeness of the goal will do.
 pub fn Errand.step(edit self, is_late: Bool) -> Outcome? {
+  claim if result is some(:found(plan)) { Leg(old @start, plan).wish == old @goal }
+  claim if result is some(:given_up) { is_late and @drafted >= 4 }
+  claim identical(@start, old @start) and @goal == old @goal
+
   if @draft.step(edit @rng) is some(plan) {
-    @consider(Leg(@start, plan))
+    @consider(plan)
     @drafted += 1
     @draft = Draft(@start, @goal, rival: @rival)
     if is_late and @best is none and @drafted >= drafts_a_round { return :given_up }
@@ -43,7 +48,9 @@ pub fn Errand.step(edit self, is_late: Bool) -> Outcome? {
   if is_late or will_do(best.merit, @drafted / drafts_a_round) { :found(best.plan) } else { none }
 }
 
-fn Errand.consider(edit self, leg: Leg) {
+fn Errand.consider(edit self, plan: Plan) {
+  leg = Leg(@start, plan)
+
   // Some clouds become an elephant nearly every time that they aim straight at a camel.
   if leg.wish != @goal {
     @rival = leg.wish
@@ -52,7 +59,7 @@ fn Errand.consider(edit self, leg: Leg) {
 
   merit = merit_of(leg)
   if @best is some(best) and best.merit >= merit { return }
-  @best = Candidate { plan: leg.plan, merit }
+  @best = Candidate { plan, merit }
 }
 
 fn will_do(merit: Int, rounds: Int) -> Bool {
