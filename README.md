@@ -36,7 +36,11 @@ The page is written in Stet, whose pages are experimental. It has been tried onl
 
 ## The rules that it keeps
 
-The proofs are about calls that return. None says that the page can't panic: indexes, overflow and the ranges of types are checked at run time.
+The proofs below have two gaps in common:
+- Most are about the game's rules, and not the page around them. That each key and button applies the right rule, and that the page shows its answer, is only tested.
+- No proof says that the page can't panic, or that a search ends. Indexes, overflow and the ranges of types are checked as it runs.
+
+A *tick* is a sixtieth of a second of flight. A *draft* is one try at making a leg's weather. The *exact pilot* steers just as the trial flight did, and the *late pilot* is a sixth of a second late and a little too high.
 
 **The children always name the closest silhouette, wherever the cloud sits in the sky.** They look up twice a second, and whenever the cloud stops, for a picnic or a pause. The name and the percentages are of their last glance. So in flight, another animal may be closer for a moment before they say so.
 - Proved: no animal in the gallery differs less from an outline than the one that's named, or scores higher. Moving an outline changes neither its name nor its scores. A ranking has each animal once, from the closest to the furthest.
@@ -52,7 +56,7 @@ The proofs are about calls that return. None says that the page can't panic: ind
 **Each requested shape comes from a trial flight through those same winds.**
 - Proved: a wish is the children's name for the cloud that the trial flight returns, given that leg's weather. The trial sets out with the very cloud that the player does, and neither the weather nor the wish changes during a leg or on a second try.
 - Proved: each tick moves the player's cloud as it would the trial's, through all of that leg's weather and no other. So every wish can be granted: a player who starts a leg again, and steers as the trial did on every tick, arrives with exactly its cloud.
-- Only tested, on a few days each: that steering along the dots grants every wish, that flying a little late and off course still grants most, that doing nothing grants none, and that the wishes differ.
+- Only tested, on a few days each: that steering along the dots grants the wish, that the late pilot grants most wishes, that doing nothing misses them, and that a day's wishes differ. There are exceptions: in a run by hand of 5,760 legs, the dots missed one wish, and doing nothing granted 83.
 
 **The flipbook has everything that the cloud was called.**
 - Proved: each glance adds one page, which has the children's name for the outline on it. Flying, pausing, trying again and drifting on never remove or change a page, and **Start a new day** does nothing until a dialog has been answered yes.
@@ -60,32 +64,33 @@ The proofs are about calls that return. None says that the page can't panic: ind
 - Only tested: that a chapter's cover is its best likeness, and that the page asks before a reload.
 
 **Stars are earned as the rules above say.**
-- Proved: a missed wish earns none. A granted one earns one, another just if it's within 10 points of that leg's trial flight or above it, and another just if the try hasn't seen the trail. Flying and pausing never clear that, **Try again** and **Drift on** do, and seeing the trail after arrival changes nothing.
+- Proved: a missed wish earns none. A granted one earns one, another just if it's within 10 points of that leg's trial flight or above it, and another just if the try hasn't seen the trail. Once a try has seen the trail, only **Try again** or **Drift on** gives a fresh start. Seeing it after arrival changes nothing.
 - Only tested: that the page notices whenever the trail shows in a try, what the card says, and the flipbook's total.
 
 **A place in the album only ever gets better, unless you agree to empty the album.**
 - Proved: a cloud that's offered to an album takes its animal's place just if that's empty, or has fewer stars, or has as many and a lower percentage. Every other place stays as it was.
-- Proved: the page writes to the browser's storage only to save a cloud, or to empty the album once a dialog has been answered yes. Saving removes an older cloud only if it has just been read and found worse or damaged, and the new one has been written.
-- Only tested: that each arrival is offered, that each cloud has a key of its own, so that no tab can overwrite another's, and what happens with two tabs, a reload or full storage.
+- Proved: the page writes to the browser's storage only to save a cloud, or to empty the album once a dialog has been answered yes. Saving removes an older cloud only after reading its place has found nothing as good, and writing the new cloud has reported success.
+- Only tested: that a saved cloud is never lost, since reading and writing the storage aren't proved. So is that each arrival is offered, that no tab can overwrite another's cloud, and what happens with two tabs, a reload or full storage.
 
 **Every cloud in the album is one that the children call that animal, at the percentage shown.**
-- Proved: each place's cloud has that name and the percentage that's kept with it, whether it has just arrived or has been read from any saved text. A missed wish gives no cloud for the album, and a saved cloud reads back exactly.
+- Proved: each place's cloud has that name and the percentage that's kept with it, whether it has just arrived or has been read from any saved text. A missed wish gives no cloud for the album, and the text that's made to save a cloud reads back as that very cloud.
 - Only tested: what the album's page shows, and that damage empties just its own place. Damage that leaves a believable cloud, such as one good date for another, isn't noticed. A change to the measure of difference would empty each saved place whose percentage it moved.
 
 **Wishes help to fill the album.**
-- Proved: among the search's drafts, a fair one is never passed over for an unfair one, or for one that's marked with more stars.
-- Only tested: that the drafts aim at what the album needs and are marked with its stars, and that the search for a surprise wish takes no more steps than the longest did before there was an album. So are the five days to fill an album and the 85% for a late pilot, on ten albums each. In a run by hand of 400 albums each, the exact pilot filled all within four days, and the late one granted 94%.
+- Proved: when drafts are compared, a fair likeness never loses to a poor one, or to an animal that has more stars.
+- Only tested: that the drafts aim at what the album needs, that their likenesses and stars are worked out rightly, and that the winner becomes the wish. So is that the search for a surprise wish ends within four drafts.
+- Only tested, on ten albums each: that the exact pilot fills an album within five days, nine times in ten, and that the late pilot grants 85% of the wishes. In a run by hand of 400 albums each, the exact pilot filled all within four days, and the late one granted 94%.
 
 **When the card says what the next child hopes for, that is the next wish.**
 - Proved: a pick is ready only with weather in which a trial flight, setting out with the cloud that's at this picnic, is called that animal. Drifting on then makes it the wish, and uses up the pick. The cloud can't drift on with a pick that isn't ready.
 - Proved: an animal can be asked for just at the first four picnics, and just if it hasn't been wished for today and isn't the cloud's name. A later pick replaces an earlier one. Flying, pausing and trying again keep the animal, unless the cloud arrives as it, which drops the pick.
-- Proved: any weather that the search finds leads to the animal, and it gives up only once it's told that it's late, after four drafts or more.
-- Only tested: that the search finds weather at all, that the card and the album's buttons show what the rules decided, and that with no pick the wish is as it would have been. In a run by hand of 9,459 picks, 1,892 of them for tangled clouds, every search found weather within eight drafts, and the late pilot granted 92%.
-- Only tried by hand, in Chromium: the ten seconds on a real clock, and the card of a search that gives up. For a cloud of 160 puffs, no wait was over eight seconds, even with the processor slowed four times.
+- Proved: the search finds only weather that leads to the animal that it was given. It gives up only once it's told that its time is up, and after four drafts or more.
+- Only tested: that a pick ever gets ready, and that with no pick the wish is as it would have been. In a run by hand of 9,459 picks, 1,892 of them for tangled clouds, every search found weather within eight drafts, and the late pilot granted 92%.
+- Only tried by hand, in Chromium: that a pick is ready within ten seconds, and the card of a search that gives up. The ten seconds held at full speed. With the processor slowed four times, a cloud of 160 puffs waited up to 17 seconds for a cat, and once the search gave up. REVIEWS.md has the details.
 
 **Picking changes nothing about the cloud, this picnic's verdict and stars, the flipbook or the album's clouds.**
-- Proved: making a pick, getting it ready and dropping it change nothing in the journey but the pick. The journey has the cloud, the flipbook's pages, and all that a verdict and its stars are worked out from.
-- Only tested: that the page's buttons do no more than that, and so leave the album and the rest of the card alone.
+- Proved: making a pick, getting it ready and dropping it leave the cloud, the flipbook, the verdict and its stars as they were.
+- Only tested: that picking leaves the album and the rest of the card alone.
 
 **The pictures show what the rules decided.** These proofs stop at what the painting code is asked to draw, and say nothing of where it lands on the canvas or whether it can be seen. They assume that the page's runtime behaves as Stet's experimental model says.
 - Proved: each frame paints the player's own puffs, a shout, a dashed outline, and the trail just when it's turned on. Any shout or crayon in the sky is of the children's name for the cloud, the dashes and the daydream are of this leg's wish, and the trail is of this leg's plan.
