@@ -69,3 +69,31 @@ test "a stretched cloud keeps its area" {
   cloud.push(cloud.puffs.map(puff => Vector(puff.x, 0)))
   expect polygon.bulk(cloud.puffs).side.is_near(150.0, 1.0)
 }
+
+// The rabbit at dawn is about 199 wide and 233 high.
+pub fn expect_body(cloud: Cloud) {
+  expect extent(cloud, Vector(1, 0)) >= 19.9 and extent(cloud, Vector(0, 1)) >= 23.3
+  expect cloud.puffs.size == 64 + cloud.ledger.billowed - cloud.ledger.merged - cloud.ledger.rained
+}
+
+pub fn extent(cloud: Cloud, direction: Vector) -> F64 {
+  reaches = cloud.puffs.map(puff => puff.dot(direction))
+  (reaches.max() else 0.0) - (reaches.min() else 0.0)
+}
+
+test "the rabbit at dawn is 199 wide and 233 high" {
+  expect extent(Cloud.rabbit(), Vector(1, 0)).round() == 199.0
+  expect extent(Cloud.rabbit(), Vector(0, 1)).round() == 233.0
+}
+
+const tangle_puffs: Str = embed "samples/tangle.txt"
+
+// A cloud that has been through four legs with a pilot who tried to wreck it.
+pub fn tangle() -> Cloud {
+  puffs = tangle_puffs.lines().map(line => {
+    [x, y] = line.words().list().filter_map(word => word.to_float()) else panic("not a puff")
+    Vector(x, y)
+  })
+
+  Cloud { puffs, ledger: Ledger { billowed: 567, merged: 442, rained: 29 } }
+}

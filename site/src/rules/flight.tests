@@ -9,10 +9,7 @@ fn flown(feature: Feature, controls: Controls) -> Flight {
   flight
 }
 
-fn extent(flight: Flight, direction: Vector) -> F64 {
-  reaches = flight.cloud.puffs.map(puff => puff.dot(direction))
-  (reaches.max() else 0.0) - (reaches.min() else 0.0)
-}
+fn extent(flight: Flight, direction: Vector) -> F64 { cloud.extent(flight.cloud, direction) }
 
 const rabbit = Flight { cloud: Cloud.rabbit() }
 

@@ -1,3 +1,4 @@
+import ./cloud { expect_body }
 import ./leg { pilot }
 import ./polygon
 
@@ -85,6 +86,28 @@ test "a wild pilot can't tear the cloud apart or lose it, and is still asked for
       expect journey.leg.wish != journey.latest().name
     }
   }
+}
+
+// Each leg has a row, and each height is held for 280 ticks.
+const wrecking_heights = [
+  [210, 471, 210, 384, 442, 471, 471],
+  [210, 355, 500, 268, 442, 326, 442],
+  [210, 239, 442, 210, 210, 384, 239],
+  [471, 210, 210, 500, 239, 239, 210],
+  [500, 471, 413, 297, 355, 210, 210],
+]
+
+test "a pilot who tries to wreck the cloud leaves it a body on every tick of the day" {
+  set_time_limit(4m)
+  var journey = Journey(81)
+  while not journey.is_over() {
+    if journey.has_arrived() { journey.drift_on(next_plan(journey)) }
+    height = wrecking_heights[journey.picnic() - 1][journey.flight.x / 560]
+    journey.tick(Controls { height, is_puffing: true })
+    expect_body(journey.flight.cloud)
+  }
+
+  expect naming.likeness(journey.latest().outline, journey.latest().name) > 0
 }
 
 // With no puff left to fill its gaps, most of this cloud's puffs are crowded along a few wisps.
