@@ -10,6 +10,9 @@ pub const most_puffs = 160
 // How far the cloud can be stretched from its middle, which keeps all of it in the sky.
 pub const reach = Vector(250, 190)
 
+// A tenth of the rabbit at dawn, and one more for the rounding of its outline.
+const least_span = Vector(21, 25)
+
 // Neighbors that are pulled further apart than this get a new puff between them, and those that
 // are pressed closer than this become one.
 const widest_gap = 24.0
@@ -38,6 +41,13 @@ pub type Cloud { pub readonly puffs: List<Vector>, pub readonly ledger: Ledger =
   claim @ledger.billowed >= 0 and @ledger.merged >= 0 and @ledger.rained >= 0
   // No weather can wipe the cloud out, or make it grow without end.
   claim fewest_puffs <= @puffs.size <= most_puffs
+  claim has_body(@puffs)
+
+// Some two puffs are far enough apart across, and some two from top to bottom.
+fn has_body(puffs: [Vector]) -> Bool {
+  puffs.any(a => puffs.any(b => (a.x - b.x).abs() >= least_span.x))
+    and puffs.any(a => puffs.any(b => (a.y - b.y).abs() >= least_span.y))
+}
 
 pub fn Cloud.rabbit() -> Cloud {
   claim result.ledger == Ledger { billowed: 0, merged: 0, rained: 0 }
