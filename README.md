@@ -53,6 +53,10 @@ A *tick* is a sixtieth of a second of flight. A *draft* is one try at making a l
 - Proved: the ledger begins empty, no tick lowers any of its counts, and there's no rain in a leg without a hill. **Try again** takes it back exactly to the start of the leg.
 - Only tested: when a puff comes or goes, that none is swapped for another without a merge and a billow, and how the weather moves it.
 
+**However you fly, the cloud keeps a body.** It's always at least a tenth as wide, and a tenth as high, as the rabbit at dawn. It holds its shape against a gust that would leave it less, and keeps any puff that it can't spare, even on a hilltop.
+- Proved: every cloud, whether it's yours or a trial flight's, is at least 21 wide and 25 high. That's because each gust, merge and raindrop is checked before it happens.
+- Only tested: that the rabbit at dawn is 199 wide and 233 high, and that the check doesn't hold back a cloud that has body to spare.
+
 **Each requested shape comes from a trial flight through those same winds.**
 - Proved: a wish is the children's name for the cloud that the trial flight returns, given that leg's weather. The trial sets out with the very cloud that the player does, and neither the weather nor the wish changes during a leg or on a second try.
 - Proved: each tick moves the player's cloud as it would the trial's, through all of that leg's weather and no other. So every wish can be granted: a player who starts a leg again, and steers as the trial did on every tick, arrives with exactly its cloud.

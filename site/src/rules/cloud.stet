@@ -63,34 +63,54 @@ fn along(ring: [Vector], share: F64) -> Vector {
   ring[index].toward(ring[(index + 1) % ring.size], position - position.floor())
 }
 
-// Moves each puff, and then lets the cloud pull itself together.
+// Moves each puff, and then lets the cloud pull itself together. It holds its shape against a push
+// that would leave it no body.
 pub fn Cloud.push(edit self, moves: [Vector]) {
   require moves.size == @puffs.size
   claim @ledger.rained == old @ledger.rained
   claim @ledger.billowed >= old @ledger.billowed and @ledger.merged >= old @ledger.merged
   claim counts_each(old @ledger, @ledger)
 
-  moved = List.filled_by(@puffs.size, i => @puffs[i] + moves[i])
-  @puffs = polygon.resized(moved, gallery.side).map(within_reach)
+  moved = pulled_together(List.filled_by(@puffs.size, i => @puffs[i] + moves[i]))
+  if not has_body(moved) { return }
+  @puffs = moved
   @merge_crowded()
   @fill_gaps()
+}
+
+// A tangle's loops can cancel each other's area. This then flings every puff to one edge of the
+// cloud's reach, or to one corner.
+fn pulled_together(puffs: [Vector]) -> List<Vector> {
+  polygon.resized(puffs, gallery.side).map(within_reach)
 }
 
 fn within_reach(puff: Vector) -> Vector {
   Vector(puff.x.clamp(-reach.x, reach.x), puff.y.clamp(-reach.y, reach.y))
 }
 
-// Lets the highest puff fall, unless the cloud has none to spare.
+// Lets the highest puff fall, unless the cloud can't spare it.
 pub fn Cloud.rain(edit self) {
-  spec fallen = if old @puffs.size > fewest_puffs { 1 } else { 0 }
+  spec fallen = if old @can_rain() { 1 } else { 0 }
   claim @puffs.size == old @puffs.size - fallen and @ledger.rained == old @ledger.rained + fallen
   claim @ledger.billowed == old @ledger.billowed
   claim counts_each(old @ledger, @ledger)
 
-  if @puffs.size == fewest_puffs { return }
+  if not @can_rain() { return }
   _ = @puffs.remove(@highest())
   @ledger.rained += 1
 }
+
+// One drop can cancel a tangle's area, which would leave it in a shape that no push can move.
+fn Cloud.can_rain(self) -> Bool {
+  highest = @highest()
+  @can_spare(highest) and has_body(pulled_together(without(@puffs, highest)))
+}
+
+fn Cloud.can_spare(self, index: Int) -> Bool {
+  @puffs.size > fewest_puffs and has_body(without(@puffs, index))
+}
+
+fn without(puffs: [Vector], index: Int) -> List<Vector> { puffs[..index] + puffs[index + 1..] }
 
 pub fn Cloud.highest(self) -> Int {
   var highest = 0
@@ -107,12 +127,12 @@ fn Cloud.merge_crowded(edit self) {
   claim counts_each(old @ledger, @ledger)
 
   for i in reverse 0..@puffs.size {
-    if @puffs.size > fewest_puffs and gap_after(@puffs, i).length() < narrowest_gap { @merge(i) }
+    if gap_after(@puffs, i).length() < narrowest_gap and @can_spare(i) { @merge(i) }
   }
 }
 
 fn Cloud.merge(edit self, index: Int) {
-  require @puffs.size > fewest_puffs
+  proved require @can_spare(index)
   claim @puffs.size == old @puffs.size - 1
   claim @ledger == Ledger { ..old @ledger, merged: old @ledger.merged + 1 }
 

@@ -44,6 +44,8 @@ test "the ledger counts the very puffs that appear and vanish" (seed: u32, gusts
     moves = cloud.puffs.map(_ => Vector(rng.float(), rng.float()) * (F64(gust) / 8.0))
     moved = List.filled_by(moves.size, i => cloud.puffs[i] + moves[i])
     var vanished = polygon.resized(moved, gallery.side).map(within_reach), appeared = 0
+    is_held = extent(vanished, Vector(1, 0)) < 21.0 or extent(vanished, Vector(0, 1)) < 25.0
+    if is_held { vanished = copy cloud.puffs }
     before = cloud.ledger
     cloud.push(moves)
     for puff in cloud.puffs {
@@ -72,18 +74,18 @@ test "a stretched cloud keeps its area" {
 
 // The rabbit at dawn is about 199 wide and 233 high.
 pub fn expect_body(cloud: Cloud) {
-  expect extent(cloud, Vector(1, 0)) >= 19.9 and extent(cloud, Vector(0, 1)) >= 23.3
+  expect extent(cloud.puffs, Vector(1, 0)) >= 19.9 and extent(cloud.puffs, Vector(0, 1)) >= 23.3
   expect cloud.puffs.size == 64 + cloud.ledger.billowed - cloud.ledger.merged - cloud.ledger.rained
 }
 
-pub fn extent(cloud: Cloud, direction: Vector) -> F64 {
-  reaches = cloud.puffs.map(puff => puff.dot(direction))
+pub fn extent(puffs: [Vector], direction: Vector) -> F64 {
+  reaches = puffs.map(puff => puff.dot(direction))
   (reaches.max() else 0.0) - (reaches.min() else 0.0)
 }
 
 test "the rabbit at dawn is 199 wide and 233 high" {
-  expect extent(Cloud.rabbit(), Vector(1, 0)).round() == 199.0
-  expect extent(Cloud.rabbit(), Vector(0, 1)).round() == 233.0
+  expect extent(Cloud.rabbit().puffs, Vector(1, 0)).round() == 199.0
+  expect extent(Cloud.rabbit().puffs, Vector(0, 1)).round() == 233.0
 }
 
 const tangle_puffs: Str = embed "samples/tangle.txt"
@@ -96,4 +98,21 @@ pub fn tangle() -> Cloud {
   })
 
   Cloud { puffs, ledger: Ledger { billowed: 567, merged: 442, rained: 29 } }
+}
+
+test "a cloud holds its shape against a push that would squash it to a dot or a line" {
+  kept = each(Vector(0, 0), Vector(1, 0), Vector(0, 1))
+  var cloud = Cloud.rabbit()
+  cloud.push(cloud.puffs.map(puff => Vector(puff.x * kept.x, puff.y * kept.y) - puff))
+  expect cloud == Cloud.rabbit()
+}
+
+test "no run of gusts and rain takes a tangle's body" (seed: u32, gusts: List<u8>) {
+  var cloud = tangle(), rng = random.new(seed)
+  for gust in gusts {
+    cloud.rain()
+    expect_body(cloud)
+    cloud.push(cloud.puffs.map(_ => Vector(rng.float(), rng.float()) * F64(gust)))
+    expect_body(cloud)
+  }
 }

@@ -9,7 +9,7 @@ fn flown(feature: Feature, controls: Controls) -> Flight {
   flight
 }
 
-fn extent(flight: Flight, direction: Vector) -> F64 { cloud.extent(flight.cloud, direction) }
+fn extent(flight: Flight, direction: Vector) -> F64 { cloud.extent(flight.cloud.puffs, direction) }
 
 const rabbit = Flight { cloud: Cloud.rabbit() }
 

@@ -48,4 +48,7 @@ test "a tangle keeps its body over a hill where one raindrop would cancel its ar
     flown.advance(features, Controls { height, is_puffing: true })
     expect_body(flown.cloud)
   }
+
+  // Nor is it left with loops that cancel out, and so like no animal at all.
+  expect naming.likeness(flown.outline(), naming.name(flown.outline())) >= 10
 }
