@@ -1,11 +1,12 @@
 import json
-import test_tabs { BrowserTab, css, open_blank_tab, role, wait }
+import test_tabs { BrowserTab, css, in_row, open_blank_tab, role, wait }
 import ./playing {
-  drift_on, empty_album, make_crocodile, one_crocodile, open_small, read_album, set_off_alone,
-  set_off_small,
+  coast_to_picnic, drift_on, empty_album, make_crocodile, one_crocodile, open_small, read_album,
+  set_off_alone, set_off_small, steer,
 }
-import ./rules/album { crocodile, double_of }
+import ./rules/album { crocodile, double_of, saved_text }
 import ./rules/journey { Journey }
+import ./rules/naming { Spot }
 import ./rules/stars { Stars }
 
 with test_tabs
@@ -157,6 +158,37 @@ test "a damaged swan and a rabbit in the whale's place leave just the crocodile"
   tab.store(:local, "album/whale/planted", impostor)
   tab.reload()
   expect read_album(tab) == one_crocodile(72, 1)
+}
+
+test "a saved dot leaves its place empty, for a later rabbit with fewer stars to take" {
+  set_time_limit(4m)
+  three_stars = Stars { is_close: true, is_alone: true }
+  dot = saved_text(List.filled(24, Spot { x: 3840, y: 210 }), three_stars)
+  expect dot.contains(`"rabbit"`) and dot.contains(`"likeness":0`)
+  tab = open_small()
+  plant(tab, crocodile(72))
+  tab.store(:local, "album/rabbit/dot", dot)
+  tab.reload()
+  expect read_album(tab) == one_crocodile(72, 1)
+
+  // The cloud has to stop being a rabbit before one can be asked for.
+  tab.click("Set off")
+  tab.key_down("space")
+  coast_to_picnic(tab)
+  tab.key_up("space")
+  tab.click("Album")
+  expect tab.texts(css(".vacant:first-child > :is(p, small)")) == ["rabbit", "not yet"]
+  tab.click(in_row("rabbit", "Ask for this next"))
+  drift_on(tab)
+  steer(tab, 380.0)
+  tab.key_down("space")
+  coast_to_picnic(tab)
+  expect tab.is_visible("New in your album")
+  tab.key_up("space")
+  album = read_album(tab)
+  expect album[0] == "2 of 12 animals, 2 of 36 stars" and album[1].starts_with("rabbit")
+  tab.reload()
+  expect read_album(tab) == album
 }
 
 fn empty_it(tab: BrowserTab) {

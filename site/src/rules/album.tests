@@ -35,6 +35,13 @@ pub fn double_of(animal: Animal, stars: Stars, picnic: Int = 1, day: Int = 1) ->
   Keepsake { animal, outline, likeness, stars, picnic, date: march(day) }
 }
 
+// What's saved for a cloud of any outline, under the children's name for it.
+pub fn saved_text(outline: List<Spot>, stars: Stars) -> Text {
+  animal = naming.name(outline)
+  likeness = naming.likeness(outline, animal)
+  json.encode(Saved { animal, outline, likeness, stars, picnic: 5, date: march(1) })
+}
+
 test "more stars is better, then a higher percentage, and a tie keeps the older cloud" {
   var album = Album()
   arrivals: List<(Keepsake, Gain?, Int, Int)> = [
