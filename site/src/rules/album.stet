@@ -30,6 +30,9 @@ pub type Keepsake {
 }
   // The children call it that animal, at that percentage.
   claim @animal == naming.name(@outline) and @likeness == naming.likeness(@outline, @animal)
+  claim not is_dot(@outline)
+
+fn is_dot(outline: [Spot]) -> Bool { outline.all(spot => spot == outline[0]) }
 
 // What the browser has for a keepsake, which the children haven't looked at yet.
 data Saved {

@@ -108,3 +108,16 @@ test "a saved cloud reads back, unless any part of it is damaged" {
     expect text.contains(part) and Keepsake.decode(text.replace(part, damage)) is none
   }
 }
+
+test "a saved cloud is left out just if it's a dot, however thin or small it is otherwise" (
+  x: i16,
+  y: i16,
+  stars: Stars,
+) {
+  (across, up) = each((0, 0), (1, 0), (0, 1), (0, 61), (198, 0), (5, 5))
+  spot = Spot { x: Int(x), y: Int(y) }
+  outline = List.filled(23, spot) + [Spot { x: spot.x + across, y: spot.y + up }]
+  kept = Keepsake.decode(saved_text(outline, stars))
+  expect (kept is none) == (across == 0 and up == 0)
+  if kept is some(cloud) { expect cloud.outline == outline and cloud.stars == stars }
+}
