@@ -22,7 +22,7 @@ The page is written in Stet, whose pages are experimental. It has been tried onl
 - **Album** opens at any time, and pauses a flight. It has a place for each of the twelve animals, with the best cloud that has granted that wish. More stars is better, then a higher percentage, and a tie keeps the older cloud. A cloud goes in as it arrives, and its date is the player's own.
 - After the first leg, a wish that you haven't picked favors animals that the album lacks, and then those with the fewest stars, so long as the search finds a fair likeness of one. No animal is favored that has had its turn today. The search goes by the album as it is once the cloud has arrived, and a leg keeps its wish.
 - The album stays in this browser, and open tabs share it. If the browser won't save a cloud, that tab keeps it until the page is left, says so on the album and on each granted picnic's card, and tries again at each granted wish.
-- A saved place is empty if it's damaged, or if the children wouldn't give its cloud that name and that percentage.
+- A saved place is empty if it's damaged, if the children wouldn't give its cloud that name and that percentage, or if its cloud is a dot, with every puff on one spot. Any other cloud stays, however thin or small.
 - **Empty the album** asks first, and empties it in every tab. It leaves the day alone, so a picnic's card still says what happened on arrival. If nothing was ever saved and there's still no room, the tabs can't hear each other, and each has its own album.
 
 ## Picking the next wish
@@ -77,7 +77,7 @@ A *tick* is a sixtieth of a second of flight. A *draft* is one try at making a l
 - Only tested: that a saved cloud is never lost, since reading and writing the storage aren't proved. So is that each arrival is offered, that no tab can overwrite another's cloud, and what happens with two tabs, a reload or full storage.
 
 **Every cloud in the album is one that the children call that animal, at the percentage shown.**
-- Proved: each place's cloud has that name and the percentage that's kept with it, whether it has just arrived or has been read from any saved text. A missed wish gives no cloud for the album, and the text that's made to save a cloud reads back as that very cloud.
+- Proved: each place's cloud has that name and the percentage that's kept with it, whether it has just arrived or has been read from any saved text. None is a dot, which is checked as each one arrives or is read. A missed wish gives no cloud for the album, and the text that's made to save a cloud reads back as that very cloud.
 - Only tested: what the album's page shows, and that damage empties just its own place. Damage that leaves a believable cloud, such as one good date for another, isn't noticed. A change to the measure of difference would empty each saved place whose percentage it moved.
 
 **Wishes help to fill the album.**

@@ -165,10 +165,12 @@ test "a saved dot leaves its place empty, for a later rabbit with fewer stars to
   three_stars = Stars { is_close: true, is_alone: true }
   dot = saved_text(List.filled(24, Spot { x: 3840, y: 210 }), three_stars)
   expect dot.contains(`"rabbit"`) and dot.contains(`"likeness":0`)
-  tab = open_small()
+  tab = open_blank_tab()
   plant(tab, crocodile(72))
   tab.store(:local, "album/rabbit/dot", dot)
-  tab.reload()
+  tab.resize(390, 800)
+  tab.visit("/")
+  tab.set_frame_rate(4)
   expect read_album(tab) == one_crocodile(72, 1)
 
   // The cloud has to stop being a rabbit before one can be asked for.

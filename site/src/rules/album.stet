@@ -51,10 +51,11 @@ pub fn Keepsake.encode(self) -> Text {
   json.encode(Saved { animal, outline, likeness, stars, picnic, date })
 }
 
-// It's none if the text is damaged, or if the children don't agree with it.
+// It's none if the text is damaged or has a dot, or if the children don't agree with it.
 pub fn Keepsake.decode(text: Str) -> Keepsake? {
   Saved { animal, outline, likeness, stars, picnic, date } = try json.try_decode<Saved>(text)
   if animal != naming.name(outline) or likeness != naming.likeness(outline, animal) { return none }
+  if is_dot(outline) { return none }
   Keepsake { animal, outline, likeness, stars, picnic, date }
 }
 
@@ -64,6 +65,7 @@ pub proof fn a_saved_cloud_reads_back(cloud: Keepsake) {
 
 // A cloud that missed its wish makes none, whatever it's called.
 pub fn Keepsake.of(verdict: Verdict, date: time.Date) -> Keepsake? {
+  require not is_dot(verdict.seen.outline)  // A cloud that arrives has a body.
   claim (result is none) == (verdict.seen.name != verdict.wish)
   claim if result is some(made) {
     made.animal == verdict.wish
