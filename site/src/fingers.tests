@@ -52,3 +52,61 @@ test "a finger that slides from the sky onto Pause presses nothing, and a lone t
   wait(1s)
   expect not shows_trail(tab)
 }
+
+// All that a button could do.
+fn state(tab: BrowserTab) -> List<Text> {
+  tab.texts(css("[aria-pressed='true']:not(.puff), .note h2, dialog h2, .puff"))
+}
+
+test "every button in the top bar does what a click does, however two fingers overlap" {
+  set_time_limit(4m)
+  tab = set_off_on_phone()
+  expect tab.count(css(".top-bar button")) == 4
+  button = css(".top-bar button:nth-child({each(1..=4)})")
+  before = state(tab)
+  tab.click(button)
+  clicked = state(tab)
+  expect clicked != before
+
+  for held in [canvas(), "Puff up"] {
+    for (lands_first, lifts_first) in [(1, 2), (1, 1), (2, 1), (2, 2)] {
+      tab.reload()
+      tab.set_frame_rate(4)
+      tab.tap("Set off")
+      for finger in [lands_first, 3 - lands_first] {
+        tab.finger_down(if finger == 1 { held } else { button }, 20.0, 20.0, finger: finger)
+      }
+
+      tab.finger_up(finger: lifts_first)
+      tab.finger_up(finger: 3 - lifts_first)
+      wait(500ms)
+      expect state(tab) == clicked
+    }
+  }
+}
+
+test "after a second finger's tap, lifting the held one presses nothing, wherever it has gone" {
+  set_time_limit(4m)
+  held = each(canvas(), "Puff up")
+  (button, places) = each(
+    ("Pause", ["Try again", "Carry on", "Trail"]),
+    ("Album", ["Close", "Empty the album", "Trail"]),
+  )
+
+  tab = set_off_on_phone()
+  for place in places {
+    wait(1s)
+    tab.finger_down(held, 20.0, 20.0)
+    tap_with_second_finger(tab, button)
+    tapped = state(tab)
+    expect tapped.has("The wind has dropped.")
+    tab.finger_move(place, 20.0, 20.0)
+    tab.finger_up()
+    wait(500ms)
+    expect state(tab) == tapped
+
+    tab.reload()
+    tab.set_frame_rate(4)
+    tab.tap("Set off")
+  }
+}
