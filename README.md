@@ -8,6 +8,8 @@ You are a cloud that looks like a rabbit, drifting toward a picnic where someone
 | Puff up | Hold its button | Hold Space | Hold **Puff up** |
 | Pause | **Pause** | P or Escape | **Pause** |
 
+The top bar takes a tap while another finger is on the sky or on **Puff up**, and lifting that finger presses nothing. The buttons on a card or in a dialog need a finger by itself.
+
 Weather takes hold of a puffy cloud, and hardly touches a tight one. The dashed outline is the wish. The dotted trail is where a trial flight steered to get there, with a gold bar wherever it puffed up. A hill holds a cloud above the dots. Turn off **Trail** for a harder game, and another star.
 
 The page is written in Stet, whose pages are experimental. It has been tried only in Chromium.

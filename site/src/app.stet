@@ -14,6 +14,7 @@ import ./rules/animals { Animal }
 import ./scrapbook { Scrapbook }
 import ./shelf
 import ./sky { Sky }
+import ./tool_button { ToolButton }
 
 // No handler, action or task starts a new day unless the player has agreed to lose this one.
 claim before game.start_over() { dialog.confirm returned true }
@@ -97,29 +98,27 @@ view TopBar() {
     <h1>"Rabbit " <i>"into"</i> " Crocodile"</h1>
     <Route/>
     <div class="tools">
-      <button
-        class="ghost"
+      <ToolButton
         data-tip="The trial flight's path. Hide it for a harder game, and a star."
         aria-pressed={game.shows_trail}
-        on.click={game.toggle_trail()}
+        on.press={game.toggle_trail()}
       >
         <Icon name={icons.route}/><span>"Trail"</span>
-      </button>
-      <button class="ghost" data-tip="The animals that the children know" on.click={open_gallery()}>
+      </ToolButton>
+      <ToolButton data-tip="The animals that the children know" on.press={open_gallery()}>
         <Icon name={icons.paw_print}/><span>"Gallery"</span>
-      </button>
-      <button class="ghost" data-tip="Your best cloud for each wish" on.click={open_album()}>
+      </ToolButton>
+      <ToolButton data-tip="Your best cloud for each wish" on.press={open_album()}>
         <Icon name={icons.book_heart}/><span>"Album"</span>
-      </button>
-      <button
-        class="ghost"
+      </ToolButton>
+      <ToolButton
         data-tip="Pause"
         data-tip-keys="P"
-        disabled={game.phase != :flying}
-        on.click={game.pause()}
+        is_disabled={game.phase != :flying}
+        on.press={game.pause()}
       >
         <Icon name={icons.pause}/><span>"Pause"</span>
-      </button>
+      </ToolButton>
     </div>
   </header>
 }

@@ -1,6 +1,5 @@
-// The top bar on a touch screen, where other fingers are busy flying the cloud.
 import test_tabs { BrowserTab, css, role, wait }
-import ./playing { canvas, is_puffing, set_off_on_phone }
+import ./playing { canvas, coast_to_picnic, is_cloud_at, is_puffing, set_off_on_phone }
 
 with test_tabs
 
@@ -90,7 +89,7 @@ test "after a second finger's tap, lifting the held one presses nothing, whereve
   held = each(canvas(), "Puff up")
   (button, places) = each(
     ("Pause", ["Try again", "Carry on", "Trail"]),
-    ("Album", ["Close", "Empty the album", "Trail"]),
+    ("Album", ["Close", css(".album li:first-child"), css(".album h2")]),
   )
 
   tab = set_off_on_phone()
@@ -109,4 +108,43 @@ test "after a second finger's tap, lifting the held one presses nothing, whereve
     tab.set_frame_rate(4)
     tab.tap("Set off")
   }
+}
+
+test "after two fingers have lifted, a lone one's taps each act once" {
+  tab = set_off_on_phone()
+  tab.finger_down("Puff up", 60.0, 30.0)
+  tap_with_second_finger(tab, "Trail")
+  tab.finger_up()
+  tab.tap("Trail")
+  expect shows_trail(tab)
+  for name in ["Album", "Gallery"] {
+    tab.tap(name)
+    wait(500ms)
+    expect tab.is_visible(role(:dialog, name))
+    tab.tap("Close")
+  }
+}
+
+test "a second finger that slides off a button doesn't press it, and the first still steers" {
+  tab = set_off_on_phone()
+  tab.finger_down(canvas(), 200.0, 300.0)
+  tab.finger_down("Pause", 20.0, 20.0, finger: 2)
+  tab.finger_move(canvas(), 350.0, 60.0, finger: 2)
+  tab.finger_up(finger: 2)
+  tap_with_second_finger(tab, "Trail")
+  expect tab.is_visible("Puff up") and not is_cloud_at(tab, -40.0, 490.0)
+  tab.finger_move(canvas(), 200.0, 20.0)
+  wait(1500ms)
+  expect not shows_trail(tab) and is_cloud_at(tab, -40.0, 490.0)
+}
+
+test "a tap on Pause at a picnic, where it's disabled, doesn't call off a waiting Drift on" {
+  set_time_limit(120s)
+  tab = set_off_on_phone()
+  coast_to_picnic(tab)
+  tab.tap("Drift on")
+  tab.finger_down(canvas(), 20.0, 20.0)
+  tab.finger_down(css(".tools"), tab.bounding_box(css(".tools")).width - 20.0, 20.0, finger: 2)
+  tab.finger_up(finger: 2)
+  expect tab.attribute("Drift on", "aria-busy") == "true"
 }
