@@ -1,7 +1,7 @@
 import test_tabs { BrowserTab, becomes_true, css, wait }
 import ./playing {
   arrive, coast_to_picnic, color_at, drift_on, has_long_tail, make_crocodile, set_off,
-  set_off_on_phone,
+  set_off_on_phone, set_off_small,
 }
 
 with test_tabs
@@ -122,6 +122,23 @@ test "a card's buttons aren't ready for a second, though its verdict and the top
   wait(1s)
   expect tab.is_enabled("Try again") and tab.is_enabled("Drift on")
   expect tab.is_focused("Drift on")
+}
+
+test "Shift+Tab in a picnic's first second keeps Try again for a later Enter, and no early one counts" {
+  set_time_limit(4m)
+  is_moved = each(true, false)
+  tab = set_off_small()
+  arrive(tab)
+  wait(400ms)
+  if is_moved { tab.press("shift+tab") }
+  wait(200ms)
+  tab.press("enter")
+  wait(800ms)
+  expect tab.is_visible("Picnic 1 of 5") and tab.attribute("Drift on", "aria-busy") == "false"
+
+  tab.press("enter")
+  expect becomes_true(60s, () => tab.is_visible("Puff up"))
+  expect tab.texts(css("#wish p"))[0].starts_with(if is_moved { "Mina hopes for a crocodile" } else { "Otto" })
 }
 
 test "a gallery that's opened in a picnic's first second keeps the focus" {
