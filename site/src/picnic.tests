@@ -1,6 +1,6 @@
 import test_tabs { BrowserTab, becomes_true, css, wait }
 import ./playing {
-  arrive, coast_to_picnic, color_at, drift_on, has_long_tail, make_crocodile, set_off,
+  arrive, canvas, coast_to_picnic, color_at, drift_on, has_long_tail, make_crocodile, set_off,
   set_off_on_phone, set_off_small,
 }
 
@@ -138,7 +138,33 @@ test "Shift+Tab in a picnic's first second keeps Try again for a later Enter, an
 
   tab.press("enter")
   expect becomes_true(60s, () => tab.is_visible("Puff up"))
-  expect tab.texts(css("#wish p"))[0].starts_with(if is_moved { "Mina hopes for a crocodile" } else { "Otto" })
+  expect tab.texts(css("#wish p"))[0]
+    .starts_with(if is_moved { "Mina hopes for a crocodile" } else { "Otto" })
+}
+
+test "wherever the keyboard puts the focus in a picnic's first second, it stays for just that picnic" {
+  set_time_limit(4m)
+  tab = set_off_small()
+  for (keys, place) in [
+    ("shift+tab shift+tab", "Album"),
+    ("shift+tab shift+tab shift+tab shift+tab tab", "Gallery"),
+    ("shift+tab shift+tab tab", "Try again"),
+  ] {
+    arrive(tab)
+    for key in keys.words() { tab.press(key) }
+    expect tab.is_focused(place)
+    wait(2s)
+    expect tab.is_focused(place)
+    tab.click("Try again")
+  }
+
+  // Neither those nor a Tab in flight count at the next arrival.
+  tab.press("tab")
+  arrive(tab)
+  tab.click(canvas())
+  expect not tab.is_focused("Drift on")
+  wait(1s)
+  expect tab.is_focused("Drift on")
 }
 
 test "a gallery that's opened in a picnic's first second keeps the focus" {
