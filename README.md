@@ -106,7 +106,7 @@ A *tick* is a sixtieth of a second of flight. A *draft* is one try at making a l
 - Proved: the poster pastes each of its pages once, in order, with that page's own picture and caption. Each is given a cell of its own that's wholly on the sheet, in reading order, and no two cells overlap. That a picture and its caption land in their cell is only tested, from the pixels of a saved poster of four chapters.
 - Only tested: the pixels, the controls, and what the views are given and show. Page tests play the game by mouse, keys and touch, and read back its figures, its lists and some pixels of its pictures.
 
-**A press that was meant for the flight never leaves a picnic or restarts a leg.** For one second after each arrival, the card's buttons do nothing, and look as if they aren't ready. A press that begins before then never counts, however late it's let go. Then the main button has the focus, unless the gallery or the album is open. The verdict shows at once, and the top bar works throughout. A pause's buttons work at once, but not for a press that began in flight.
+**A press that was meant for the flight never leaves a picnic or restarts a leg.** For one second after each arrival, the card's buttons do nothing, and look as if they aren't ready. A press that begins before then never counts, however late it's let go. Then the main button has the focus, unless you've moved that with Tab or Shift+Tab, or the gallery or the album is open. The verdict shows at once, and the top bar works throughout. A pause's buttons work at once, but not for a press that began in flight.
 - Only tested, with Space, Enter, a mouse and a finger.
 
 ## What the brief left open

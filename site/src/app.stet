@@ -55,6 +55,8 @@ fn press_key(event: KeyEvent) {
     if game.phase == :paused { game.take_off() } else { game.pause() }
   } else if game.phase == :flying {
     input.press_key(event)
+  } else if event.key == "Tab" {
+    input.note_tab()
   } else if event.key == " " and event.repeat {
     // Space may still be down from the flight, and mustn't press a button that has just appeared.
     event.prevent_default()

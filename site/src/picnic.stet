@@ -2,6 +2,7 @@
 import ./card_button { CardButton }
 import ./earnings { Earnings }
 import ./game
+import ./input
 import ./rules/journey { Verdict, picnics }
 import ./scrapbook { SaveWarning }
 import ./shapes { Snapshot }
@@ -57,8 +58,8 @@ view Choices() {
     await sleep(settling_time)
     @is_ready = true
 
-    // A late press on the sky may have taken the focus away.
-    Window.focus("onward")
+    // A late press on the sky may have taken the focus away, but a Tab was meant to.
+    if not input.has_tabbed { Window.focus("onward") }
   }
 
   <footer>
