@@ -1,5 +1,8 @@
 import test_tabs { BrowserTab, css, open_tab, wait }
-import ./playing { arrive, color_at, drift_on, make_crocodile, set_off, set_off_on_phone, steer }
+import ./playing {
+  arrive, color_at, drift_on, make_crocodile, puff_to_last_picnic, set_off, set_off_on_phone, steer,
+}
+import ./scrapbook { is_in_view }
 import ./rules/animals { Animal }
 import ./rules/gallery
 import ./rules/journey { Journey }
@@ -51,6 +54,23 @@ test "the ledger shows every gain and every loss, and not just their balance" {
   tab.key_down("space")
   arrive(tab)
   expect tab.texts(css("#ledger")) == ["81 puffs 64 at dawn +65 billowed −48 merged −0 rained"]
+}
+
+fn expect_whole_ledger(tab: BrowserTab, width: Int, height: Int) {
+  tab.resize(width, height)
+  expect not tab.overflows_horizontally(css("html"))
+  expect tab.texts(css("#ledger :is(p, li)")).size == 5
+  expect is_in_view(tab, css("#ledger :is(p, li)"), width, height)
+  expect not tab.overflows_horizontally(css("#ledger, #ledger :is(p, li)"))
+}
+
+test "the whole ledger shows on a small screen, at dawn and at the end of a puffed-up day" {
+  set_time_limit(6m)
+  tab = set_off_on_phone()
+  if each(false, true) { puff_to_last_picnic(tab) }
+  for (width, height) in [(610, 530), (640, 360), (667, 375), (700, 600)] {
+    expect_whole_ledger(tab, width, height)
+  }
 }
 
 test "the trail has a gold bar where the trial flight puffed up, and can be hidden" {

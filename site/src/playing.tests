@@ -136,6 +136,16 @@ pub fn drift_on(tab: BrowserTab) {
   expect becomes_true(60s, () => tab.is_visible("Puff up"))
 }
 
+// Flies a day that has just begun, puffed up throughout, which runs up the ledger.
+pub fn puff_to_last_picnic(tab: BrowserTab) {
+  for picnic in 1..=5 {
+    if picnic > 1 { drift_on(tab) }
+    tab.key_down("space")
+    coast_to_picnic(tab)
+    tab.key_up("space")
+  }
+}
+
 // Coasts from the first picnic to the last, and opens the flipbook.
 pub fn finish_day(tab: BrowserTab) {
   for _ in 2..=5 {
