@@ -73,6 +73,19 @@ test "the whole ledger shows on a small screen, at dawn and at the end of a puff
   }
 }
 
+// Each layout is tightest just as it begins, so the steps land on 608 and 896.
+test "at every width, the page fits and nothing in the dashboard spills out of its place" {
+  set_time_limit(6m)
+  tab = set_off_on_phone()
+  puff_to_last_picnic(tab)
+  for height in [360, 800] {
+    for width in 320..1200 by 16 {
+      expect_whole_ledger(tab, width, height)
+      expect not tab.overflows_horizontally(css(".top-bar, .dashboard, .dashboard section"))
+    }
+  }
+}
+
 test "the trail has a gold bar where the trial flight puffed up, and can be hidden" {
   tab = set_off()
   wait(2s)
