@@ -109,6 +109,9 @@ A *tick* is a sixtieth of a second of flight. A *draft* is one try at making a l
 **A press that was meant for the flight never leaves a picnic or restarts a leg.** For one second after each arrival, the card's buttons do nothing, and look as if they aren't ready. A press that begins before then never counts, however late it's let go. Then the main button has the focus, unless you've moved that with Tab or Shift+Tab, or the gallery or the album is open. The verdict shows at once, and the top bar works throughout. A pause's buttons work at once, but not for a press that began in flight.
 - Only tested, with Space, Enter, a mouse and a finger.
 
+**The page fits every width from 320 up, and the whole ledger shows.**
+- Only tested, at every sixteenth width up to 1,200, with the figures of a day that's flown puffed up. Figures of seven digits were tried by hand.
+
 ## What the brief left open
 
 - The puffs are the bumps around the cloud's edge. Stretching it adds some, and squeezing merges them, while its area stays about the same unless it tangles. Puffing up swells the bumps, but isn't part of the outline that's judged.

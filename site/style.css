@@ -189,11 +189,11 @@ ul, ol { margin: 0; padding: 0; list-style: none }
 @media (pointer: coarse) { .for-mouse { display: none } }
 @media not (pointer: coarse) { .for-touch { display: none } }
 
-/* The strip below the sky. */
+/* The strip below the sky. The ledger takes the room that it needs, and the silhouettes give way. */
 
 .dashboard {
   display: grid;
-  grid-template-columns: repeat(3, minmax(0, 21rem));
+  grid-template-columns: repeat(2, minmax(0, 21rem)) minmax(min-content, min(32%, 21rem));
   justify-content: space-evenly;
   gap: 0.4rem 1.5rem;
   padding: 0.55rem 1.25rem;
@@ -208,7 +208,7 @@ ul, ol { margin: 0; padding: 0; list-style: none }
   small, ul { color: var(--faint-ink); font-size: 0.82rem; white-space: nowrap }
 }
 
-.silhouette { flex: none; width: 5.5rem; height: 3.6rem; fill: currentColor }
+.silhouette { min-width: 0; width: 5.5rem; height: 3.6rem; fill: currentColor }
 
 .likeness { display: flex; align-items: center; gap: 0.5rem }
 
@@ -228,7 +228,7 @@ ul, ol { margin: 0; padding: 0; list-style: none }
 }
 
 #ledger {
-  p { min-width: 3rem; text-align: center }
+  p { flex: none; min-width: 3rem; text-align: center }
   ul { display: grid; grid-template-columns: auto auto; gap: 0.2rem 0.6rem }
   span {
     display: inline-block;
