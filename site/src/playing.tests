@@ -33,12 +33,17 @@ pub fn set_off_alone() -> BrowserTab {
   tab
 }
 
-pub fn set_off_on_phone() -> BrowserTab {
+pub fn open_on_phone(width: Int, height: Int) -> BrowserTab {
   tab = open_blank_tab()
   tab.add_touch_screen()
-  tab.resize(390, 800)
+  tab.resize(width, height)
   tab.visit("/")
   tab.set_frame_rate(4)
+  tab
+}
+
+pub fn set_off_on_phone() -> BrowserTab {
+  tab = open_on_phone(390, 800)
   tab.tap("Set off")
   tab
 }
