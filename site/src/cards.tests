@@ -1,5 +1,5 @@
-import test_tabs { BrowserTab, css }
-import ./playing { open_on_phone }
+import test_tabs { BrowserTab, css, in_row, wait }
+import ./playing { arrive, make_crocodile, open_on_phone, puff_to_last_picnic, set_off_on_phone }
 
 with test_tabs
 
@@ -47,4 +47,52 @@ test "on a short screen, the first card opens at the game's aim, and the pause's
   tab.tap("Set off")
   tab.tap("Pause")
   expect_opening(tab, "The wind has dropped.", "Carry on")
+}
+
+test "at any size, the first card and the pause's open at their tops" {
+  set_time_limit(4m)
+  width = each(320, 480, 700, 1000)
+  tab = open_on_phone(width, 260)
+  for height in [260, 330, 420, 560] {
+    tab.resize(width, height)
+    tab.reload()
+    expect is_at_top(tab) and tab.is_focused("Set off")
+    tab.press("enter")
+    tab.press("p")
+    expect is_at_top(tab) and tab.is_focused("Carry on")
+  }
+}
+
+test "on a short screen, a picnic's card opens at its top, however much it has to say" {
+  set_time_limit(6m)
+  (width, height) = each(short_screens)
+  tab = open_on_phone(width, height)
+  tab.set_storage_full(true)
+  tab.tap("Set off")
+  arrive(tab)
+  expect_opening(tab, "“A rabbit!”", "Drift on")
+  wait(1s)
+  expect_opening(tab, "“A rabbit!”", "Drift on")
+
+  // It's at its tallest with stars, a warning and a pick.
+  tab.click("Album")
+  tab.click(in_row("elephant", "Ask for this next"))
+  expect_opening(tab, "“A rabbit!”", "Drift on")
+  tab.click("Try again")
+  make_crocodile(tab)
+  expect tab.count(css(".picnic :is(.gain, .earnings, .unsaved, .next-wish)")) == 4
+  expect_opening(tab, "“A crocodile!”", "Drift on")
+}
+
+test "on a short screen, the last picnic's card opens at its top, over a long ledger" {
+  set_time_limit(6m)
+  tab = set_off_on_phone()
+  puff_to_last_picnic(tab)
+  for (width, height) in short_screens {
+    tab.click("Try again")
+    tab.resize(width, height)
+    arrive(tab)
+    wait(1s)
+    expect_opening(tab, tab.texts(css(".note h2"))[0], "Open the flipbook")
+  }
 }
