@@ -112,6 +112,9 @@ A *tick* is a sixtieth of a second of flight. A *draft* is one try at making a l
 **The page fits every width from 320 up, and the whole ledger shows.**
 - Only tested, at every sixteenth width up to 1,200, with the figures of a day that's flown puffed up. Figures of seven digits were tried by hand.
 
+**Every card opens at its top.** Its buttons stay in view, and the rest may scroll.
+- Only tested: that the heading and the main button of each card show without scrolling, and so does the first card's aim, on touch screens of 375 by 553, 844 by 290, 320 by 568 and 640 by 360. The first card and the pause's are also opened at sixteen other sizes.
+
 ## What the brief left open
 
 - The puffs are the bumps around the cloud's edge. Stretching it adds some, and squeezing merges them, while its area stays about the same unless it tangles. Puffing up swells the bumps, but isn't part of the outline that's judged.

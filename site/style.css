@@ -129,8 +129,8 @@ ul, ol { margin: 0; padding: 0; list-style: none }
   line-height: 1.3;
 }
 
-/* If a card has to scroll, its buttons stay in view. */
-.picnic footer {
+/* If a card has to scroll, its buttons stay in view. So it stays at its top as one takes the focus. */
+.note footer {
   position: sticky;
   bottom: 0;
   background: var(--paper);
@@ -559,11 +559,17 @@ ul, ol { margin: 0; padding: 0; list-style: none }
   .leaf { max-width: 16rem; margin-inline: auto }
 }
 
+/* On a tiny one, a card's buttons only fit if they're side by side. */
+
+@media (height < 20rem) and (width < 34rem) and (aspect-ratio >= 1.15) {
+  .note { left: 50%; width: 96% }
+}
+
 /* On an upright screen, the cards and the button go below the sky, where they can't hide the cloud. */
 
 @media (aspect-ratio < 1.15) {
   .stage { display: flex; flex-direction: column }
-  #sky { position: static; flex: 1 0 9rem; height: 0 }
+  #sky { position: static; flex: 1 0 min(9rem, 40%); height: 0 }
   .note {
     position: relative;
     inset: auto;

@@ -9,7 +9,7 @@ pub view Welcome() {
       "You are a cloud, and you look like a rabbit. Let the weather change that before you drift over the picnic."
     </p>
     <Instructions/>
-    <button class="primary" autofocus on.click={game.take_off()}>"Set off"</button>
+    <footer><button class="primary" autofocus on.click={game.take_off()}>"Set off"</button></footer>
   </section>
 }
 
