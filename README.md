@@ -115,6 +115,14 @@ A *tick* is a sixtieth of a second of flight. A *draft* is one try at making a l
 **Every card opens at its top.** Its buttons stay in view, and the rest may scroll.
 - Only tested: that the heading and the main button of each card show without scrolling, and so does the first card's aim, on touch screens of 375 by 553, 844 by 290, 320 by 568 and 640 by 360. The first card and the pause's are also opened at sixteen other sizes.
 
+## Limits
+
+- A wish needs no least likeness. Rarely, doing nothing grants one, or following the dots misses one.
+- A slow device may wait over ten seconds for a pick, or have it refused.
+- Opening the album calls off a waiting **Drift on**.
+- Letting go of a Space that's held from the flight can close a dialog, and a second tap on **Ask for this next** can land on **Surprise me**.
+- If the browser's graphics restart, small pictures may stay blank until they're next opened.
+
 ## What the brief left open
 
 - The puffs are the bumps around the cloud's edge. Stretching it adds some, and squeezing merges them, while its area stays about the same unless it tangles. Puffing up swells the bumps, but isn't part of the outline that's judged.
