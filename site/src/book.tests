@@ -1,5 +1,5 @@
 import test_tabs { BrowserTab, TestColor, becomes_true, css, wait }
-import ./playing { finish_day, has_long_tail, make_crocodile, set_off }
+import ./playing { coast_to_picnic, finish_day, has_long_tail, make_crocodile, open_small, set_off }
 import ./png { Picture, read_png }
 
 with test_tabs
@@ -149,4 +149,17 @@ test "a day ends in a flipbook, and then a new day can start" {
   expect tab.is_focused("Set off")
   expect tab.is_visible("Set off") and tab.count(css(".stop.granted")) == 0
   expect tab.texts(css(".dashboard b")) == ["a crocodile", "a rabbit", "64"]
+}
+
+test "with reduced motion, an idle day's flipbook of one chapter waits to be flipped" {
+  set_time_limit(6m)
+  tab = open_small()
+  tab.set_reduced_motion(true)
+  tab.click("Set off")
+  coast_to_picnic(tab)
+  finish_day(tab)
+  wait(3s)
+  expect tab.texts(css("#folio")) == ["1 / 321"] and tab.texts(css(".thumb button")) == ["Flip"]
+  expect tab.texts(css(".contents li")) == ["rabbit"]
+  expect tab.is_visible("You were 1 animal today, and granted 0 of 5 wishes.")
 }

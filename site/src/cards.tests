@@ -1,5 +1,7 @@
 import test_tabs { BrowserTab, css, in_row, wait }
-import ./playing { arrive, make_crocodile, open_on_phone, puff_to_last_picnic, set_off_on_phone }
+import ./playing {
+  arrive, make_crocodile, open_on_phone, open_small, puff_to_last_picnic, set_off_on_phone,
+}
 
 with test_tabs
 
@@ -95,4 +97,18 @@ test "on a short screen, the last picnic's card opens at its top, over a long le
     wait(1s)
     expect_opening(tab, tab.texts(css(".note h2"))[0], "Open the flipbook")
   }
+}
+
+test "the first card and the pause's tell of the trail only while it's turned on" {
+  controls: List<Text> = ["Rise and sink", "Puff up, so that the weather can take hold"]
+  with_trail = controls + ["A trial flight left you a trail"]
+  tab = open_small()
+  expect tab.texts(css(".note dt")) == with_trail
+  tab.click("Trail")
+  expect tab.texts(css(".note dt")) == controls
+  tab.click("Set off")
+  tab.click("Pause")
+  expect tab.texts(css(".note dt")) == controls
+  tab.click("Trail")
+  expect tab.texts(css(".note dt")) == with_trail
 }
