@@ -4,9 +4,10 @@ import widgets/dialog
 import ./game
 import ./paint/poster
 import ./paint/snapshot { Subject }
+import ./rules/course { picnics }
 import ./rules/flipbook { Sighting }
-import ./rules/journey { Verdict, picnics }
 import ./rules/stars { most_stars }
+import ./rules/verdict { Verdict }
 import ./shapes { Snapshot }
 
 const page_time = 60ms

@@ -1,7 +1,7 @@
 // Shows the stars that a cloud has earned.
 import icons { Icon }
-import ./rules/journey { Verdict }
 import ./rules/stars { Stars, most_stars }
+import ./rules/verdict { Verdict }
 
 // Each of the three stars, with why it was earned or what it would take.
 pub view Earnings(verdict: Verdict, earned: Stars) {

@@ -3,7 +3,8 @@ import ./card_button { CardButton }
 import ./earnings { Earnings }
 import ./game
 import ./input
-import ./rules/journey { Verdict, picnics }
+import ./rules/course { picnics }
+import ./rules/verdict { Verdict }
 import ./scrapbook { SaveWarning }
 import ./shapes { Snapshot }
 

@@ -1,8 +1,8 @@
 // The row of picnics in the top bar, which fills in as the journey goes on.
 import icons { Icon }
 import ./game
-import ./rules/course
-import ./rules/journey { Verdict, picnics }
+import ./rules/course { picnics }
+import ./rules/verdict { Verdict }
 
 live grants = game.trip.verdicts().map(Verdict.is_granted)
 

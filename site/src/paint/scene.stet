@@ -1,7 +1,7 @@
 // Paints one frame of the game, from the back to the front.
-import ../rules/course
+import ../rules/course { picnics }
 import ../rules/flight { drift }
-import ../rules/journey { Journey, picnics }
+import ../rules/journey { Journey }
 import ../rules/vector { Vector }
 import ./bubbles
 import ./camera { Camera, meadow_depth }

@@ -1,8 +1,8 @@
 // A still picture of the cloud as it once was, or of an animal.
 import ../rules/animals { Animal }
+import ../rules/course { picnics }
 import ../rules/flipbook { Sighting }
 import ../rules/gallery
-import ../rules/journey { picnics }
 import ../rules/naming { Spot }
 import ../rules/vector { Vector }
 import ./daylight { Daylight }

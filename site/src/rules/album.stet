@@ -3,9 +3,10 @@ import json { Json }
 import time
 import ./animals { Animal }
 import ./cloud { fewest_puffs, most_puffs }
-import ./journey { Verdict, picnics }
+import ./course { picnics }
 import ./naming { Percent, Spot }
 import ./stars { Stars }
+import ./verdict { Verdict }
 
 // No cloud is ever this far from the start of its leg. A damaged one may be, and far enough to
 // overflow when it's measured.

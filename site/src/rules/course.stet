@@ -1,6 +1,9 @@
 // The country between one picnic and the next. It's a row of stretches, each with one thing in it.
 import ./weather { Patch }
 
+// A day has this many courses, with a picnic at the end of each.
+pub const picnics = 5
+
 pub const stretches = 6
 pub const stretch_length = 560
 pub const lead_in = 240

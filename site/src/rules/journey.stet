@@ -3,7 +3,7 @@ import random { Rng }
 import ./album { Album }
 import ./animals { Animal }
 import ./cloud { Cloud, counts_each, keeps_counts }
-import ./course
+import ./course { picnics }
 import ./errand { Errand }
 import ./flight { Controls, Flight }
 import ./flipbook { Sighting }
@@ -11,53 +11,10 @@ import ./leg { Leg, Plan, after_tick, fly, fly_trial, pilot }
 import ./naming { Percent }
 import ./opening
 import ./planner { Planner }
-import ./stars { Stars, close_margin }
-
-pub const picnics = 5
+import ./verdict { Verdict }
 
 // The children look up each time that the cloud has drifted this far, which is twice a second.
 const glance_spacing = 60
-
-// A cloud that's at least this much like an animal is plain to see.
-const plain_likeness = 50
-
-// How a picnic went. Each likeness is to the wish.
-pub data Verdict {
-  wish: Animal,
-  seen: Sighting,
-  likeness: Percent,
-  trial_likeness: Percent,
-  has_seen_trail: Bool,
-}
-
-pub fn Verdict.is_granted(self) -> Bool { @seen.name == @wish }
-
-// The least percentage that earns the star for a close likeness.
-pub fn Verdict.close_likeness(self) -> Int { @trial_likeness - close_margin }
-
-pub fn Verdict.stars(self) -> Stars? {
-  claim (result is none) == (@seen.name != @wish)
-  claim if result is some(earned) {
-    earned.is_close == (@likeness + 10 >= @trial_likeness) and earned.is_alone != @has_seen_trail
-  }
-
-  if not @is_granted() { return none }
-  Stars { is_close: @likeness >= @close_likeness(), is_alone: not @has_seen_trail }
-}
-
-pub fn Verdict.star_count(self) -> Int {
-  claim if @seen.name != @wish { result == 0 }
-  claim if @seen.name == @wish {
-    result == 1 + [@likeness + 10 >= @trial_likeness, not @has_seen_trail].count(it => it)
-  }
-
-  if @stars() is some(earned) { earned.count() } else { 0 }
-}
-
-// Whether the cloud is only a little like the animal that it's called, whatever was wished for.
-pub fn Verdict.takes_a_squint(self) -> Bool {
-  naming.likeness(@seen.outline, @seen.name) < plain_likeness
-}
 
 // The next wish, as the player has asked for it. It's ready once it has the weather for that leg.
 pub data Pick { animal: Animal, plan: Plan? = none }

@@ -154,19 +154,6 @@ test "a pilot who's late and a little off the trail grants most wishes, and an i
   expect wishes_granted(seed, _ => Controls {}) == 0
 }
 
-test "a name takes a squint at 49% and not at 50%, whether or not it's the wish" {
-  var journey = Journey(1)
-  while not journey.has_arrived() { journey.tick(Controls { height: 500, is_puffing: true }) }
-  (percent, takes_a_squint) = each((49, true), (50, false))
-  seen = journey.pages.first_where(page => naming.likeness(page.outline, page.name) == percent)
-    else panic("no page has that likeness")
-  for wish in Animal.all {
-    likeness = naming.likeness(seen.outline, wish)
-    verdict = Verdict { wish, seen, likeness, trial_likeness: 94, has_seen_trail: true }
-    expect verdict.takes_a_squint() == takes_a_squint
-  }
-}
-
 // Flies the first leg as the trial flight did, but stays tight from `x` on.
 fn give_up_at(edit journey: Journey, x: Int) -> Verdict {
   while not journey.has_arrived() {
