@@ -6,9 +6,11 @@ import ./input
 import ./paint/rain { Drop }
 import ./rules/album { Gain, Keepsake }
 import ./rules/animals { Animal }
+import ./rules/errand { Errand }
 import ./rules/flight
 import ./rules/journey { Journey }
 import ./rules/leg { Plan }
+import ./rules/planner { Planner }
 import ./shelf
 
 // A longer gap between frames slows the game down, so that a stall can't skip past a wind.
@@ -145,7 +147,7 @@ fn offer_to_album() -> Gain? {
 task plan_ahead {
   run while @phase == :picnic and not @trip.is_over()
 
-  var planner = @trip.planner(shelf.kept)
+  var planner = Planner.after(@trip, shelf.kept)
   loop {
     _ = await Window.next_frame()
     for _ in 0..planner_steps_a_frame {
@@ -161,7 +163,7 @@ task ask_the_wind {
 
   animal = @unready_pick else return
   began = Clock.monotonic()
-  var errand = @trip.errand(animal, random.new(Random.below(1_000_000_000)))
+  var errand = Errand(@trip.flight.departure(), animal, random.new(Random.below(1_000_000_000)))
   loop {
     await sleep(errand_rest)
     is_late = Clock.monotonic() - began >= errand_patience

@@ -1,6 +1,7 @@
 import ../rules/album { Album }
 import ../rules/flight { Controls }
 import ../rules/journey { Journey }
+import ../rules/planner { Planner }
 
 test "a player who steers along the dots, and puffs up on the bars, grants every wish" {
   set_time_limit(4m)
@@ -15,7 +16,7 @@ test "a player who steers along the dots, and puffs up on the bars, grants every
 
     expect journey.latest().name == journey.leg.wish
     if journey.is_over() { break }
-    var search = journey.planner(Album())
+    var search = Planner.after(journey, Album())
     while journey.has_arrived() { journey.drift_on(search.step() else continue) }
   }
 }

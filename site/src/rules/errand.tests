@@ -1,9 +1,10 @@
 import ./album { Album }
+import ./course
 import ./flight { Controls }
 import ./journey { Journey }
 import ./leg { pilot }
 import ./naming
-import ./course
+import ./planner { Planner }
 
 // Each draft has six stretches, of 120 guesses.
 const steps_a_draft = 720
@@ -22,8 +23,8 @@ fn cloud_at(picnic: Int, seed: Int, steer: fn(Journey) -> Controls) -> Flight {
   var trip = Journey(seed)
   loop {
     while not trip.has_arrived() { trip.tick(steer(trip)) }
-    if trip.picnic() == picnic { return Flight { ..trip.flight, x: 0 } }
-    var planner = trip.planner(Album())
+    if trip.picnic() == picnic { return trip.flight.departure() }
+    var planner = Planner.after(trip, Album())
     while trip.has_arrived() { trip.drift_on(planner.step() else continue) }
   }
 }

@@ -92,6 +92,11 @@ fn Flight.height_to_clear(self, hill: Hill) -> F64 {
   height
 }
 
+pub fn Flight.has_arrived(self) -> Bool { @x >= course.length }
+
+// The same cloud at the same height, as it sets out on the next course.
+pub fn Flight.departure(self) -> Flight { Flight { ..self, x: 0 } }
+
 pub fn Flight.place(self) -> Vector { Vector(F64(@x), @height) }
 
 // Where each puff is in the sky.

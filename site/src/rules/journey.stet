@@ -1,17 +1,15 @@
 // A whole game: the cloud's way past five picnics.
-import random { Rng }
-import ./album { Album }
 import ./animals { Animal }
 import ./cloud { Cloud, counts_each, keeps_counts }
 import ./course { picnics }
-import ./errand { Errand }
 import ./flight { Controls, Flight }
 import ./flipbook { Sighting }
 import ./leg { Leg, Plan, after_tick, fly, fly_trial, pilot }
 import ./naming { Percent }
 import ./opening
-import ./planner { Planner }
 import ./verdict { Verdict }
+
+part journey/granting
 
 // The children look up each time that the cloud has drifted this far, which is twice a second.
 const glance_spacing = 60
@@ -29,37 +27,34 @@ pub type Journey {
   earlier: List<Verdict> = [],
 }
   claim @pages.size > 0
-  claim @earlier.size < picnics
+  claim @picnic() <= picnics
   claim @leg.start.x == 0 and 0 <= @flight.x <= course.length and @flight.x % flight.drift == 0
   // Not even a second try takes back what was counted before this leg.
   claim keeps_counts(@leg.start.cloud.ledger, @flight.cloud.ledger)
   // At a picnic, the children judge the cloud as it is, and not as they last happened to see it.
-  claim if @flight.x >= course.length { @pages[@pages.size - 1].outline == @flight.outline() }
+  claim if @has_arrived() { @latest().outline == @flight.outline() }
   // Elsewhere they name it as they last saw it, which is as it is now if they've just looked up.
   claim if @flight.x > 0 and ticks_since_glance(@flight.x) == 0 {
-    @pages[@pages.size - 1].outline == @flight.outline()
+    @latest().outline == @flight.outline()
   }
   // A pick never repeats one of today's wishes, and there's none for after the last picnic.
   claim if @pick is some(asked) {
-    @earlier.size < picnics - 1
+    @picnic() < picnics
       and asked.animal != @leg.wish
       and every verdict in @earlier { verdict.wish != asked.animal }
   }
   // Nor is it for what the cloud has arrived as.
-  claim if @pick is some(asked) and @flight.x >= course.length {
-    asked.animal != @pages[@pages.size - 1].name
-  }
+  claim if @pick is some(asked) and @has_arrived() { asked.animal != @latest().name }
   // Its weather turns the very cloud that's at this picnic into that animal.
   claim if @pick is some(asked) and asked.plan is some(plan) {
-    @flight.x >= course.length and wish_after(@flight, plan) == asked.animal
+    @has_arrived() and wish_after(@flight, plan) == asked.animal
   }
 
 // What would be wished for, if a cloud that has arrived drifted on through this weather.
-fn wish_after(arrived: Flight, plan: Plan) -> Animal { Leg(departure(arrived), plan).wish }
+fn wish_after(arrived: Flight, plan: Plan) -> Animal { Leg(arrived.departure(), plan).wish }
 
-fn departure(arrived: Flight) -> Flight { Flight { ..arrived, x: 0 } }
-
-// The latest page is no older than this, when the cloud is at `x`. `Journey.tick` claims so.
+// The latest page is no older than this, when the cloud is at `x`. `Journey.tick` claims so. It's
+// kept apart from `has_arrived`, so that one slip can't change both.
 spec fn ticks_since_glance(x: Int) -> Int {
   if x >= course.length { 0 } else { x % glance_spacing / flight.drift }
 }
@@ -86,7 +81,7 @@ pub fn Journey.new(seed: Int) -> Journey {
 // The picnic that the cloud is at or is bound for, counting from 1.
 pub fn Journey.picnic(self) -> Int { @earlier.size + 1 }
 
-pub fn Journey.has_arrived(self) -> Bool { @flight.x >= course.length }
+pub fn Journey.has_arrived(self) -> Bool { @flight.has_arrived() }
 
 pub fn Journey.is_over(self) -> Bool { @has_arrived() and @picnic() == picnics }
 
@@ -125,13 +120,15 @@ pub fn Journey.tick(edit self, controls: Controls) {
   }
 
   if @has_arrived() { return }
-  fly(edit @flight, @leg.plan, controls)
-  is_at_picnic = @flight.x >= course.length
-  if is_at_picnic or @flight.x % glance_spacing == 0 {
-    @pages.push(Sighting(@flight.outline(), @earlier.size + 1, is_at_picnic: is_at_picnic))
-  }
 
-  if is_at_picnic and @pick?.animal == @pages[@pages.size - 1].name { @pick = none }
+  // A Journey's methods rely on its claims, which don't hold again until the page has been added.
+  picnic = @picnic()
+  fly(edit @flight, @leg.plan, controls)
+  if @flight.has_arrived() or @flight.x % glance_spacing == 0 {
+    page = Sighting(@flight.outline(), picnic, is_at_picnic: @flight.has_arrived())
+    if page.is_at_picnic and @pick?.animal == page.name { @pick = none }
+    @pages.push(page)
+  }
 }
 
 // Has the children look up out of turn, unless they've already seen the cloud as it is.
@@ -148,7 +145,7 @@ pub fn Journey.look_up(edit self) {
   claim @has_seen_trail == old @has_seen_trail and identical(@pick, old @pick)
 
   outline = @flight.outline()
-  if @latest().outline != outline { @pages.push(Sighting(outline, @earlier.size + 1)) }
+  if @latest().outline != outline { @pages.push(Sighting(outline, @picnic())) }
 }
 
 // The trail is showing, so this try isn't flown alone. Once it has arrived, that comes too late.
@@ -174,7 +171,7 @@ pub fn Journey.retry(edit self) {
   if edit @pick is some(asked) { asked.plan = none }
   @flight = @leg.start
   @has_seen_trail = false
-  @pages.push(Sighting(@flight.outline(), @earlier.size + 1))
+  @pages.push(Sighting(@flight.outline(), @picnic()))
 }
 
 // The weather for the next leg, if it's ready. `surprise` is the planner's, for when there's no
@@ -206,7 +203,7 @@ pub fn Journey.drift_on(edit self, surprise: Plan?) {
   if @is_over() { return }
   verdict = @verdict() else return
   plan = @onward_plan(surprise) else return
-  start = departure(@flight)
+  start = @flight.departure()
   @pick = none
   @earlier.push(verdict)
   @leg = Leg(start, plan)
@@ -227,13 +224,8 @@ spec fn has_new_page(before: [Sighting], now: Journey) -> Bool {
     and page.is_at_picnic == now.has_arrived()
 }
 
-// A search for weather that leads on from this picnic, to an animal that hasn't had its turn.
-pub fn Journey.planner(self, album: Album) -> Planner {
-  Planner(departure(@flight), @stale(), album, random.stream(@seed, @picnic()))
-}
-
 // The animals that have been wished for today, and the one that the cloud is called.
-fn Journey.stale(self) -> List<Animal> {
+pub fn Journey.stale(self) -> List<Animal> {
   @verdicts().map(verdict => verdict.wish) + [@latest().name]
 }
 
@@ -268,11 +260,6 @@ pub fn Journey.drop_pick(edit self) {
 pub fn Journey.unready_pick(self) -> Animal? {
   asked = try @pick
   if @has_arrived() and asked.plan is none { asked.animal } else { none }
-}
-
-// A search for weather that leads on from this picnic to that animal.
-pub fn Journey.errand(self, animal: Animal, take rng: Rng) -> Errand {
-  Errand(departure(@flight), animal, rng)
 }
 
 // Makes the pick ready, if a trial flight through this weather is called that animal.
@@ -326,26 +313,3 @@ pub fn Journey.verdicts(self) -> List<Verdict> {
 
 // How much the cloud looked like the wish, when the children last looked.
 pub fn Journey.likeness(self) -> Percent { naming.likeness(@latest().outline, @leg.wish) }
-
-// No wish is out of reach: whatever has happened so far, a player who starts the leg again and
-// steers as the trial flight did arrives with its very cloud, and grants the wish. Nothing calls
-// this. It isn't a lemma only because a lemma can't make calls that edit.
-pub fn every_wish_can_be_granted(take journey: Journey) -> ProofOnly<Bool> {
-  claim result
-
-  journey.retry()
-  spec current = journey.leg
-  for tick in 0..course.length / flight.drift {
-    invariant identical(journey.leg, current) and journey.flight.x == tick * flight.drift
-    invariant identical(
-      journey.flight,
-      fly_trial.given(current.start, current.plan).after(tick).trial,
-    )
-
-    journey.tick(pilot(journey.leg.plan, journey.flight.x))
-  }
-
-  prove identical(journey.flight, current.trial)
-  is_granted = journey.verdict() is some(verdict) and verdict.is_granted()
-  proof_only(is_granted and identical(journey.flight, current.trial))
-}

@@ -1,5 +1,9 @@
+import random
+import ./album { Album }
 import ./cloud { expect_body }
+import ./errand { Errand }
 import ./leg { pilot }
+import ./planner { Planner }
 import ./polygon
 
 fn follow_trial(edit journey: Journey, to: Int = course.length) {
@@ -11,7 +15,7 @@ fn coast(edit journey: Journey) {
 }
 
 fn next_plan(journey: Journey) -> Plan {
-  var search = journey.planner(Album())
+  var search = Planner.after(journey, Album())
   loop {
     if search.step() is some(plan) { return plan }
   }
@@ -201,7 +205,7 @@ test "trying again and drifting on each begin a try that hasn't seen the trail" 
 }
 
 fn weather_for(journey: Journey, animal: Animal) -> Plan {
-  var search = journey.errand(animal, random.new(1))
+  var search = Errand(journey.flight.departure(), animal, random.new(1))
   loop {
     if search.step(false) is some(:found(plan)) { return plan }
   }

@@ -5,6 +5,7 @@ import ./album { Album }
 import ./animals { Animal }
 import ./draft { Draft }
 import ./flight { Flight }
+import ./journey { Journey }
 import ./leg { Leg, Plan }
 import ./naming
 
@@ -38,6 +39,12 @@ pub fn Planner.new(start: Flight, stale: [Animal], album: Album, take rng: Rng) 
   rng.shuffle(edit goals)
   goals.sort_by(animal => album.stars_for(animal))
   Planner { start, album, draft: Draft(start, goals[0]), goals, rng }
+}
+
+// The search for weather that leads on from the picnic that a journey has reached.
+pub fn Planner.after(journey: Journey, album: Album) -> Planner {
+  rng = random.stream(journey.seed, journey.picnic())
+  Planner(journey.flight.departure(), journey.stale(), album, rng)
 }
 
 // Does a little more of the search, and gives the plan if that ends it.

@@ -1,7 +1,6 @@
 import ./album { Keepsake, double_of, march }
 import ./cloud { Cloud }
 import ./flight { Controls }
-import ./journey { Journey }
 import ./leg { pilot }
 import ./stars { Stars }
 
@@ -72,7 +71,7 @@ fn career(player: Int, steer: fn(Journey) -> Controls) -> Career {
 
       if so_far.book.animal_count() == 12 { return so_far }
       if trip.is_over() { break }
-      trip.drift_on(searched(trip.planner(so_far.book)))
+      trip.drift_on(searched(Planner.after(trip, so_far.book)))
     }
 
     expect Set.of(trip.verdicts().map(verdict => verdict.wish)).size == 5
