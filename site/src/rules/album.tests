@@ -1,8 +1,7 @@
-import ./flight { Controls }
-import ./gallery
 import ./flipbook { Sighting }
+import ./gallery
 import ./journey { Journey }
-import ./leg { pilot }
+import ./pilots { give_up_at }
 
 pub fn march(day: Int) -> time.Date { time.Date.of(2027, 3, day) else panic("not a day in March") }
 
@@ -11,19 +10,14 @@ table last_puff(likeness: Int) -> Int {
   72   => 2280
   81   => 2516
   87   => 2588
-  else => 4000
+  else => course.length
 }
 
 pub fn crocodile(likeness: Int, is_alone: Bool = false, day: Int = 1) -> Keepsake {
   var trip = Journey(1)
   if not is_alone { trip.see_trail() }
-  while not trip.has_arrived() {
-    controls = pilot(trip.leg.plan, trip.flight.x)
-    is_puffing = controls.is_puffing and trip.flight.x < last_puff(likeness)
-    trip.tick(Controls { ..controls, is_puffing })
-  }
-
-  cloud = Keepsake.of(trip.verdicts()[0], march(day)) else panic("it missed the wish")
+  verdict = give_up_at(edit trip, last_puff(likeness))
+  cloud = Keepsake.of(verdict, march(day)) else panic("it missed the wish")
   expect cloud.likeness == likeness
   cloud
 }

@@ -1,18 +1,16 @@
-import ./album { Album }
 import ./course
 import ./flight { Controls }
 import ./journey { Journey }
-import ./leg { pilot }
 import ./naming
-import ./planner { Planner }
+import ./pilots { day_until, exact_pilot, late_pilot }
 
 // Each draft has six stretches, of 120 guesses.
 const steps_a_draft = 720
 
-fn searched(start: Flight, goal: Animal, seed: Int) -> Leg {
+pub fn run_errand(start: Flight, goal: Animal, seed: Int = 1) -> Plan {
   var errand = Errand(start, goal, random.new(seed))
   for _ in 0..8 * steps_a_draft {
-    if errand.step(false) is some(:found(plan)) { return Leg(start, plan) }
+    if errand.step(false) is some(:found(plan)) { return plan }
   }
 
   panic("the search took more than eight drafts")
@@ -20,33 +18,23 @@ fn searched(start: Flight, goal: Animal, seed: Int) -> Leg {
 
 // The cloud that sets out from this picnic, on a day with no picks.
 fn cloud_at(picnic: Int, seed: Int, steer: fn(Journey) -> Controls) -> Flight {
-  var trip = Journey(seed)
-  loop {
-    while not trip.has_arrived() { trip.tick(steer(trip)) }
-    if trip.picnic() == picnic { return trip.flight.departure() }
-    var planner = Planner.after(trip, Album())
-    while trip.has_arrived() { trip.drift_on(planner.step() else continue) }
-  }
+  day_until(picnic, seed, steer).flight.departure()
 }
 
 fn expect_likeness(start: Flight, goal: Animal, seed: Int, least: Int) {
-  leg = searched(start, goal, seed)
+  leg = Leg(start, run_errand(start, goal, seed: seed))
   expect leg.wish == goal and naming.likeness(leg.trial.outline(), goal) >= least
 }
 
 test "there's weather that turns a crocodile into each of the animals" {
   set_time_limit(4m)
-  crocodile = cloud_at(1, 1, trip => pilot(trip.leg.plan, trip.flight.x))
+  crocodile = cloud_at(1, 1, exact_pilot)
   expect_likeness(crocodile, each(Animal.all), 1, 70)
 }
 
 test "a camel is found for an elephant that plain drafts would leave an elephant" {
   set_time_limit(4m)
-  elephant = cloud_at(2, 28, trip => {
-    late = pilot(trip.leg.plan, trip.flight.x - 20)
-    Controls { ..late, height: late.height + 10 }
-  })
-
+  elephant = cloud_at(2, 28, late_pilot)
   expect naming.name(elephant.outline()) == :elephant
   expect_likeness(elephant, :camel, each(0..3), 65)
 }

@@ -1,25 +1,10 @@
 import random
-import ./album { Album }
 import ./cloud { expect_body }
-import ./errand { Errand }
-import ./leg { pilot }
-import ./planner { Planner }
+import ./errand { run_errand }
+import ./pilots {
+  day_until, drift_to_surprise, exact_pilot, fly_leg, give_up_at, idle_pilot, late_pilot,
+}
 import ./polygon
-
-fn follow_trial(edit journey: Journey, to: Int = course.length) {
-  while journey.flight.x < to { journey.tick(pilot(journey.leg.plan, journey.flight.x)) }
-}
-
-fn coast(edit journey: Journey) {
-  while not journey.has_arrived() { journey.tick(Controls {}) }
-}
-
-fn next_plan(journey: Journey) -> Plan {
-  var search = Planner.after(journey, Album())
-  loop {
-    if search.step() is some(plan) { return plan }
-  }
-}
 
 test "a rabbit sets out toward someone who hopes for a crocodile" {
   journey = Journey(1)
@@ -29,22 +14,22 @@ test "a rabbit sets out toward someone who hopes for a crocodile" {
 
 test "a cloud that's left alone arrives as a rabbit, and is looked at twice a second" {
   var journey = Journey(1)
-  coast(edit journey)
+  fly_leg(edit journey, idle_pilot)
   expect journey.verdicts().map(it => (it.seen.name, it.is_granted())) == [(:rabbit, false)]
   expect journey.pages.size == 1 + 2 * 32
 }
 
 test "a name may lag behind the cloud, but only until the next glance" {
   var journey = Journey(1)
-  follow_trial(edit journey, to: 2278)
+  fly_leg(edit journey, exact_pilot, to: 2278)
   expect journey.latest().name == :tortoise and naming.name(journey.flight.outline()) == :crocodile
-  follow_trial(edit journey, to: 2280)
+  fly_leg(edit journey, exact_pilot, to: 2280)
   expect journey.latest().name == :crocodile
 }
 
 test "looking up out of turn adds one page, however often it's asked for" {
   var journey = Journey(1)
-  follow_trial(edit journey, to: 2278)
+  fly_leg(edit journey, exact_pilot, to: 2278)
   journey.look_up()
   journey.look_up()
   expect journey.latest().name == :crocodile and journey.pages.size == 1 + 37 + 1
@@ -54,10 +39,10 @@ test "flying as the trial flights did grants five different wishes" {
   set_time_limit(4m)
   var journey = Journey(each(0..6))
   loop {
-    follow_trial(edit journey)
+    fly_leg(edit journey, exact_pilot)
     expect journey.flight == journey.leg.trial
     if journey.is_over() { break }
-    journey.drift_on(next_plan(journey))
+    drift_to_surprise(edit journey)
   }
 
   expect journey.verdicts().count(Verdict.is_granted) == 5
@@ -66,9 +51,9 @@ test "flying as the trial flights did grants five different wishes" {
 
 test "a second try replaces the verdict, and the flipbook has both" {
   var journey = Journey(1)
-  coast(edit journey)
+  fly_leg(edit journey, idle_pilot)
   journey.retry()
-  follow_trial(edit journey)
+  fly_leg(edit journey, exact_pilot)
   expect journey.verdicts().map(verdict => verdict.seen.name) == [:crocodile]
   expect journey.pages.size == 2 * 65
 }
@@ -86,7 +71,7 @@ test "a wild pilot can't tear the cloud apart or lose it, and is still asked for
     expect polygon.bulk(journey.flight.cloud.puffs).side.is_near(150.0, 15.0)
     expect journey.flight.ring().all(puff => 0.0 < puff.y < 700.0)
     if journey.has_arrived() and not journey.is_over() {
-      journey.drift_on(next_plan(journey))
+      drift_to_surprise(edit journey)
       expect journey.leg.wish != journey.latest().name
     }
   }
@@ -105,7 +90,7 @@ test "a pilot who tries to wreck the cloud leaves it a body on every tick of the
   set_time_limit(4m)
   var journey = Journey(81)
   while not journey.is_over() {
-    if journey.has_arrived() { journey.drift_on(next_plan(journey)) }
+    if journey.has_arrived() { drift_to_surprise(edit journey) }
     height = wrecking_heights[journey.picnic() - 1][journey.flight.x / 560]
     journey.tick(Controls { height, is_puffing: true })
     expect_body(journey.flight.cloud)
@@ -136,36 +121,11 @@ test "a layer that the trial flight passed by still pulls a tail out of a cloud 
   expect journey.flight.cloud.puffs.any(puff => puff.x < -180.0)
 }
 
-fn wishes_granted(seed: Int, steer: fn(Journey) -> Controls) -> Int {
-  var journey = Journey(seed)
-  while not journey.is_over() {
-    if journey.has_arrived() { journey.drift_on(next_plan(journey)) }
-    journey.tick(steer(journey))
-  }
-
-  journey.verdicts().count(Verdict.is_granted)
-}
-
 test "a pilot who's late and a little off the trail grants most wishes, and an idle one none" {
   set_time_limit(4m)
   seed = each(0..3)
-  sloppy = wishes_granted(seed, journey => {
-    late = pilot(journey.leg.plan, journey.flight.x - 20)
-    Controls { ..late, height: late.height + 10 }
-  })
-
-  expect sloppy >= 4
-  expect wishes_granted(seed, _ => Controls {}) == 0
-}
-
-// Flies the first leg as the trial flight did, but stays tight from `x` on.
-fn give_up_at(edit journey: Journey, x: Int) -> Verdict {
-  while not journey.has_arrived() {
-    controls = pilot(journey.leg.plan, journey.flight.x)
-    journey.tick(Controls { ..controls, is_puffing: controls.is_puffing and journey.flight.x < x })
-  }
-
-  journey.verdict() else panic("it has arrived")
+  expect day_until(5, seed, late_pilot).verdicts().count(Verdict.is_granted) >= 4
+  expect day_until(5, seed, idle_pilot).verdicts().count(Verdict.is_granted) == 0
 }
 
 test "with the trail on, a crocodile that's 84% alike earns two stars, and one that's 83% earns one" {
@@ -180,15 +140,15 @@ test "with the trail on, a crocodile that's 84% alike earns two stars, and one t
 test "steering as the trial flight did earns three stars, if the trail isn't seen before arrival" {
   (x, count) = each((0, 2), (course.length - 2, 2), (course.length, 3))
   var journey = Journey(1)
-  follow_trial(edit journey, to: x)
+  fly_leg(edit journey, exact_pilot, to: x)
   journey.see_trail()
-  follow_trial(edit journey)
+  fly_leg(edit journey, exact_pilot)
   expect journey.verdicts().map(Verdict.star_count) == [count]
 }
 
 test "a missed wish earns no star, even if it was flown alone" {
   var journey = Journey(1)
-  coast(edit journey)
+  fly_leg(edit journey, idle_pilot)
   expect journey.verdicts().map(Verdict.star_count) == [0]
 }
 
@@ -198,22 +158,15 @@ test "trying again and drifting on each begin a try that hasn't seen the trail" 
   journey.retry()
   expect not journey.has_seen_trail
   journey.see_trail()
-  follow_trial(edit journey)
-  journey.drift_on(next_plan(journey))
-  follow_trial(edit journey)
+  fly_leg(edit journey, exact_pilot)
+  drift_to_surprise(edit journey)
+  fly_leg(edit journey, exact_pilot)
   expect journey.verdicts().map(Verdict.star_count) == [2, 3]
-}
-
-fn weather_for(journey: Journey, animal: Animal) -> Plan {
-  var search = Errand(journey.flight.departure(), animal, random.new(1))
-  loop {
-    if search.step(false) is some(:found(plan)) { return plan }
-  }
 }
 
 fn pick_and_prepare(edit journey: Journey, animal: Animal) {
   journey.ask_for(animal)
-  journey.prepare_pick(weather_for(journey, animal))
+  journey.prepare_pick(run_errand(journey.flight.departure(), animal))
   expect journey.promise() == animal
 }
 
@@ -224,7 +177,7 @@ test "a day of picks has just those wishes, each for one leg, and none can be as
   var journey = Journey(1), wished: List<Animal> = [:crocodile]
   for animal in [Animal.giraffe, Animal.swan, Animal.whale, Animal.dove] {
     expect barred(journey) == Animal.all
-    follow_trial(edit journey)
+    fly_leg(edit journey, exact_pilot)
     expect barred(journey) == wished
     pick_and_prepare(edit journey, animal)
     journey.drift_on(opening.plan())
@@ -232,14 +185,14 @@ test "a day of picks has just those wishes, each for one leg, and none can be as
     wished.push(animal)
   }
 
-  follow_trial(edit journey)
+  fly_leg(edit journey, exact_pilot)
   expect barred(journey) == Animal.all
   expect journey.verdicts().map(it => (it.wish, it.star_count())) == wished.map(it => (it, 3))
 }
 
 test "the missed wish and the cloud's own name can't be asked for, and asking leaves the pick alone" {
   var journey = Journey(1)
-  coast(edit journey)
+  fly_leg(edit journey, idle_pilot)
   expect barred(journey) == [:rabbit, :crocodile]
   journey.ask_for(:swan)
   journey.ask_for(each(Animal.rabbit, Animal.crocodile))
@@ -249,11 +202,11 @@ test "the missed wish and the cloud's own name can't be asked for, and asking le
 test "a pick isn't ready with another's weather, and the cloud stays until it's ready or dropped" {
   set_time_limit(120s)
   var journey = Journey(1)
-  follow_trial(edit journey)
+  fly_leg(edit journey, exact_pilot)
   before = copy journey
   pick_and_prepare(edit journey, :swan)
   journey.ask_for(:dove)
-  journey.prepare_pick(weather_for(journey, :swan))
+  journey.prepare_pick(run_errand(journey.flight.departure(), :swan))
   journey.drift_on(opening.plan())
   expect journey.promise() is none and journey.picnic() == 1
   journey.drop_pick()
@@ -263,22 +216,22 @@ test "a pick isn't ready with another's weather, and the cloud stays until it's 
 test "a pick lasts through a second try, but needs new weather for the cloud that then arrives" {
   set_time_limit(120s)
   var journey = Journey(1)
-  coast(edit journey)
+  fly_leg(edit journey, idle_pilot)
 
   // The trial flight's cloud is called a tortoise on the way, which doesn't count.
   pick_and_prepare(edit journey, :tortoise)
   journey.retry()
   expect journey.promise() is none and journey.unready_pick() is none
-  follow_trial(edit journey)
+  fly_leg(edit journey, exact_pilot)
   expect journey.promise() is none and journey.unready_pick() == :tortoise
 }
 
 test "a pick is dropped if the second try arrives as that animal" {
   var journey = Journey(1)
-  follow_trial(edit journey)
+  fly_leg(edit journey, exact_pilot)
   journey.ask_for(:rabbit)
   journey.retry()
   expect journey.pick?.animal == :rabbit
-  coast(edit journey)
+  fly_leg(edit journey, idle_pilot)
   expect journey.pick is none
 }

@@ -1,16 +1,13 @@
 import ./album { Keepsake, double_of, march }
 import ./cloud { Cloud }
 import ./flight { Controls }
-import ./leg { pilot }
+import ./pilots { drift_to_surprise, exact_pilot, fly_leg, late_pilot, run_planner }
 import ./stars { Stars }
 
 const rabbit = Flight { cloud: Cloud.rabbit() }
 
 fn planned(stale: [Animal], seed: Int, album: Album = Album()) -> Leg {
-  var planner = Planner(rabbit, stale, album, random.new(seed))
-  loop {
-    if planner.step() is some(plan) { return Leg(rabbit, plan) }
-  }
+  Leg(rabbit, run_planner(Planner(rabbit, stale, album, random.new(seed))))
 }
 
 test "there's weather that turns a rabbit into a crocodile, a swan or a dove" {
@@ -51,9 +48,6 @@ test "an animal that has had its turn today isn't wished for, though the album l
   expect planned([:rabbit, :swan], each(0..3), album: book).wish == :dove
 }
 
-// Before there was an album, the longest search had four drafts of six stretches, of 120 guesses.
-const longest_search = 2880
-
 data Career { book: Album = Album(), wishes: Int = 0, granted: Int = 0 }
 
 // Plays until the album is full, or for five days.
@@ -62,7 +56,7 @@ fn career(player: Int, steer: fn(Journey) -> Controls) -> Career {
   for day in 1..=5 {
     var trip = Journey(player * 5 + day)
     loop {
-      while not trip.has_arrived() { trip.tick(steer(trip)) }
+      fly_leg(edit trip, steer)
       so_far.wishes += 1
       if Keepsake.of(trip.verdicts()[trip.picnic() - 1], march(day)) is some(cloud) {
         so_far.granted += 1
@@ -71,7 +65,7 @@ fn career(player: Int, steer: fn(Journey) -> Controls) -> Career {
 
       if so_far.book.animal_count() == 12 { return so_far }
       if trip.is_over() { break }
-      trip.drift_on(searched(Planner.after(trip, so_far.book)))
+      drift_to_surprise(edit trip, album: so_far.book)
     }
 
     expect Set.of(trip.verdicts().map(verdict => verdict.wish)).size == 5
@@ -80,30 +74,15 @@ fn career(player: Int, steer: fn(Journey) -> Controls) -> Career {
   so_far
 }
 
-fn searched(take planner: Planner) -> Plan {
-  for _ in 0..longest_search {
-    if planner.step() is some(plan) { return plan }
-  }
-
-  panic("the wait at Drift on has grown")
-}
-
 test "steering as the trial flights do fills an album within five days, nine times in ten" {
   set_time_limit(6m)
-  careers =
-    List.filled_by(10, player => career(player, trip => pilot(trip.leg.plan, trip.flight.x)))
+  careers = List.filled_by(10, player => career(player, exact_pilot))
   expect careers.count(it => it.book.animal_count() == 12) >= 9
   expect careers.all(it => it.granted == it.wishes)
 }
 
 test "a pilot who's a sixth of a second late and 10 too high grants 85% of the wishes on the way" {
   set_time_limit(6m)
-  careers = List.filled_by(10, player => {
-    career(player, trip => {
-      late = pilot(trip.leg.plan, trip.flight.x - 20)
-      Controls { ..late, height: late.height + 10 }
-    })
-  })
-
+  careers = List.filled_by(10, player => career(player, late_pilot))
   expect 100 * careers.sum(it => it.granted) >= 85 * careers.sum(it => it.wishes)
 }

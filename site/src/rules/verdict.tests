@@ -1,9 +1,10 @@
 import ./flight { Controls }
 import ./journey { Journey }
+import ./pilots { fly_leg }
 
 test "a name takes a squint at 49% and not at 50%, whether or not it's the wish" {
   var journey = Journey(1)
-  while not journey.has_arrived() { journey.tick(Controls { height: 500, is_puffing: true }) }
+  fly_leg(edit journey, _ => Controls { height: 500, is_puffing: true })
   (percent, takes_a_squint) = each((49, true), (50, false))
   seen = journey.pages.first_where(page => naming.likeness(page.outline, page.name) == percent)
     else panic("no page has that likeness")
