@@ -9,7 +9,6 @@ import ./rules/animals { Animal }
 import ./rules/errand { Errand }
 import ./rules/flight
 import ./rules/journey { Journey }
-import ./rules/leg { Plan }
 import ./rules/planner { Planner }
 import ./shelf
 
@@ -38,14 +37,7 @@ pub var spare_ticks = 0.0
 // What the last cloud to arrive did for the album.
 pub var gain: Gain? = none
 
-// The next leg's weather if there's no pick, once it has been worked out for the cloud that's at
-// this picnic.
-var next_plan: Plan? = none
-
-// A pick that was dropped at this picnic, since no weather could be found for it.
-pub var refused: Animal? = none
-
-pub live unready_pick = @trip.unready_pick()
+live unready_pick = @trip.unready_pick()
 
 pub live wisher = wishers[@trip.picnic() - 1]
 
@@ -82,16 +74,12 @@ pub fn retry() {
 pub action drift_on() {
   skip if running
 
-  await until @trip.onward_plan(@next_plan) is not none
-  if @trip.onward_plan(@next_plan) is none { return }
-  @trip.drift_on(@next_plan)
+  await until @trip.next.plan() is not none
+  @trip.drift_on()
   enter(:flying)
 }
 
-pub fn ask_for(animal: Animal) {
-  @trip.ask_for(animal)
-  @refused = none
-}
+pub fn ask_for(animal: Animal) { @trip.ask_for(animal) }
 
 pub fn drop_pick() { @trip.drop_pick() }
 
@@ -113,8 +101,6 @@ fn enter(next: Phase) {
   if next != :flying { @trip.look_up() }
   @phase = next
   notice_trail()
-  @next_plan = none
-  @refused = none
   @spare_ticks = 0.0
   input.rest_at(@trip.flight.height)
 }
@@ -151,7 +137,8 @@ task plan_ahead {
   loop {
     _ = await Window.next_frame()
     for _ in 0..planner_steps_a_frame {
-      @next_plan = planner.step() else continue
+      plan = planner.step() else continue
+      @trip.prepare_surprise(plan)
       return
     }
   }
@@ -170,7 +157,7 @@ task ask_the_wind {
     for _ in 0..errand_steps_a_turn {
       match errand.step(is_late) {
         some(:found(plan)) => @trip.prepare_pick(plan)
-        some(:given_up) => refuse(animal)
+        some(:given_up) => refuse_pick()
         none => continue
       }
 
@@ -179,11 +166,10 @@ task ask_the_wind {
   }
 }
 
-fn refuse(animal: Animal) {
+fn refuse_pick() {
   // A Drift on that's waiting was meant for the pick, and not for a surprise.
   drift_on.stop()
-  @trip.drop_pick()
-  @refused = animal
+  @trip.refuse_pick()
 }
 
 fn tick() {

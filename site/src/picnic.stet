@@ -64,7 +64,7 @@ view Choices() {
   }
 
   <footer>
-    if game.trip.pick is not none or game.refused is not none { <NextWish is_ready={@is_ready}/> }
+    if game.trip.next.pick is not :unasked { <NextWish is_ready={@is_ready}/> }
     <CardButton is_ready={@is_ready} on.press={game.retry()}>"Try again"</CardButton>
     <CardButton
       id="onward"
@@ -87,15 +87,14 @@ view NextWish(is_ready: Bool) {
 
   <div class="next-wish">
     <p role="status">
-      if game.trip.promise() is some(animal) {
-        "Next, {game.wishers[game.trip.picnic()]} hopes for {animal.phrase()}."
-      } else if game.refused is some(animal) {
-        "The wind found no way to {animal.phrase()}. Ask again, or drift on."
-      } else {
-        "Asking the wind…"
+      match game.trip.next.pick {
+        :unasked => {}
+        :asking(_) => "Asking the wind…"
+        :ready(animal, _) => "Next, {game.wishers[game.trip.picnic()]} hopes for {animal.phrase()}."
+        :refused(animal) => "The wind found no way to {animal.phrase()}. Ask again, or drift on."
       }
     </p>
-    if game.trip.pick is not none {
+    if game.trip.next.picked() is not none {
       <CardButton class="small" is_ready={is_ready} on.press={surprise_me()}>
         "Surprise me"
       </CardButton>

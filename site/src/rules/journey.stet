@@ -6,24 +6,24 @@ import ./flight { Controls, Flight }
 import ./flipbook { Sighting }
 import ./leg { Leg, Plan, after_tick, fly, fly_trial, pilot }
 import ./naming { Percent }
+import ./next_leg { NextLeg, Pick }
 import ./opening
 import ./verdict { Verdict }
 
-part journey/granting
+part journey/granting, journey/onward
 
 // The children look up each time that the cloud has drifted this far, which is twice a second.
 const glance_spacing = 60
 
-// The next wish, as the player has asked for it. It's ready once it has the weather for that leg.
-pub data Pick { animal: Animal, plan: Plan? = none }
-
+// A method can't call another while these claims are broken, as they are between moving the cloud
+// and adding its page. So `tick` and `retry` ask for `picnic()` before they move it.
 pub type Journey {
   pub readonly seed: Int,
   pub readonly leg: Leg,
   pub readonly flight: Flight,
   pub readonly pages: List<Sighting>,
   pub readonly has_seen_trail: Bool = false,  // At any time in this try.
-  pub readonly pick: Pick? = none,
+  pub readonly next: NextLeg = NextLeg {},
   earlier: List<Verdict> = [],
 }
   claim @pages.size > 0
@@ -38,20 +38,17 @@ pub type Journey {
     @latest().outline == @flight.outline()
   }
   // A pick never repeats one of today's wishes, and there's none for after the last picnic.
-  claim if @pick is some(asked) {
+  claim if @next.picked() is some(animal) {
     @picnic() < picnics
-      and asked.animal != @leg.wish
-      and every verdict in @earlier { verdict.wish != asked.animal }
+      and animal != @leg.wish
+      and every verdict in @earlier { verdict.wish != animal }
   }
   // Nor is it for what the cloud has arrived as.
-  claim if @pick is some(asked) and @has_arrived() { asked.animal != @latest().name }
+  claim if @has_arrived() { @next.picked() != @latest().name }
   // Its weather turns the very cloud that's at this picnic into that animal.
-  claim if @pick is some(asked) and asked.plan is some(plan) {
-    @has_arrived() and wish_after(@flight, plan) == asked.animal
+  claim if @next.pick is :ready(animal, plan) {
+    @has_arrived() and wish_after(@flight, plan) == animal
   }
-
-// What would be wished for, if a cloud that has arrived drifted on through this weather.
-fn wish_after(arrived: Flight, plan: Plan) -> Animal { Leg(arrived.departure(), plan).wish }
 
 // The latest page is no older than this, when the cloud is at `x`. `Journey.tick` claims so. It's
 // kept apart from `has_arrived`, so that one slip can't change both.
@@ -66,7 +63,7 @@ pub proof fn a_glance_is_under_half_a_second_old(journey: Journey) {
 pub fn Journey.new(seed: Int) -> Journey {
   claim identical(result.flight, result.leg.start)
   claim result.picnic() == 1 and has_new_page([], result)
-  claim not result.has_seen_trail and result.pick is none
+  claim not result.has_seen_trail and identical(result.next, NextLeg {})
   claim result.flight.cloud.ledger == cloud.Ledger { billowed: 0, merged: 0, rained: 0 }
 
   start = Flight { cloud: Cloud.rabbit() }
@@ -113,20 +110,19 @@ pub fn Journey.tick(edit self, controls: Controls) {
   }
 
   // A pick lasts, unless the cloud arrives as that very animal.
-  claim if @has_arrived() and old @pick?.animal == @latest().name {
-    @pick is none
+  claim if @has_arrived() and old @next.picked() == @latest().name {
+    identical(@next, NextLeg { ..old @next, pick: :unasked })
   } else {
-    identical(@pick, old @pick)
+    identical(@next, old @next)
   }
 
   if @has_arrived() { return }
 
-  // A Journey's methods rely on its claims, which don't hold again until the page has been added.
   picnic = @picnic()
   fly(edit @flight, @leg.plan, controls)
   if @flight.has_arrived() or @flight.x % glance_spacing == 0 {
     page = Sighting(@flight.outline(), picnic, is_at_picnic: @flight.has_arrived())
-    if page.is_at_picnic and @pick?.animal == page.name { @pick = none }
+    if page.is_at_picnic and @next.picked() == page.name { @next.pick = :unasked }
     @pages.push(page)
   }
 }
@@ -142,7 +138,7 @@ pub fn Journey.look_up(edit self) {
   }
 
   claim identical(@flight, old @flight) and identical(@leg, old @leg) and @earlier == old @earlier
-  claim @has_seen_trail == old @has_seen_trail and identical(@pick, old @pick)
+  claim @has_seen_trail == old @has_seen_trail and identical(@next, old @next)
 
   outline = @flight.outline()
   if @latest().outline != outline { @pages.push(Sighting(outline, @picnic())) }
@@ -165,36 +161,37 @@ pub fn Journey.retry(edit self) {
   claim identical(@leg, old @leg) and identical(@flight, @leg.start)
   claim @earlier == old @earlier
   claim not @has_seen_trail
-  claim @pick?.animal == old @pick?.animal
+  claim @next.picked() == old @next.picked()
+  claim @next.plan() is none and @next.pick is not :refused(_)
 
-  // The pick's weather was for the cloud that had arrived.
-  if edit @pick is some(asked) { asked.plan = none }
+  picnic = @picnic()
+  @next = @next.for_another_try()
   @flight = @leg.start
   @has_seen_trail = false
-  @pages.push(Sighting(@flight.outline(), @picnic()))
-}
-
-// The weather for the next leg, if it's ready. `surprise` is the planner's, for when there's no
-// pick.
-pub fn Journey.onward_plan(self, surprise: Plan?) -> Plan? {
-  if @pick is some(asked) { asked.plan } else { surprise }
+  @pages.push(Sighting(@flight.outline(), picnic))
 }
 
 // Leaves a picnic for the next one. It does nothing on the way, at the last picnic, or before the
 // weather is ready.
-pub fn Journey.drift_on(edit self, surprise: Plan?) {
-  spec is_ready = if old @pick is none { surprise is not none } else { old @promise() is not none }
+pub fn Journey.drift_on(edit self) {
+  spec is_surprise = old @next.picked() is none
+  spec is_ready = if is_surprise {
+    old @next.surprise is not none
+  } else {
+    old @next.pick is :ready(_, _)
+  }
+
   spec may_leave = old @has_arrived() and old @picnic() < picnics and is_ready
   claim if may_leave { @picnic() == old @picnic() + 1 } else { identical(self, old self) }
   claim if may_leave and old @verdict() is some(left) { @earlier == old @earlier + [left] }
-  claim if may_leave { not @has_seen_trail }
+  claim if may_leave { not @has_seen_trail and identical(@next, NextLeg {}) }
 
   // The trial flight sets out with the very cloud that the player does, and no puff is changed.
   claim if may_leave { identical(@flight, @leg.start) }
-  claim if may_leave and old @pick is none { identical(some(@leg.plan), surprise) }
+  claim if may_leave and is_surprise { identical(some(@leg.plan), old @next.surprise) }
 
-  // A promise is always kept, and is for this one leg.
-  claim if old @promise() is some(animal) { may_leave and @leg.wish == animal and @pick is none }
+  // A pick that's ready always becomes the wish.
+  claim if old @next.pick is :ready(animal, _) { may_leave and @leg.wish == animal }
 
   // So the glance that the children took at the picnic is still a fresh one.
   claim identical(@flight.cloud, old @flight.cloud)
@@ -202,9 +199,9 @@ pub fn Journey.drift_on(edit self, surprise: Plan?) {
 
   if @is_over() { return }
   verdict = @verdict() else return
-  plan = @onward_plan(surprise) else return
+  plan = @next.plan() else return
   start = @flight.departure()
-  @pick = none
+  @next = NextLeg {}
   @earlier.push(verdict)
   @leg = Leg(start, plan)
   @flight = start
@@ -222,62 +219,6 @@ spec fn has_new_page(before: [Sighting], now: Journey) -> Bool {
     and page.outline == now.flight.outline()
     and page.picnic == now.picnic()
     and page.is_at_picnic == now.has_arrived()
-}
-
-// The animals that have been wished for today, and the one that the cloud is called.
-pub fn Journey.stale(self) -> List<Animal> {
-  @verdicts().map(verdict => verdict.wish) + [@latest().name]
-}
-
-pub fn Journey.can_ask_for(self, animal: Animal) -> Bool {
-  claim result
-    == (@has_arrived()
-      and @picnic() <= 4
-      and animal != naming.name(@flight.outline())
-      and every verdict in @verdicts() { verdict.wish != animal })
-
-  @has_arrived() and not @is_over() and not @stale().has(animal)
-}
-
-// Picks the next wish, in place of any earlier pick.
-pub fn Journey.ask_for(edit self, animal: Animal) {
-  claim if old @can_ask_for(animal) {
-    identical(self, Journey { ..old self, pick: Pick { animal } })
-  } else {
-    identical(self, old self)
-  }
-
-  if @can_ask_for(animal) { @pick = Pick { animal } }
-}
-
-pub fn Journey.drop_pick(edit self) {
-  claim identical(self, Journey { ..old self, pick: none })
-
-  @pick = none
-}
-
-// The pick that needs weather now.
-pub fn Journey.unready_pick(self) -> Animal? {
-  asked = try @pick
-  if @has_arrived() and asked.plan is none { asked.animal } else { none }
-}
-
-// Makes the pick ready, if a trial flight through this weather is called that animal.
-pub fn Journey.prepare_pick(edit self, plan: Plan) {
-  claim if old @unready_pick() is some(animal) and wish_after(@flight, plan) == animal {
-    identical(self, Journey { ..old self, pick: Pick { animal, plan } })
-  } else {
-    identical(self, old self)
-  }
-
-  animal = @unready_pick() else return
-  if wish_after(@flight, plan) == animal { @pick = Pick { animal, plan } }
-}
-
-// What the player can be told that the next child hopes for.
-pub fn Journey.promise(self) -> Animal? {
-  asked = try @pick
-  if asked.plan is none { none } else { asked.animal }
 }
 
 pub fn Journey.verdict(self) -> Verdict? {

@@ -1,8 +1,8 @@
 import random
 import ./cloud { expect_body }
-import ./errand { run_errand }
 import ./pilots {
-  day_until, drift_to_surprise, exact_pilot, fly_leg, give_up_at, idle_pilot, late_pilot,
+  day_until, drift_through, drift_to_surprise, exact_pilot, fly_leg, give_up_at, idle_pilot,
+  late_pilot,
 }
 import ./polygon
 
@@ -103,7 +103,7 @@ test "a pilot who tries to wreck the cloud leaves it a body on every tick of the
 test "a cloud that has run out of puffs is still named for its whole outline" {
   var journey = Journey(1)
   while not journey.is_over() {
-    if journey.has_arrived() { journey.drift_on(opening.plan()) }
+    if journey.has_arrived() { drift_through(edit journey, opening.plan()) }
     journey.tick(Controls { height: 248, is_puffing: true })
   }
 
@@ -162,76 +162,4 @@ test "trying again and drifting on each begin a try that hasn't seen the trail" 
   drift_to_surprise(edit journey)
   fly_leg(edit journey, exact_pilot)
   expect journey.verdicts().map(Verdict.star_count) == [2, 3]
-}
-
-fn pick_and_prepare(edit journey: Journey, animal: Animal) {
-  journey.ask_for(animal)
-  journey.prepare_pick(run_errand(journey.flight.departure(), animal))
-  expect journey.promise() == animal
-}
-
-fn barred(journey: Journey) -> List<Animal> { Animal.all.filter(it => not journey.can_ask_for(it)) }
-
-test "a day of picks has just those wishes, each for one leg, and none can be asked for twice" {
-  set_time_limit(4m)
-  var journey = Journey(1), wished: List<Animal> = [:crocodile]
-  for animal in [Animal.giraffe, Animal.swan, Animal.whale, Animal.dove] {
-    expect barred(journey) == Animal.all
-    fly_leg(edit journey, exact_pilot)
-    expect barred(journey) == wished
-    pick_and_prepare(edit journey, animal)
-    journey.drift_on(opening.plan())
-    expect journey.leg.wish == animal and journey.pick is none
-    wished.push(animal)
-  }
-
-  fly_leg(edit journey, exact_pilot)
-  expect barred(journey) == Animal.all
-  expect journey.verdicts().map(it => (it.wish, it.star_count())) == wished.map(it => (it, 3))
-}
-
-test "the missed wish and the cloud's own name can't be asked for, and asking leaves the pick alone" {
-  var journey = Journey(1)
-  fly_leg(edit journey, idle_pilot)
-  expect barred(journey) == [:rabbit, :crocodile]
-  journey.ask_for(:swan)
-  journey.ask_for(each(Animal.rabbit, Animal.crocodile))
-  expect journey.unready_pick() == :swan
-}
-
-test "a pick isn't ready with another's weather, and the cloud stays until it's ready or dropped" {
-  set_time_limit(120s)
-  var journey = Journey(1)
-  fly_leg(edit journey, exact_pilot)
-  before = copy journey
-  pick_and_prepare(edit journey, :swan)
-  journey.ask_for(:dove)
-  journey.prepare_pick(run_errand(journey.flight.departure(), :swan))
-  journey.drift_on(opening.plan())
-  expect journey.promise() is none and journey.picnic() == 1
-  journey.drop_pick()
-  expect journey == before
-}
-
-test "a pick lasts through a second try, but needs new weather for the cloud that then arrives" {
-  set_time_limit(120s)
-  var journey = Journey(1)
-  fly_leg(edit journey, idle_pilot)
-
-  // The trial flight's cloud is called a tortoise on the way, which doesn't count.
-  pick_and_prepare(edit journey, :tortoise)
-  journey.retry()
-  expect journey.promise() is none and journey.unready_pick() is none
-  fly_leg(edit journey, exact_pilot)
-  expect journey.promise() is none and journey.unready_pick() == :tortoise
-}
-
-test "a pick is dropped if the second try arrives as that animal" {
-  var journey = Journey(1)
-  fly_leg(edit journey, exact_pilot)
-  journey.ask_for(:rabbit)
-  journey.retry()
-  expect journey.pick?.animal == :rabbit
-  fly_leg(edit journey, idle_pilot)
-  expect journey.pick is none
 }

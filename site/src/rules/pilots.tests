@@ -40,8 +40,15 @@ pub fn run_planner(take planner: Planner) -> Plan {
   panic("the search for a surprise took more than four drafts")
 }
 
+// Tries to drift on, with this as the surprise's weather.
+pub fn drift_through(edit journey: Journey, surprise: Plan) {
+  journey.prepare_surprise(surprise)
+  journey.drift_on()
+}
+
 pub fn drift_to_surprise(edit journey: Journey, album: Album = Album()) {
-  journey.drift_on(run_planner(Planner.after(journey, album)))
+  plan = run_planner(Planner.after(journey, album))
+  drift_through(edit journey, plan)
 }
 
 // Flies a day that has no picks and an empty album, as far as this picnic.
