@@ -27,12 +27,12 @@ var shows_gallery = false
 var shows_album = false
 
 fn open_gallery() {
-  game.pause()
+  game.hold_still()
   @shows_gallery = true
 }
 
 fn open_album() {
-  game.pause()
+  game.hold_still()
   shelf.catch_up()
   @shows_album = true
 }
@@ -52,11 +52,11 @@ fn press_key(event: KeyEvent) {
   if event.ctrl or event.meta or event.alt { return }
   if event.key is "p" | "P" | "Escape" {
     if event.repeat { return }
-    if game.phase == :paused { game.take_off() } else { game.pause() }
+    if game.phase == :paused { game.take_off() } else { game.hold_still() }
   } else if game.phase == :flying {
     input.press_key(event)
   } else if event.key == "Tab" {
-    input.note_tab()
+    picnic.note_tab()
   } else if event.key == " " and event.repeat {
     // Space may still be down from the flight, and mustn't press a button that has just appeared.
     event.prevent_default()

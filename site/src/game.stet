@@ -59,9 +59,13 @@ fn notice_trail() {
 pub fn take_off() { enter(:flying) }
 
 pub fn pause() {
-  // Otherwise the cloud could leave a picnic while nobody is watching.
-  drift_on.stop()
   if @phase == :flying { enter(:paused) }
+}
+
+// Keeps the cloud where it is, whether it's in flight or about to leave a picnic.
+pub fn hold_still() {
+  drift_on.stop()
+  pause()
 }
 
 pub fn retry() {
@@ -183,10 +187,10 @@ fn tick() {
 }
 
 // A key that's let go in another window is never reported, and nobody is steering anyway.
-task pause_when_away {
+task hold_still_when_away {
   loop {
     await Window.wait_for(["blur"])
-    pause()
+    hold_still()
   }
 }
 

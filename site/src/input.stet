@@ -11,9 +11,6 @@ type Hold = climb | sink | space_bar | pointer(id: Int)
 var holds = Set<Hold>()
 var height: Height = Controls {}.height
 
-// Whether the player has moved the focus with Tab since the cloud stopped.
-pub var has_tabbed = false
-
 pub live is_puffing = @holds.any(hold => hold is :space_bar | :pointer(_))
 
 table hold_for(key: Str) -> Hold? {
@@ -33,11 +30,8 @@ pub fn next_controls() -> Controls {
 // Lets go of everything, and leaves the cloud at this height.
 pub fn rest_at(level: F64) {
   @holds = Set<Hold>()
-  @has_tabbed = false
   steer_to(level)
 }
-
-pub fn note_tab() { @has_tabbed = true }
 
 pub fn press_key(event: KeyEvent) {
   hold = hold_for(event.key) else return

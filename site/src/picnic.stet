@@ -2,7 +2,6 @@
 import ./card_button { CardButton }
 import ./earnings { Earnings }
 import ./game
-import ./input
 import ./rules/course { picnics }
 import ./rules/verdict { Verdict }
 import ./scrapbook { SaveWarning }
@@ -10,6 +9,11 @@ import ./shapes { Snapshot }
 
 // For this long after an arrival, a press is taken to have been meant for the flight.
 const settling_time = 1s
+
+// Whether the player has moved the focus with Tab since the card appeared.
+var has_tabbed = false
+
+pub fn note_tab() { @has_tabbed = true }
 
 pub view Picnic(verdict: Verdict) {
   live trial = game.trip.leg.trial.outline()
@@ -56,11 +60,12 @@ view Choices() {
   var is_ready = false
 
   task get_ready {
+    @has_tabbed = false
     await sleep(settling_time)
     @is_ready = true
 
     // A late press on the sky may have taken the focus away, but a Tab was meant to.
-    if not input.has_tabbed { Window.focus("onward") }
+    if not @has_tabbed { Window.focus("onward") }
   }
 
   <footer>
