@@ -1,17 +1,11 @@
-// The cloud's body: a ring of puffs, and a ledger of each one that has come or gone.
+// The cloud: a ring of puffs, and a ledger of each one that has come or gone.
+import ./body { has_body, pulled_together }
 import ./gallery
-import ./polygon
 import ./vector { Vector }
 
 pub const first_puffs = 64
 pub const fewest_puffs = 24
 pub const most_puffs = 160
-
-// How far the cloud can be stretched from its middle, which keeps all of it in the sky.
-pub const reach = Vector(250, 190)
-
-// A tenth of the rabbit at dawn, and one more for the rounding of its outline.
-const least_span = Vector(21, 25)
 
 // Neighbors that are pulled further apart than this get a new puff between them, and those that
 // are pressed closer than this become one.
@@ -43,12 +37,6 @@ pub type Cloud { pub readonly puffs: List<Vector>, pub readonly ledger: Ledger =
   claim fewest_puffs <= @puffs.size <= most_puffs
   claim has_body(@puffs)
 
-// Some two puffs are far enough apart across, and some two from top to bottom.
-fn has_body(puffs: [Vector]) -> Bool {
-  puffs.any(a => puffs.any(b => (a.x - b.x).abs() >= least_span.x))
-    and puffs.any(a => puffs.any(b => (a.y - b.y).abs() >= least_span.y))
-}
-
 pub fn Cloud.rabbit() -> Cloud {
   claim result.ledger == Ledger { billowed: 0, merged: 0, rained: 0 }
 
@@ -68,7 +56,6 @@ fn along(ring: [Vector], share: F64) -> Vector {
 pub fn Cloud.push(edit self, moves: [Vector]) {
   require moves.size == @puffs.size
   claim @ledger.rained == old @ledger.rained
-  claim @ledger.billowed >= old @ledger.billowed and @ledger.merged >= old @ledger.merged
   claim counts_each(old @ledger, @ledger)
 
   moved = pulled_together(List.filled_by(@puffs.size, i => @puffs[i] + moves[i]))
@@ -78,15 +65,8 @@ pub fn Cloud.push(edit self, moves: [Vector]) {
   @fill_gaps()
 }
 
-// A tangle's loops can cancel each other's area. This then flings every puff to one edge of the
-// cloud's reach, or to one corner.
-fn pulled_together(puffs: [Vector]) -> List<Vector> {
-  polygon.resized(puffs, gallery.side).map(within_reach)
-}
-
-fn within_reach(puff: Vector) -> Vector {
-  Vector(puff.x.clamp(-reach.x, reach.x), puff.y.clamp(-reach.y, reach.y))
-}
+// Lets the cloud pull itself together and fill its gaps, with nothing pushing it.
+pub fn Cloud.close_up(edit self) { @push(List.filled(@puffs.size, Vector {})) }
 
 // Lets the highest puff fall, unless the cloud can't spare it.
 pub fn Cloud.rain(edit self) {
@@ -100,7 +80,7 @@ pub fn Cloud.rain(edit self) {
   @ledger.rained += 1
 }
 
-// One drop can cancel a tangle's area, which would leave it in a shape that no push can move.
+// Whether the cloud can spare its highest puff, and would still have a body after closing up.
 fn Cloud.can_rain(self) -> Bool {
   highest = @highest()
   @can_spare(highest) and has_body(pulled_together(without(@puffs, highest)))

@@ -1,5 +1,7 @@
 import random
+import ./body { within_reach }
 import ./naming { Spot }
+import ./polygon
 
 fn stillness(cloud: Cloud) -> List<Vector> { List.filled(cloud.puffs.size, Vector {}) }
 

@@ -25,10 +25,18 @@ const supply: List<Weather?> = [
   :sunbeam, :mist, none,
 ]
 
+// How a draft measures each guess against its goal.
+pub type Measure =
+  // This is quick, but a tangle's puffs can trace the goal while enclosing next to nothing.
+  | by_puffs
+  // This sees the cloud just as the children do, and also steers it away from a rival, which is an
+  // animal that the goal is apt to be mistaken for.
+  | by_outline(rival: Animal)
+
 pub type Draft {
   goal: Animal,
-  rival: Animal?,  // One that the goal is apt to be mistaken for.
-  flown: Flight,   // The cloud after the stretches that are settled.
+  measure: Measure,
+  flown: Flight,  // The cloud after the stretches that are settled.
   settled: List<Stretch> = [],
   unused: List<Weather?> = supply,
   height: Height = 360,
@@ -38,8 +46,8 @@ pub type Draft {
 
 data Guess { sketch: Sketch, difference: Int }
 
-pub fn Draft.new(take start: Flight, goal: Animal, rival: Animal? = none) -> Draft {
-  Draft { goal, rival, flown: start }
+pub fn Draft.new(take start: Flight, goal: Animal, measure: Measure = :by_puffs) -> Draft {
+  Draft { goal, measure, flown: start }
 }
 
 // Tries one guess, and gives the plan if that completes it.
@@ -69,12 +77,17 @@ fn Draft.difference_after(self, sketch: Sketch) -> Int {
   }
 
   cross(edit flown, stretch, end, rough_ticks)
-  rival = @rival else return naming.difference(flown.cloud.puffs, @goal)
+  @measure.difference(flown, @goal)
+}
 
-  // A tangle's puffs can trace the goal while enclosing next to nothing, which doesn't fool the
-  // children. So a draft that follows a miss looks at the cloud just as they do.
-  shape = naming.shape_of(flown.outline())
-  naming.difference(shape, @goal) - naming.difference(shape, rival) / rival_discount
+fn Measure.difference(self, flown: Flight, goal: Animal) -> Int {
+  match self {
+    :by_puffs => naming.difference(flown.cloud.puffs, goal)
+    :by_outline(rival) => {
+      shape = naming.shape_of(flown.outline())
+      naming.difference(shape, goal) - naming.difference(shape, rival) / rival_discount
+    }
+  }
 }
 
 fn Draft.settle(edit self, sketch: Sketch, edit rng: Rng) {

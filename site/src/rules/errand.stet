@@ -2,7 +2,7 @@
 // planner, it can't make do with another, so it may need more drafts.
 import random { Rng }
 import ./animals { Animal }
-import ./draft { Draft }
+import ./draft { Draft, Measure }
 import ./flight { Flight }
 import ./leg { Leg, Plan }
 import ./planner { fair_likeness, good_likeness, merit_of }
@@ -17,7 +17,7 @@ pub type Errand {
   rng: Rng,
   draft: Draft,
   drafted: Int = 0,
-  rival: Animal? = none,  // What the last draft to miss was called.
+  measure: Measure = :by_puffs,  // For the next draft.
   best: Candidate? = none,
 }
   claim if @best is some(best) { Leg(@start, best.plan).wish == @goal }
@@ -40,7 +40,7 @@ pub fn Errand.step(edit self, is_late: Bool) -> Outcome? {
   if @draft.step(edit @rng) is some(plan) {
     @consider(plan)
     @drafted += 1
-    @draft = Draft(@start, @goal, rival: @rival)
+    @draft = Draft(@start, @goal, measure: @measure)
     if is_late and @best is none and @drafted >= drafts_a_round { return :given_up }
   }
 
@@ -51,9 +51,10 @@ pub fn Errand.step(edit self, is_late: Bool) -> Outcome? {
 fn Errand.consider(edit self, plan: Plan) {
   leg = Leg(@start, plan)
 
-  // Some clouds become an elephant nearly every time that they aim straight at a camel.
+  // After a miss, the drafts look more closely. Some clouds become an elephant nearly every time
+  // that they aim straight at a camel.
   if leg.wish != @goal {
-    @rival = leg.wish
+    @measure = :by_outline(leg.wish)
     return
   }
 

@@ -1,5 +1,6 @@
 // Flies the cloud along a course, a tick at a time. The player's cloud and the trial flight's both
 // move by this code.
+import ./body
 import ./cloud { Cloud, counts_each, keeps_counts }
 import ./course { Feature, Hill }
 import ./naming { Spot }
@@ -65,7 +66,7 @@ fn Flight.steer(edit self, controls: Controls, ticks: F64) {
 }
 
 fn Flight.feel(edit self, patch: Patch, ticks: F64) {
-  if (patch.center.x - F64(@x)).abs() > patch.half.x + cloud.reach.x { return }
+  if (patch.center.x - F64(@x)).abs() > patch.half.x + body.reach.x { return }
   ring = @ring()
   if ring.all(puff => patch.strength_at(puff) == 0.0) { return }
   @cloud.push(patch.moves(ring, (tight_grip + (1.0 - tight_grip) * @puffiness) * ticks))
@@ -73,11 +74,11 @@ fn Flight.feel(edit self, patch: Patch, ticks: F64) {
 
 // A hill shoves the cloud upward, where its highest puffs chill and fall as rain.
 fn Flight.brush(edit self, hill: Hill, ticks: Int) {
-  if (hill.x - F64(@x)).abs() > course.hill_radius + cloud.reach.x { return }
+  if (hill.x - F64(@x)).abs() > course.hill_radius + body.reach.x { return }
   if @height >= @height_to_clear(hill) { return }
   for _ in (@x - drift * ticks) / rain_spacing..@x / rain_spacing {
     @cloud.rain()
-    @cloud.push(List.filled(@cloud.puffs.size, Vector {}))
+    @cloud.close_up()
   }
 
   @height = @height_to_clear(hill)
