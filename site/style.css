@@ -241,7 +241,7 @@ ul, ol { margin: 0; padding: 0; list-style: none }
 
 /* The gallery. */
 
-.menagerie {
+.gallery {
   width: min(52rem, 94vw);
   max-width: none;
   background: var(--paper);

@@ -2,16 +2,16 @@
 import icons { Icon }
 import widgets/dialog
 import widgets/tooltips
+import ./album_dialog { AlbumDialog }
 import ./book { Book }
-import ./cards
 import ./dashboard { Dashboard }
+import ./gallery_dialog { GalleryDialog }
 import ./game
 import ./input
-import ./menagerie { Menagerie }
-import ./picnic { Picnic }
+import ./instruction_cards { PauseCard, WelcomeCard }
+import ./picnic_card { PicnicCard }
 import ./route { Route }
 import ./rules/animals { Animal }
-import ./scrapbook { Scrapbook }
 import ./shelf
 import ./sky { Sky }
 import ./tool_button { ToolButton }
@@ -56,7 +56,7 @@ fn press_key(event: KeyEvent) {
   } else if game.phase == :flying {
     input.press_key(event)
   } else if event.key == "Tab" {
-    picnic.note_tab()
+    picnic_card.note_tab()
   } else if event.key == " " and event.repeat {
     // Space may still be down from the flight, and mustn't press a button that has just appeared.
     event.prevent_default()
@@ -75,10 +75,10 @@ view Page() {
       <Dashboard/>
     }
     if @shows_gallery {
-      <Menagerie outline={game.trip.latest().outline} on.close={@shows_gallery = false}/>
+      <GalleryDialog outline={game.trip.latest().outline} on.close={@shows_gallery = false}/>
     }
     if @shows_album {
-      <Scrapbook on.close={@shows_album = false} on.ask={ask_for(value)}/>
+      <AlbumDialog on.close={@shows_album = false} on.ask={ask_for(value)}/>
     }
   </main>
 }
@@ -87,10 +87,10 @@ view Stage() {
   <div class="stage">
     <Sky/>
     match game.phase {
-      :welcome => <cards.Welcome/>
+      :welcome => <WelcomeCard/>
       :flying => <PuffButton/>
-      :paused => <cards.Paused/>
-      else => if game.trip.verdict() is some(verdict) { <Picnic verdict={verdict}/> }
+      :paused => <PauseCard/>
+      else => if game.trip.verdict() is some(verdict) { <PicnicCard verdict={verdict}/> }
     }
   </div>
 }

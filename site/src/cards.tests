@@ -1,3 +1,4 @@
+// What holds for more than one of the cards.
 import test_tabs { BrowserTab, css, in_row, wait }
 import ./playing {
   arrive, make_crocodile, open_on_phone, open_small, puff_to_last_picnic, set_off_on_phone,

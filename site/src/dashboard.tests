@@ -1,11 +1,11 @@
 import test_tabs { BrowserTab, css, open_tab, wait }
+import ./album_dialog { is_in_view }
 import ./playing {
   arrive, color_at, drift_on, make_crocodile, puff_to_last_picnic, set_off, set_off_on_phone, steer,
 }
-import ./scrapbook { is_in_view }
 import ./rules/animals { Animal }
-import ./rules/gallery
 import ./rules/journey { Journey }
+import ./rules/silhouettes
 
 with test_tabs
 
@@ -98,13 +98,13 @@ test "the trail has a gold bar where the trial flight puffed up, and can be hidd
 test "the wish is laid over the cloud in red dashes" {
   tab = set_off()
   wait(1s)
-  snout = gallery.silhouette(:crocodile)[..6].map(at => color_at(tab, at.x, 360.0 + at.y))
+  snout = silhouettes.of(:crocodile)[..6].map(at => color_at(tab, at.x, 360.0 + at.y))
   expect snout.any(color => color.r > color.b + 60)
 }
 
 // Dashes have gaps, so only some of the points on their outline are red.
 fn is_dashed(tab: BrowserTab, animal: Animal, height: F64) -> Bool {
-  colors = gallery.silhouette(animal).map(at => color_at(tab, at.x, height + at.y))
+  colors = silhouettes.of(animal).map(at => color_at(tab, at.x, height + at.y))
   colors.count(color => color.r > color.b + 60) > colors.size / 3
 }
 

@@ -1,9 +1,9 @@
 import test_tabs { BrowserTab, becomes_true, css, in_row, role, wait }
+import ./album_dialog { is_in_view }
 import ./playing {
   arrive, coast_to_picnic, drift_on, empty_album, make_crocodile, one_crocodile, open_small,
   read_album, set_off_on_phone, set_off_small,
 }
-import ./scrapbook { is_in_view }
 
 with test_tabs
 

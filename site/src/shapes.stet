@@ -3,7 +3,7 @@ import browser
 import ./paint/pen { Pen }
 import ./paint/snapshot { Subject }
 import ./rules/animals { Animal }
-import ./rules/gallery
+import ./rules/silhouettes
 import ./rules/vector { Vector }
 
 // In an SVG, y points down.
@@ -22,14 +22,14 @@ fn frame(shape: [Vector]) -> Vector {
 }
 
 pub view Silhouette(animal: Animal) {
-  live half = frame(gallery.silhouette(animal))
+  live half = frame(silhouettes.of(animal))
 
   <svg
     class="silhouette"
     viewBox="{-@half.x} {-@half.y} {@half.x * 2.0} {@half.y * 2.0}"
     aria-hidden="true"
   >
-    <polygon points={points(gallery.silhouette(animal))}/>
+    <polygon points={points(silhouettes.of(animal))}/>
   </svg>
 }
 

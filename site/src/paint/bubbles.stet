@@ -1,7 +1,7 @@
 // The children's speech bubbles and their daydream. The origin is on the meadow, below a cloud
 // that has reached the picnic.
 import ../rules/animals { Animal }
-import ../rules/gallery
+import ../rules/silhouettes
 import ../rules/vector { Vector }
 import ./pen { Pen }
 
@@ -66,6 +66,6 @@ pub fn paint_daydream(pen: Pen, wish: Animal) {
     pen.disc(Vector(-50, -72), 4.0, paper)
     pen.disc(Vector(-38, -57), 7.0, paper)
     pen.oval(Vector {}, daydream.half, paper)
-    pen.at(Vector {}, scale: 0.23, () => pen.shape(gallery.silhouette(wish), "#d9482f"))
+    pen.at(Vector {}, scale: 0.23, () => pen.shape(silhouettes.of(wish), "#d9482f"))
   })
 }

@@ -1,6 +1,6 @@
 // The animal that the children imagine, drawn over the cloud in crayon.
 import ../rules/animals { Animal }
-import ../rules/gallery
+import ../rules/silhouettes
 import ../rules/vector { Vector }
 import ./daylight { Color }
 import ./pen { Pen }
@@ -11,12 +11,12 @@ data Doodle { color: Color, eye: Vector, lines: List<List<Vector>> = [], spots: 
 // `done` is how much of it has been drawn so far, from 0 to 1.
 pub fn paint(pen: Pen, animal: Animal, done: F64) {
   (doodle, outline, source) =
-    (doodle_of(animal), gallery.silhouette(animal), gallery.source(animal))
+    (doodle_of(animal), silhouettes.of(animal), silhouettes.source(animal))
   crayon = doodle.color.css()
   drawn = (done * 1.4 * F64(outline.size)).to_int_clamped(0, outline.size + 1)
   pen.line((outline + [outline[0]])[..drawn], 4.5, crayon)
 
-  scale = gallery.side / source.side
+  scale = silhouettes.side / source.side
   pen.faded(done * 3.0 - 2.0, () => {
     pen.shape(outline, doodle.color.toward(Color(0xffffff), 0.5).css(opacity: 0.28))
     pen.at(source.center * -scale, scale: scale, () => {

@@ -3,10 +3,10 @@ import ./snapshot { Subject }
 
 // Everywhere that the crayon goes, with whiskers and spouts that are outside the silhouette.
 fn marks(animal: Animal) -> List<Vector> {
-  (doodle, source) = (doodle_of(animal), gallery.source(animal))
+  (doodle, source) = (doodle_of(animal), silhouettes.source(animal))
   details = doodle.lines.flat_map(line => line) + doodle.spots + [doodle.eye]
-  details.map(at => (at - source.center) * (gallery.side / source.side))
-    + gallery.silhouette(animal)
+  details.map(at => (at - source.center) * (silhouettes.side / source.side))
+    + silhouettes.of(animal)
 }
 
 // This leaves room for the width of a line or a spot.
@@ -23,7 +23,7 @@ test "a picture holds all of any cloud, and of any animal that's drawn over it" 
   animal: Animal,
 ) {
   outline =
-    gallery.silhouette(body).map(at => Spot.near(Vector(at.x * (0.5 + F64(stretch) / 128.0), at.y)))
+    silhouettes.of(body).map(at => Spot.near(Vector(at.x * (0.5 + F64(stretch) / 128.0), at.y)))
   expect_in_view(:cloud(outline, 1, animal), naming.shape_of(outline) + marks(animal))
 }
 

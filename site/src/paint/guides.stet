@@ -1,8 +1,8 @@
 // The marks that help a player to steer.
 import ../rules/animals { Animal }
 import ../rules/course
-import ../rules/gallery
 import ../rules/leg { Plan }
+import ../rules/silhouettes
 import ../rules/vector { Vector }
 import ./pen { Pen }
 
@@ -11,7 +11,7 @@ const gold_edge = "#9a6a12"
 const trail_step = 20
 
 pub fn paint_wish(pen: Pen, wish: Animal, is_granted: Bool) {
-  outline = gallery.silhouette(wish)
+  outline = silhouettes.of(wish)
   pen.dashes(outline + [outline[0]], 3.0, if is_granted { "#1d7a45" } else { "#d9482f" }, [
     7.0, 9.0,
   ])

@@ -2,8 +2,8 @@
 import ../rules/animals { Animal }
 import ../rules/course { picnics }
 import ../rules/flipbook { Sighting }
-import ../rules/gallery
 import ../rules/naming { Spot }
+import ../rules/silhouettes
 import ../rules/vector { Vector }
 import ./daylight { Daylight }
 import ./doodles
@@ -56,8 +56,8 @@ pub fn Subject.paint(self, pen: Pen, pixels: Vector) {
 pub fn Subject.view(self) -> Vector {
   points: List<Vector> = match self {
     :cloud(outline, _, none) => naming.shape_of(outline)
-    :cloud(outline, _, some(animal)) => naming.shape_of(outline) + gallery.silhouette(animal)
-    :animal(animal) => gallery.silhouette(animal)
+    :cloud(outline, _, some(animal)) => naming.shape_of(outline) + silhouettes.of(animal)
+    :animal(animal) => silhouettes.of(animal)
   }
 
   var view = least_view

@@ -1,7 +1,7 @@
 import ./flipbook { Sighting }
-import ./gallery
 import ./journey { Journey }
 import ./pilots { give_up_at }
+import ./silhouettes
 
 pub fn march(day: Int) -> time.Date { time.Date.of(2027, 3, day) else panic("not a day in March") }
 
@@ -24,7 +24,7 @@ pub fn crocodile(likeness: Int, is_alone: Bool = false, day: Int = 1) -> Keepsak
 
 // A cloud that's the animal's own silhouette.
 pub fn double_of(animal: Animal, stars: Stars, picnic: Int = 1, day: Int = 1) -> Keepsake {
-  outline = gallery.silhouette(animal).map(Spot.near)
+  outline = silhouettes.of(animal).map(Spot.near)
   likeness = naming.likeness(outline, animal)
   Keepsake { animal, outline, likeness, stars, picnic, date: march(day) }
 }

@@ -1,6 +1,6 @@
 // How large and how small a ring of puffs may be. Each is measured from the cloud's middle.
-import ./gallery
 import ./polygon
+import ./silhouettes
 import ./vector { Vector }
 
 // How far the cloud can be stretched, which keeps all of it in the sky.
@@ -18,7 +18,7 @@ pub fn has_body(puffs: [Vector]) -> Bool {
 // The same ring, centered, at a cloud's usual area and within reach. That may leave it no body,
 // since a tangle can enclose too little to be resized.
 pub fn pulled_together(puffs: [Vector]) -> List<Vector> {
-  polygon.resized(puffs, gallery.side).map(within_reach)
+  polygon.resized(puffs, silhouettes.side).map(within_reach)
 }
 
 pub fn within_reach(puff: Vector) -> Vector {

@@ -1,6 +1,6 @@
 // The cloud: a ring of puffs, and a ledger of each one that has come or gone.
 import ./body { has_body, pulled_together }
-import ./gallery
+import ./silhouettes
 import ./vector { Vector }
 
 pub const first_puffs = 64
@@ -40,7 +40,7 @@ pub type Cloud { pub readonly puffs: List<Vector>, pub readonly ledger: Ledger =
 pub fn Cloud.rabbit() -> Cloud {
   claim result.ledger == Ledger { billowed: 0, merged: 0, rained: 0 }
 
-  points = gallery.silhouette(:rabbit)
+  points = silhouettes.of(:rabbit)
   Cloud { puffs: List.filled_by(first_puffs, i => along(points, F64(i) / F64(first_puffs))) }
 }
 

@@ -45,7 +45,7 @@ test "the ledger counts the very puffs that appear and vanish" (seed: u32, gusts
   for gust in gusts {
     moves = cloud.puffs.map(_ => Vector(rng.float(), rng.float()) * (F64(gust) / 8.0))
     moved = List.filled_by(moves.size, i => cloud.puffs[i] + moves[i])
-    var vanished = polygon.resized(moved, gallery.side).map(within_reach), appeared = 0
+    var vanished = polygon.resized(moved, silhouettes.side).map(within_reach), appeared = 0
     is_held = extent(vanished, Vector(1, 0)) < 21.0 or extent(vanished, Vector(0, 1)) < 25.0
     if is_held { vanished = copy cloud.puffs }
     before = cloud.ledger

@@ -1,7 +1,7 @@
-import ./gallery
+import ./silhouettes
 
 fn pages_of(animals: [Animal]) -> List<Sighting> {
-  animals.map(animal => Sighting(gallery.silhouette(animal).map(Spot.near), 1))
+  animals.map(animal => Sighting(silhouettes.of(animal).map(Spot.near), 1))
 }
 
 test "a name that comes back begins a new chapter" {
@@ -20,7 +20,7 @@ test "the chapters spell out every page, in order" (are_swans: List<Bool>) {
 }
 
 test "a chapter's cover is its best likeness" {
-  swan = gallery.silhouette(:swan).map(Spot.near)
+  swan = silhouettes.of(:swan).map(Spot.near)
   squashed = Sighting(swan.map(spot => Spot { ..spot, y: spot.y * 9 / 10 }), 1)
   pages = pages_of([:cat]) + [squashed, Sighting(swan, 1), squashed]
   expect chapters(pages).map(chapter => chapter.cover(pages)) == [0, 2]

@@ -1,8 +1,8 @@
 // How the children decide what a cloud looks like.
 import json { Json }
 import ./animals { Animal }
-import ./gallery
 import ./polygon
+import ./silhouettes
 import ./vector { Vector }
 
 // A point of an outline, as it's seen in the sky. Whole numbers subtract exactly, so where the
@@ -54,7 +54,7 @@ fn percent(unlike: Size) -> Percent { 100 * half_alike / (half_alike + unlike) }
 
 // What's left of an outline once its place and its size are forgotten.
 pub fn shape_of(outline: [Spot]) -> List<Vector> {
-  polygon.resized(offsets(outline).map(spot => Vector(F64(spot.x), F64(spot.y))), gallery.side)
+  polygon.resized(offsets(outline).map(spot => Vector(F64(spot.x), F64(spot.y))), silhouettes.side)
 }
 
 fn offsets(outline: [Spot]) -> List<Spot> {
@@ -64,7 +64,7 @@ fn offsets(outline: [Spot]) -> List<Spot> {
 
 // It's measured both ways, so that a missing snout counts as much as a spare ear.
 pub fn difference(shape: [Vector], animal: Animal) -> Size {
-  (seen, known) = (strokes(shape), strokes(gallery.silhouette(animal)))
+  (seen, known) = (strokes(shape), strokes(silhouettes.of(animal)))
   strays = mean_square_gap(seen, known) + mean_square_gap(known, seen)
   (strays * 50.0).to_int_clamped(0, 1_000_000_000)
 }

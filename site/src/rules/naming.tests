@@ -1,5 +1,5 @@
 fn outline_of(animal: Animal, scale: F64, place: Vector) -> List<Spot> {
-  gallery.silhouette(animal).map(point => Spot.near(point * scale + place))
+  silhouettes.of(animal).map(point => Spot.near(point * scale + place))
 }
 
 test "each animal is known at any size, anywhere in the sky" {
@@ -78,11 +78,11 @@ test "a gap is measured to the nearest point" {
 }
 
 test "an outline that's inside out differs, though it has the same points" {
-  expect difference(gallery.silhouette(:swan).reversed(), :swan) > 50_000
+  expect difference(silhouettes.of(:swan).reversed(), :swan) > 50_000
 }
 
 test "half of an animal differs from it, and so does the animal with a spike" {
-  whole = gallery.silhouette(:swan)
+  whole = silhouettes.of(:swan)
   expect difference(whole, :swan) == 0
   expect difference(whole[..48], :swan) > 10_000
   expect difference(whole + [Vector(0, 400)], :swan) > 10_000

@@ -1,4 +1,4 @@
-// The gallery of silhouettes, which is computed from the animals' bones when the page is built.
+// Each animal's silhouette, which is computed from its bones when the page is built.
 import ./animals { Animal }
 import ./polygon { Bulk }
 import ./skeleton
@@ -19,6 +19,6 @@ fn portray(animal: Animal) -> Portrait {
   Portrait { points: polygon.resized(traced, side), source: polygon.bulk(traced) }
 }
 
-pub fn silhouette(animal: Animal) -> [Vector] { portraits[Int(animal)].points }
+pub fn of(animal: Animal) -> [Vector] { portraits[Int(animal)].points }
 
 pub fn source(animal: Animal) -> Bulk { portraits[Int(animal)].source }

@@ -1,10 +1,10 @@
 // The card that says how a picnic went.
+import ./album_dialog { SaveWarning }
 import ./card_button { CardButton }
 import ./earnings { Earnings }
 import ./game
 import ./rules/course { picnics }
 import ./rules/verdict { Verdict }
-import ./scrapbook { SaveWarning }
 import ./shapes { Snapshot }
 
 // For this long after an arrival, a press is taken to have been meant for the flight.
@@ -15,7 +15,7 @@ var has_tabbed = false
 
 pub fn note_tab() { @has_tabbed = true }
 
-pub view Picnic(verdict: Verdict) {
+pub view PicnicCard(verdict: Verdict) {
   live trial = game.trip.leg.trial.outline()
   live lead = if verdict.takes_a_squint() { "They have to squint" } else { "Everyone agrees" }
 

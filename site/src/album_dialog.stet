@@ -10,7 +10,7 @@ import ./rules/stars { most_stars }
 import ./shapes { Silhouette, Snapshot }
 import ./shelf
 
-pub view Scrapbook(on.close, on.ask: Animal) {
+pub view AlbumDialog(on.close, on.ask: Animal) {
   live animals = "{shelf.kept.animal_count()} of {Animal.all.size} animals"
   live earned = "{shelf.kept.star_count()} of {Animal.all.size * most_stars} stars"
 

@@ -6,10 +6,10 @@ with test_tabs
 test "the gallery has all twelve animals, from the closest to the furthest" {
   tab = open_tab("/")
   tab.click("Gallery")
-  rows = tab.texts(css(".menagerie li"))
+  rows = tab.texts(css(".gallery li"))
   expect Set.of(rows).size == 12 and rows[0] == "rabbit 99%" and rows[11] == "crocodile 24%"
 
-  hide = tab.color_at(css(".menagerie li:last-child canvas"), 90.0, 72.0)
+  hide = tab.color_at(css(".gallery li:last-child canvas"), 90.0, 72.0)
   expect hide.g > hide.r + 10
 }
 
@@ -21,7 +21,7 @@ test "in mid-flight, the gallery ranks the cloud that the dashboard scores" {
   (time, rabbit, crocodile) = each((4500ms, 81, 29), (4750ms, 77, 30))
   wait(time)
   tab.click("Gallery")
-  rows = tab.texts(css(".menagerie li"))
+  rows = tab.texts(css(".gallery li"))
   expect rows[0] == "rabbit {rabbit}%" and rows[11] == "crocodile {crocodile}%"
   expect tab.texts(css(".likeness")) == ["{crocodile}% alike", "{rabbit}% alike"]
 }
@@ -35,7 +35,7 @@ test "a cloud that's paused between two glances is named for what it has become"
 
   tab.click("Gallery")
   expect tab.texts(css("#called b")) == ["a dinosaur"]
-  rows = tab.texts(css(".menagerie li"))
+  rows = tab.texts(css(".gallery li"))
   expect rows[0] == "dinosaur 66%" and rows.has("rabbit 56%")
 }
 

@@ -3,8 +3,8 @@ import widgets/dialog
 import ./rules/naming { Spot }
 import ./shapes { Snapshot }
 
-pub view Menagerie(outline: List<Spot>, on.close) {
-  <dialog.Dialog class="menagerie" aria-label="Gallery" on.close={on.close()}>
+pub view GalleryDialog(outline: List<Spot>, on.close) {
+  <dialog.Dialog class="gallery" aria-label="Gallery" on.close={on.close()}>
     <header>
       <hgroup>
         <h2>"The animals that the children know"</h2>

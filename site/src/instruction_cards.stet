@@ -1,8 +1,8 @@
-// The cards that lie over the sky whenever the cloud is still.
+// The two cards that say how to fly, before the cloud sets off and during a pause.
 import ./card_button { CardButton }
 import ./game
 
-pub view Welcome() {
+pub view WelcomeCard() {
   <section class="note">
     <h2>"Someone is hoping for a crocodile."</h2>
     <p>
@@ -13,7 +13,7 @@ pub view Welcome() {
   </section>
 }
 
-pub view Paused() {
+pub view PauseCard() {
   <section class="note">
     <h2>"The wind has dropped."</h2>
     <Instructions/>
