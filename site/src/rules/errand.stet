@@ -5,7 +5,7 @@ import ./animals { Animal }
 import ./draft { Draft, Measure }
 import ./flight { Flight }
 import ./leg { Leg, Plan }
-import ./planner { fair_likeness, good_likeness, merit_of }
+import ./merit { fair_likeness, good_likeness, merit_of }
 
 // The search lowers its sights after this many drafts, and again after twice as many. However slow
 // the device is, it never gives up before it has made them.
@@ -18,11 +18,12 @@ pub type Errand {
   draft: Draft,
   drafted: Int = 0,
   measure: Measure = :by_puffs,  // For the next draft.
-  best: Candidate? = none,
+  best: Find? = none,
 }
   claim if @best is some(best) { Leg(@start, best.plan).wish == @goal }
 
-data Candidate { plan: Plan, merit: Int }
+// Weather that leads to the goal.
+data Find { plan: Plan, merit: Int }
 
 pub type Outcome = found(Plan) | given_up
 
@@ -60,7 +61,7 @@ fn Errand.consider(edit self, plan: Plan) {
 
   merit = merit_of(leg)
   if @best is some(best) and best.merit >= merit { return }
-  @best = Candidate { plan, merit }
+  @best = Find { plan, merit }
 }
 
 fn will_do(merit: Int, rounds: Int) -> Bool {

@@ -7,19 +7,9 @@ import ./draft { Draft }
 import ./flight { Flight }
 import ./journey { Journey }
 import ./leg { Leg, Plan }
-import ./naming
+import ./merit { fair_likeness, good_likeness, merit_of }
 
-// A trial flight that's this much like one of the neediest fresh animals ends the search. Those are
-// the ones that have the fewest stars in the album.
-pub const good_likeness = 76
 const most_drafts = 4
-
-// One that's this much like a fresh animal is worth wishing for, if the album needs it more than a
-// better likeness. Camels and cats are seldom much better.
-pub const fair_likeness = 68
-
-// If a second animal scores within this many points of the wish, a small slip would lose it.
-const safe_lead = 15
 
 pub type Planner {
   start: Flight,
@@ -47,7 +37,8 @@ pub fn Planner.after(journey: Journey, album: Album) -> Planner {
   Planner(journey.flight.departure(), journey.stale(), album, rng)
 }
 
-// Does a little more of the search, and gives the plan if that ends it.
+// Does a little more of the search, and gives the plan if that ends it. It ends early at a good
+// likeness of one of the neediest fresh animals, which have the fewest stars in the album.
 pub fn Planner.step(edit self) -> Plan? {
   leg = Leg(@start, try @draft.step(edit @rng))
   @drafted.push(Candidate { plan: leg.plan, merit: @merit(leg), stars: @album.stars_for(leg.wish) })
@@ -89,12 +80,4 @@ fn favorite(drafted: [Candidate]) -> Candidate {
 
 fn Planner.merit(self, leg: Leg) -> Int {
   if @goals.has(leg.wish) { merit_of(leg) } else { 0 }
-}
-
-// How like its wish a leg's trial flight is, less something if another animal comes close.
-pub fn merit_of(leg: Leg) -> Int {
-  outline = leg.trial.outline()
-  likeness = naming.likeness(outline, leg.wish)
-  lead = likeness - naming.likeness(outline, naming.ranking(outline)[1])
-  likeness - max(safe_lead - lead, 0)
 }

@@ -1,6 +1,7 @@
 import ./album { Keepsake, double_of, march }
 import ./cloud { Cloud }
 import ./flight { Controls }
+import ./naming
 import ./pilots { drift_to_surprise, exact_pilot, fly_leg, late_pilot, run_planner }
 import ./stars { Stars }
 

@@ -71,7 +71,7 @@ fn Patch.melting(self, ring: [Vector], dose: F64) -> List<Vector> {
 
 // Draws each puff toward the line between its neighbors. The sun does so where the cloud juts out,
 // which melts its tips, and mist does so where it's hollow, which fills its gaps.
-fn Patch.smoothing(self, ring: [Vector], dose: F64, is_melting: Bool = true) -> List<Vector> {
+fn Patch.smoothing(self, ring: [Vector], dose: F64, is_melting: Bool) -> List<Vector> {
   List.filled_by(ring.size, i => {
     (before, after) = (ring[(i + ring.size - 1) % ring.size], ring[(i + 1) % ring.size])
     juts_out = (ring[i] - before).cross(after - ring[i]) > 0.0
