@@ -3,11 +3,23 @@
 @palette { color: #c8432f; gray: warm }
 
 :root {
+  /* paint/colors.stet has these four too, for the pictures. */
   --paper: #fffaf0;
   --ink: #27365a;
-  --faint-ink: #5b6685;
   --crayon: #d9482f;
+  --gold: #ffd95a;
+
+  --faint-ink: #5b6685;
   --leaf: #2c7a4b;
+  --sand: #e9e1d0;
+  --pale-sky: #dcebf8;
+  --page-edge: #d8ccb4;
+
+  /* The evening sky behind the album and the flipbook, from the top down. */
+  --night: #2c3268;
+  --twilight: #5d4f92;
+  --afterglow: #a8687e;
+
   --radius: 0.8rem;
   --font-size: 1rem;
   --font-sans: ui-rounded, "SF Pro Rounded", Nunito, "Trebuchet MS", system-ui, sans-serif;
@@ -51,7 +63,7 @@ ul, ol { margin: 0; padding: 0; list-style: none }
     width: 1.6rem;
     height: 1.6rem;
     border-radius: 50%;
-    background: #e9e1d0;
+    background: var(--sand);
     color: var(--ink);
     font-size: 0.8rem;
     font-weight: 700;
@@ -80,7 +92,7 @@ ul, ol { margin: 0; padding: 0; list-style: none }
   font-weight: 700;
   box-shadow: 0 4px 0 rgb(20 50 40 / 0.3);
 
-  &[aria-pressed="true"] { background: #ffd95a; box-shadow: none }
+  &[aria-pressed="true"] { background: var(--gold); box-shadow: none }
 }
 
 .note {
@@ -113,7 +125,7 @@ ul, ol { margin: 0; padding: 0; list-style: none }
   inset: 1.2rem 1.5rem auto auto;
   padding: 0.1rem 0.7rem;
   border-radius: 1rem;
-  background: #ffd95a;
+  background: var(--gold);
   color: var(--ink);
   font-size: 0.85em;
   font-weight: 700;
@@ -146,7 +158,7 @@ ul, ol { margin: 0; padding: 0; list-style: none }
   min-height: 2.5rem;
   padding: 0.25rem 0.25rem 0.25rem 0.7rem;
   border-radius: 0.8rem;
-  background: #dcebf8;
+  background: var(--pale-sky);
 
   p { color: var(--ink); font-size: 0.9em; font-weight: 700; line-height: 1.25 }
   button { flex: none; min-height: 2rem; background: var(--paper); color: var(--ink); font-size: 0.85em }
@@ -157,7 +169,7 @@ ul, ol { margin: 0; padding: 0; list-style: none }
   color: #a39a86;
 
   &.lit { color: #c98a0c }
-  &.lit svg { fill: #ffd95a }
+  &.lit svg { fill: var(--gold) }
 }
 
 .earnings {
@@ -216,7 +228,7 @@ ul, ol { margin: 0; padding: 0; list-style: none }
   flex: 1;
   height: 0.45rem;
   border-radius: 1rem;
-  background: #e9e1d0;
+  background: var(--sand);
 
   span {
     display: block;
@@ -255,7 +267,7 @@ ul, ol { margin: 0; padding: 0; list-style: none }
     gap: 0.75rem;
     margin-top: 1rem;
   }
-  li { border: 2px solid #e9e1d0; border-radius: 0.8rem; background: white; text-align: center }
+  li { border: 2px solid var(--sand); border-radius: 0.8rem; background: white; text-align: center }
   li:first-child { border-color: var(--leaf); color: var(--leaf) }
   li p { padding-bottom: 0.3rem }
 }
@@ -273,7 +285,7 @@ ul, ol { margin: 0; padding: 0; list-style: none }
   padding: 0 var(--margin) 1rem;
   scroll-padding-block: 6rem 1rem;
   border: none;
-  background: linear-gradient(#2c3268 5rem, #5d4f92 65%, #a8687e);
+  background: linear-gradient(var(--night) 5rem, var(--twilight) 65%, var(--afterglow));
   color: var(--paper);
 
   header {
@@ -286,9 +298,9 @@ ul, ol { margin: 0; padding: 0; list-style: none }
     z-index: 1;
     margin: 0 calc(-1 * var(--margin));
     padding: 0.8rem max(var(--margin), 1rem);
-    background: #2c3268;
+    background: var(--night);
 
-    p { color: #ffd95a }
+    p { color: var(--gold) }
   }
   h2 { font-size: 1.8rem; line-height: 1.2 }
   button { background: var(--paper); color: var(--ink) }
@@ -307,9 +319,9 @@ ul, ol { margin: 0; padding: 0; list-style: none }
     background: #f5ecd8;
     color: var(--faint-ink);
     box-shadow:
-      3px 2px 0 #d8ccb4,
+      3px 2px 0 var(--page-edge),
       6px 4px 0 var(--paper),
-      9px 6px 0 #d8ccb4,
+      9px 6px 0 var(--page-edge),
       14px 20px 40px rgb(10 10 40 / 0.45);
   }
 
@@ -332,8 +344,8 @@ ul, ol { margin: 0; padding: 0; list-style: none }
 
     p { margin-top: 0.35rem; color: inherit }
     small:not(:last-child) { margin-bottom: 0.4rem }
-    button { margin-top: auto; padding-inline: 0.25rem; background: #dcebf8; white-space: normal }
-    button:hover { background: #ffd95a }
+    button { margin-top: auto; padding-inline: 0.25rem; background: var(--pale-sky); white-space: normal }
+    button:hover { background: var(--gold) }
   }
   b { font: 700 1.15rem/1.2 var(--font-heading) }
   small { display: block; color: inherit; font-size: 0.75rem }
@@ -354,7 +366,7 @@ ul, ol { margin: 0; padding: 0; list-style: none }
       position: absolute;
       inset: -0.45rem 34% auto;
       height: 1.1rem;
-      background: rgb(255 217 90 / 0.75);
+      background: color-mix(in srgb, var(--gold) 75%, transparent);
       rotate: -3deg;
     }
   }
@@ -371,7 +383,7 @@ ul, ol { margin: 0; padding: 0; list-style: none }
   }
 
   .vacant {
-    outline: 2px dashed #d8ccb4;
+    outline: 2px dashed var(--page-edge);
     outline-offset: -2px;
 
     div { position: relative; aspect-ratio: 4 / 3 }
@@ -392,7 +404,7 @@ ul, ol { margin: 0; padding: 0; list-style: none }
   gap: 2rem 3.5rem;
   overflow: auto;
   padding: 1.5rem;
-  background: linear-gradient(#2c3268, #5d4f92 65%, #a8687e);
+  background: linear-gradient(var(--night), var(--twilight) 65%, var(--afterglow));
   color: var(--paper);
 }
 
@@ -406,9 +418,9 @@ ul, ol { margin: 0; padding: 0; list-style: none }
   background: var(--paper);
   color: var(--faint-ink);
   box-shadow:
-    3px 2px 0 #d8ccb4,
+    3px 2px 0 var(--page-edge),
     6px 4px 0 var(--paper),
-    9px 6px 0 #d8ccb4,
+    9px 6px 0 var(--page-edge),
     12px 8px 0 var(--paper),
     14px 20px 40px rgb(10 10 40 / 0.45);
   rotate: -1deg;
@@ -483,7 +495,7 @@ ul, ol { margin: 0; padding: 0; list-style: none }
     font-size: 0.85rem;
     text-align: center;
   }
-  li [aria-current="true"] { background: #ffd95a }
+  li [aria-current="true"] { background: var(--gold) }
 }
 
 /* On a small screen, the tools are only icons and everything is packed closer. */
@@ -585,10 +597,10 @@ ul, ol { margin: 0; padding: 0; list-style: none }
     flex: none;
     height: 4.5rem;
     margin: 0.75rem;
-    background: #dcebf8;
+    background: var(--pale-sky);
     font-size: 1.2rem;
   }
-  .dashboard { border-top: 1px solid #e9e1d0 }
+  .dashboard { border-top: 1px solid var(--sand) }
 }
 
 /* On a short one, a card's stars take the place of its pictures. */

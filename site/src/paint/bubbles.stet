@@ -3,10 +3,9 @@
 import ../rules/animals { Animal }
 import ../rules/silhouettes
 import ../rules/vector { Vector }
+import ./colors { crayon, ink, paper }
 import ./pen { Pen }
 
-const paper = "#fffaf0"
-const ink = "#27365a"
 const type_size = 21.0
 const padding = 13.0
 
@@ -66,6 +65,6 @@ pub fn paint_daydream(pen: Pen, wish: Animal) {
     pen.disc(Vector(-50, -72), 4.0, paper)
     pen.disc(Vector(-38, -57), 7.0, paper)
     pen.oval(Vector {}, daydream.half, paper)
-    pen.at(Vector {}, scale: 0.23, () => pen.shape(silhouettes.of(wish), "#d9482f"))
+    pen.at(Vector {}, scale: 0.23, () => pen.shape(silhouettes.of(wish), crayon))
   })
 }

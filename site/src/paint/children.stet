@@ -2,9 +2,9 @@
 import ../rules/animals { Animal }
 import ../rules/vector { Vector }
 import ./bubbles
+import ./colors { ink, paper }
 import ./pen { Pen, scatter }
 
-const ink = "#27365a"
 const skins = ["#f3c7a2", "#c98d5f", "#f8d8bd", "#8b5a3b", "#e2ab7e"]
 const hairs = ["#3a2a25", "#b8562b", "#1f1a22", "#d9a441"]
 const shirts = ["#f2b632", "#e2574c", "#3f7fd6", "#8d62c9", "#f08bb0", "#20a39e", "#f47f38"]
@@ -74,7 +74,7 @@ fn paint_head(pen: Pen, skin: Str, hair: Str, has_bun: Bool) {
 
 fn paint_blanket(pen: Pen, color: Str) {
   (corner, across, back) = (Vector(-120, -88), Vector(38, 0), Vector(9, 12))
-  pen.shape(tile(corner, across * 8.0, back * 4.0), "#fffaf0")
+  pen.shape(tile(corner, across * 8.0, back * 4.0), paper)
   for square in 0..32 {
     (column, row) = (square % 8, square / 8)
     if (column + row) % 2 == 1 { continue }

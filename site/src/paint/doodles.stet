@@ -2,6 +2,7 @@
 import ../rules/animals { Animal }
 import ../rules/silhouettes
 import ../rules/vector { Vector }
+import ./colors { ink }
 import ./daylight { Color }
 import ./pen { Pen }
 
@@ -22,7 +23,7 @@ pub fn paint(pen: Pen, animal: Animal, done: F64) {
     pen.at(source.center * -scale, scale: scale, () => {
       for line in doodle.lines { pen.line(line, 3.2 / scale, crayon) }
       for spot in doodle.spots { pen.disc(spot, 2.8, doodle.color.css(opacity: 0.6)) }
-      pen.disc(doodle.eye, 5.5 / scale, "#27365a")
+      pen.disc(doodle.eye, 5.5 / scale, ink)
       pen.disc(doodle.eye + Vector(1.6, 1.8) / scale, 1.8 / scale, "white")
     })
   })

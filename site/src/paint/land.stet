@@ -1,10 +1,11 @@
 // The sky and the countryside. Here x is measured from the left edge of the canvas.
 import ../rules/vector { Vector }
 import ./camera { Camera, meadow_depth }
+import ./colors { gold }
 import ./daylight { Color, Daylight }
 import ./pen { Pen, scatter }
 
-const petals = ["#fffdf4", "#ffd95a", "#ff9fb2"]
+const petals = ["#fffdf4", gold, "#ff9fb2"]
 
 pub fn paint_sky(pen: Pen, view: Camera, day: F64) {
   light = Daylight.at(day)

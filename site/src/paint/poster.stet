@@ -2,6 +2,7 @@
 import browser
 import ../rules/flipbook { Sighting }
 import ../rules/vector { Vector }
+import ./colors { ink, paper }
 import ./pen { Pen }
 import ./snapshot { Subject }
 
@@ -47,13 +48,8 @@ pub fn download(pages: [Sighting]) {
   (sheet, scrap) = (blank(size), blank(picture))
 
   sheet.aim(Vector {}, 1.0)
-  sheet.box(Vector {}, size.vector(), 0.0, "#fffaf0")
-  sheet.write(
-    "One cloud, and everything it was called",
-    Vector(F64(size.x) / 2.0, -64),
-    38.0,
-    "#27365a",
-  )
+  sheet.box(Vector {}, size.vector(), 0.0, paper)
+  sheet.write("One cloud, and everything it was called", Vector(F64(size.x) / 2.0, -64), 38.0, ink)
   for i, page in pages {
     invariant every paste(_, _, earlier, _) returned _ {
       is_clear_after(
@@ -91,7 +87,7 @@ fn paste(sheet: Pen, scrap: Pen, corner: Pixels, caption: Str) {
   top = Vector(F64(corner.x + cell.x / 2), F64(corner.y))
   sheet.stamp(scrap, top - Vector(F64(picture.x / 2), 0))
   sheet.aim(top, 1.0)
-  sheet.write(caption, Vector(0, -F64(picture.y + 24)), 22.0, "#27365a")
+  sheet.write(caption, Vector(0, -F64(picture.y + 24)), 22.0, ink)
 }
 
 fn blank(size: Pixels) -> Pen {
