@@ -272,12 +272,33 @@ ul, ol { margin: 0; padding: 0; list-style: none }
   li p { padding-bottom: 0.3rem }
 }
 
+/* A bound book, with a stitched spine and its pages' edges. The album and the flipbook are both one. */
+
+.bound {
+  --spine: 1.75rem;
+  --edges: 3px 2px 0 var(--page-edge), 6px 4px 0 var(--paper), 9px 6px 0 var(--page-edge);
+  --book-shadow: 14px 20px 40px rgb(10 10 40 / 0.45);
+
+  position: relative;
+  border-left: var(--spine) solid var(--crayon);
+  border-radius: 0.4rem 0.8rem 0.8rem 0.4rem;
+  color: var(--faint-ink);
+  box-shadow: var(--edges), var(--book-shadow);
+
+  /* The stitches. */
+  &::before {
+    content: "";
+    position: absolute;
+    inset: 1rem auto 1rem calc(var(--spine) / -2 - 1px);
+    border-left: 3px dashed var(--paper);
+  }
+}
+
 /* The album. */
 
 .album {
   --across: 4;
   --margin: 1.75rem;
-  --spine: 1.75rem;
 
   width: min(54rem, 96vw);
   max-width: none;
@@ -308,29 +329,12 @@ ul, ol { margin: 0; padding: 0; list-style: none }
   footer { display: flex; justify-content: end; margin-top: 1rem }
 
   ol {
-    position: relative;
     display: grid;
     grid-template-columns: repeat(var(--across), minmax(0, 1fr));
     gap: 1rem;
     margin: 0 9px 6px 0;
     padding: 1.25rem;
-    border-left: var(--spine) solid var(--crayon);
-    border-radius: 0.4rem 0.8rem 0.8rem 0.4rem;
     background: #f5ecd8;
-    color: var(--faint-ink);
-    box-shadow:
-      3px 2px 0 var(--page-edge),
-      6px 4px 0 var(--paper),
-      9px 6px 0 var(--page-edge),
-      14px 20px 40px rgb(10 10 40 / 0.45);
-  }
-
-  /* The stitches in the spine. */
-  ol::before {
-    content: "";
-    position: absolute;
-    inset: 1rem auto 1rem calc(var(--spine) / -2 - 1px);
-    border-left: 3px dashed var(--paper);
   }
 
   li {
@@ -411,30 +415,14 @@ ul, ol { margin: 0; padding: 0; list-style: none }
 .reader { flex: 0 1 37rem; min-width: 0 }
 
 .leaf {
-  position: relative;
   padding: 1rem;
-  border-left: 1.75rem solid var(--crayon);
-  border-radius: 0.4rem 0.8rem 0.8rem 0.4rem;
   background: var(--paper);
-  color: var(--faint-ink);
-  box-shadow:
-    3px 2px 0 var(--page-edge),
-    6px 4px 0 var(--paper),
-    9px 6px 0 var(--page-edge),
-    12px 8px 0 var(--paper),
-    14px 20px 40px rgb(10 10 40 / 0.45);
+  box-shadow: var(--edges), 12px 8px 0 var(--paper), var(--book-shadow);
   rotate: -1deg;
 
   figcaption { margin-top: 0.5rem; text-align: center }
   b { display: block; color: var(--ink); font: 700 1.9rem/1.2 var(--font-heading) }
-
-  /* The stitches in the spine. */
-  &::before {
-    content: "";
-    position: absolute;
-    inset: 1rem auto 1rem -1rem;
-    border-left: 3px dashed var(--paper);
-  }
+  &::before { left: -1rem }
 
   /* The corner that a thumb lets go of. */
   &.riffling::after {
@@ -625,11 +613,10 @@ ul, ol { margin: 0; padding: 0; list-style: none }
   .album {
     --across: 2;
     --margin: 0.6rem;
-    --spine: 0.9rem;
 
     header { font-size: 0.85rem }
     h2 { font-size: 1.35rem }
-    ol { gap: 0.9rem 0.6rem; padding: 1rem 0.6rem }
+    ol { --spine: 0.9rem; gap: 0.9rem 0.6rem; padding: 1rem 0.6rem }
     b { font-size: 1rem }
   }
 

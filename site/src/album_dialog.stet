@@ -23,7 +23,7 @@ pub view AlbumDialog(on.close, on.ask: Animal) {
       <button autofocus on.click={on.close()}>"Close"</button>
     </header>
     <SaveWarning/>
-    <ol>
+    <ol class="bound">
       for animal in Animal.all {
         <Place animal={animal} on.ask={on.ask(animal)}/>
       }

@@ -88,7 +88,7 @@ fn save_poster(pages: [Sighting]) {
 }
 
 view Leaf(page: Sighting, is_flipping: Bool) {
-  <figure class="leaf" class.riffling={is_flipping and not page.is_at_picnic}>
+  <figure class="leaf bound" class.riffling={is_flipping and not page.is_at_picnic}>
     <Snapshot
       subject={Subject.of(page, has_crayon: page.is_at_picnic or not is_flipping)}
       width={1000}
