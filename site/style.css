@@ -1,3 +1,11 @@
+/* Each part of the page has its rules in one place, with those for other screens after the usual ones.
+   These kinds of screen come up throughout:
+
+     small     width < 56rem, or height < 34rem
+     narrow    width < 38rem
+     low       height < 34rem, and landscape
+     upright   aspect-ratio < 1.15, and any other screen is wide */
+
 @import "stet/look";
 
 @palette { color: #c8432f; gray: warm }
@@ -38,6 +46,10 @@ h1, h2, h3 { font-family: var(--font-heading) }
 h1, h2, h3, p, dl, figure, li { margin: 0 }
 ul, ol { margin: 0; padding: 0; list-style: none }
 
+.snapshot { display: block; width: 100%; height: auto; border-radius: 0.6rem }
+
+/* The top bar. On a small screen its tools are only icons, and on a narrow one the route goes below. */
+
 .top-bar {
   display: flex;
   align-items: center;
@@ -48,6 +60,21 @@ ul, ol { margin: 0; padding: 0; list-style: none }
   h1 { font-size: 1.4rem; white-space: nowrap }
   i { color: var(--crayon); font-weight: 400 }
   .tools { display: flex; gap: 0.25rem }
+
+  @media (width < 56rem) or (height < 34rem) {
+    padding: 0.2rem 0.75rem;
+
+    h1 { font-size: 1.15rem }
+    .tools span { position: absolute; width: 1px; overflow: hidden; clip-path: inset(50%) }
+  }
+
+  @media (width < 38rem) {
+    flex-wrap: wrap;
+    gap: 0;
+
+    .tools { gap: 0 }
+    .tools button { width: 2.5rem; padding-inline: 0 }
+  }
 }
 
 .route {
@@ -71,13 +98,27 @@ ul, ol { margin: 0; padding: 0; list-style: none }
 
   .granted { background: var(--leaf); color: white }
   .missed { background: var(--faint-ink); color: white }
+
+  @media (width < 38rem) { flex-basis: 100%; order: 1 }
 }
 
-/* The sky, and what lies over it. */
+/* The sky. On an upright screen, the cards and the button go below it, where they can't hide the cloud. */
 
-.stage { position: relative; flex: 1; min-height: 0 }
+.stage {
+  position: relative;
+  flex: 1;
+  min-height: 0;
 
-#sky { position: absolute; width: 100%; height: 100% }
+  @media (aspect-ratio < 1.15) { display: flex; flex-direction: column }
+}
+
+#sky {
+  position: absolute;
+  width: 100%;
+  height: 100%;
+
+  @media (aspect-ratio < 1.15) { position: static; flex: 1 0 min(9rem, 40%); height: 0 }
+}
 
 #sky, .puff { touch-action: none; user-select: none; -webkit-user-select: none }
 
@@ -93,32 +134,143 @@ ul, ol { margin: 0; padding: 0; list-style: none }
   box-shadow: 0 4px 0 rgb(20 50 40 / 0.3);
 
   &[aria-pressed="true"] { background: var(--gold); box-shadow: none }
+
+  @media (aspect-ratio < 1.15) {
+    position: static;
+    flex: none;
+    height: 4.5rem;
+    margin: 0.75rem;
+    background: var(--pale-sky);
+    font-size: 1.2rem;
+  }
 }
 
+/* The cards. Their class is `note`, since Stet's look has a `card` of its own. */
+
 .note {
-  position: absolute;
-  top: 44%;
-  left: 73%;
-  translate: -50% -50%;
+  position: relative;
   display: grid;
   gap: 0.9rem;
-  width: min(28rem, 46%);
-  max-height: 86%;
   overflow: auto;
   padding: 1.5rem 1.75rem;
-  border-radius: 1.25rem;
   background: var(--paper);
-  box-shadow: 0 12px 36px rgb(25 50 100 / 0.25);
 
   h2 { font-size: 2rem; line-height: 1.15 }
   dl { display: block; font-size: 0.92rem }
   dt { color: var(--ink); font-weight: 700 }
   dd { margin: 0 0 0.5rem; color: var(--faint-ink) }
-  footer { display: flex; flex-wrap: wrap; gap: 0.5rem }
   button { flex: 1; min-height: 2.75rem }
+
+  /* The buttons stay in view, so a card that scrolls stays at its top as one of them takes the focus. */
+  footer {
+    position: sticky;
+    bottom: 0;
+    display: flex;
+    flex-wrap: wrap;
+    gap: 0.5rem;
+    background: var(--paper);
+    box-shadow: 0 1rem 0 0.4rem var(--paper), 0 0 0 0.4rem var(--paper);
+  }
+
+  /* On a wide screen, a card floats beside the cloud. */
+  @media (aspect-ratio >= 1.15) {
+    position: absolute;
+    top: 44%;
+    left: 73%;
+    translate: -50% -50%;
+    width: min(28rem, 46%);
+    max-height: 86%;
+    border-radius: 1.25rem;
+    box-shadow: 0 12px 36px rgb(25 50 100 / 0.25);
+
+    @media (height < 34rem) { top: 50%; max-height: 96% }
+
+    /* In a tiny window it covers the sky, since its buttons only fit if they're side by side. */
+    @media (height < 20rem) and (width < 34rem) { left: 50%; width: 96% }
+  }
+
+  @media (width < 56rem) or (height < 34rem) {
+    gap: 0.5rem;
+    padding: 0.8rem 1rem;
+    font-size: 0.9rem;
+
+    h2 { font-size: 1.35rem }
+    dl { font-size: 0.8rem }
+
+    @media (height < 34rem) and (orientation: landscape) {
+      font-size: 0.8rem;
+      line-height: 1.25;
+
+      dd { margin: 0 }
+    }
+  }
 }
 
-.picnic.granted h2 { color: var(--leaf) }
+@media (pointer: coarse) { .for-mouse { display: none } }
+@media not (pointer: coarse) { .for-touch { display: none } }
+
+/* The picnic's card. When it has more to say than there's room for, its two pictures give way. */
+
+.comparison {
+  display: grid;
+  grid-template-columns: 1fr 1fr;
+  gap: 0.75rem;
+
+  figcaption {
+    margin-top: 0.3rem;
+    color: var(--faint-ink);
+    font-size: 0.85rem;
+    line-height: 1.3;
+    text-align: center;
+  }
+  b { display: block; color: var(--ink) }
+
+  @media (aspect-ratio < 1.15) { grid-template-columns: repeat(2, minmax(0, 16dvh)); justify-content: center }
+  @media (height < 34rem) and (orientation: landscape) { .snapshot { display: none } }
+}
+
+/* A granted wish adds its stars. */
+.picnic.granted {
+  h2 { color: var(--leaf) }
+
+  @media (aspect-ratio >= 1.15) and (height < 45rem) {
+    &:not(:has(.next-wish)) {
+      gap: 0.5rem;
+
+      .snapshot { max-width: max(100dvh - 31rem, 4rem); margin-inline: auto }
+    }
+  }
+
+  @media (aspect-ratio < 1.15) and (height < 44rem) {
+    .comparison { grid-template-columns: 1fr 1fr }
+    .snapshot { display: none }
+  }
+}
+
+/* A pick adds a line about the next wish. The lower the window, the closer the card is packed. */
+.picnic:has(.next-wish) {
+  @media (aspect-ratio >= 1.15) and (height < 54rem) {
+    gap: 0.4rem;
+    padding-block: 1rem;
+
+    .snapshot { max-width: max(100dvh - 34rem, 4rem); margin-inline: auto }
+  }
+
+  @media (height < 44rem) { gap: 0.25rem }
+
+  @media (height < 34rem) and (orientation: landscape) {
+    gap: 0.15rem;
+    padding-block: 0.5rem;
+
+    footer { gap: 0.25rem 0.5rem; margin-top: 0.3rem }
+    footer > button { min-height: 2.25rem }
+  }
+}
+
+/* An album that couldn't be saved adds a warning. */
+.picnic:has(.unsaved) {
+  @media (height < 50rem) { .comparison { display: none } }
+}
 
 .gain {
   position: absolute;
@@ -130,6 +282,8 @@ ul, ol { margin: 0; padding: 0; list-style: none }
   font-size: 0.85em;
   font-weight: 700;
   rotate: 1deg;
+
+  @media (width < 56rem) or (height < 34rem) { inset: 0.45rem 1rem auto auto }
 }
 
 .unsaved {
@@ -139,14 +293,6 @@ ul, ol { margin: 0; padding: 0; list-style: none }
   color: #8f2a17;
   font-size: 0.85em;
   line-height: 1.3;
-}
-
-/* If a card has to scroll, its buttons stay in view. So it stays at its top as one takes the focus. */
-.note footer {
-  position: sticky;
-  bottom: 0;
-  background: var(--paper);
-  box-shadow: 0 1rem 0 0.4rem var(--paper), 0 0 0 0.4rem var(--paper);
 }
 
 .next-wish {
@@ -181,26 +327,6 @@ ul, ol { margin: 0; padding: 0; list-style: none }
   .earned { color: var(--ink); font-weight: 700 }
 }
 
-.snapshot { display: block; width: 100%; height: auto; border-radius: 0.6rem }
-
-.comparison {
-  display: grid;
-  grid-template-columns: 1fr 1fr;
-  gap: 0.75rem;
-
-  figcaption {
-    margin-top: 0.3rem;
-    color: var(--faint-ink);
-    font-size: 0.85rem;
-    line-height: 1.3;
-    text-align: center;
-  }
-  b { display: block; color: var(--ink) }
-}
-
-@media (pointer: coarse) { .for-mouse { display: none } }
-@media not (pointer: coarse) { .for-touch { display: none } }
-
 /* The strip below the sky. The ledger takes the room that it needs, and the silhouettes give way. */
 
 .dashboard {
@@ -218,9 +344,28 @@ ul, ol { margin: 0; padding: 0; list-style: none }
   &.agreed :is(#wish, #called) { color: var(--leaf) }
   b { display: block; font: 700 1.35rem/1.2 var(--font-heading); white-space: nowrap }
   small, ul { color: var(--faint-ink); font-size: 0.82rem; white-space: nowrap }
+
+  @media (width < 56rem) or (height < 34rem) {
+    gap: 0.3rem 0.8rem;
+    padding: 0.35rem 0.75rem;
+
+    section { gap: 0.4rem }
+    b { font-size: 1.05rem }
+    small, ul { font-size: 0.7rem }
+  }
+
+  @media (width < 38rem) { grid-template-columns: repeat(2, minmax(0, 1fr)) }
+  @media (aspect-ratio < 1.15) { border-top: 1px solid var(--sand) }
 }
 
-.silhouette { min-width: 0; width: 5.5rem; height: 3.6rem; fill: currentColor }
+.silhouette {
+  min-width: 0;
+  width: 5.5rem;
+  height: 3.6rem;
+  fill: currentColor;
+
+  @media (width < 56rem) or (height < 34rem) { width: 2.8rem; height: 2.6rem }
+}
 
 .likeness { display: flex; align-items: center; gap: 0.5rem }
 
@@ -248,6 +393,16 @@ ul, ol { margin: 0; padding: 0; list-style: none }
     color: var(--ink);
     font-weight: 700;
     text-align: right;
+  }
+
+  @media (width < 38rem) {
+    grid-column: span 2;
+    justify-content: space-between;
+
+    p { white-space: nowrap }
+    b { display: inline }
+    ul { display: flex; flex-wrap: wrap; justify-content: end; gap: 0 0.5rem }
+    span { min-width: 0 }
   }
 }
 
@@ -393,9 +548,19 @@ ul, ol { margin: 0; padding: 0; list-style: none }
     div { position: relative; aspect-ratio: 4 / 3 }
   }
   .silhouette { position: absolute; inset: 12%; width: 76%; height: 76%; color: #e0d4ba }
-}
 
-@media (width < 50rem) { .album { --across: 3 } }
+  @media (width < 50rem) { --across: 3 }
+
+  @media (width < 38rem) {
+    --across: 2;
+    --margin: 0.6rem;
+
+    header { font-size: 0.85rem }
+    h2 { font-size: 1.35rem }
+    ol { --spine: 0.9rem; gap: 0.9rem 0.6rem; padding: 1rem 0.6rem }
+    b { font-size: 1rem }
+  }
+}
 
 /* The flipbook. */
 
@@ -410,9 +575,16 @@ ul, ol { margin: 0; padding: 0; list-style: none }
   padding: 1.5rem;
   background: linear-gradient(var(--night), var(--twilight) 65%, var(--afterglow));
   color: var(--paper);
+
+  @media (width < 38rem) { padding: 1.25rem 1.25rem 1.25rem 0.75rem }
 }
 
-.reader { flex: 0 1 37rem; min-width: 0 }
+.reader {
+  flex: 0 1 37rem;
+  min-width: 0;
+
+  @media (height < 34rem) and (orientation: landscape) { flex-basis: 40% }
+}
 
 .leaf {
   padding: 1rem;
@@ -436,6 +608,8 @@ ul, ol { margin: 0; padding: 0; list-style: none }
     transform-origin: bottom right;
     animation: riffle 0.24s linear infinite;
   }
+
+  @media (height < 34rem) and (orientation: landscape) { max-width: 16rem; margin-inline: auto }
 }
 
 @keyframes riffle { from { scale: 0.2 } }
@@ -484,149 +658,7 @@ ul, ol { margin: 0; padding: 0; list-style: none }
     text-align: center;
   }
   li [aria-current="true"] { background: var(--gold) }
-}
 
-/* On a small screen, the tools are only icons and everything is packed closer. */
-
-@media (width < 56rem) or (height < 34rem) {
-  .top-bar {
-    padding: 0.2rem 0.75rem;
-    h1 { font-size: 1.15rem }
-  }
-  .tools span { position: absolute; width: 1px; overflow: hidden; clip-path: inset(50%) }
-  .note {
-    gap: 0.5rem;
-    padding: 0.8rem 1rem;
-    font-size: 0.9rem;
-    h2 { font-size: 1.35rem }
-    dl { font-size: 0.8rem }
-  }
-  .gain { inset: 0.45rem 1rem auto auto }
-  .dashboard {
-    gap: 0.3rem 0.8rem;
-    padding: 0.35rem 0.75rem;
-    section { gap: 0.4rem }
-    b { font-size: 1.05rem }
-    small, ul { font-size: 0.7rem }
-  }
-  .silhouette { width: 2.8rem; height: 2.6rem }
-}
-
-/* In a low window, a card's pictures shrink to make room for its stars, and give way to a warning. */
-
-@media (height < 45rem) and (aspect-ratio >= 1.15) {
-  .picnic.granted {
-    gap: 0.5rem;
-
-    .snapshot { max-width: max(100dvh - 31rem, 4rem); margin-inline: auto }
-  }
-}
-
-@media (height < 50rem) { .picnic:has(.unsaved) .comparison { display: none } }
-
-/* They shrink further for the next wish, and the card is packed closer. */
-
-@media (height < 54rem) and (aspect-ratio >= 1.15) {
-  .picnic:has(.next-wish) {
-    gap: 0.4rem;
-    padding-block: 1rem;
-
-    .snapshot { max-width: max(100dvh - 34rem, 4rem); margin-inline: auto }
-  }
-}
-
-@media (height < 44rem) { .picnic:has(.next-wish) { gap: 0.25rem } }
-
-/* On a wide, low screen, there's no room for a card's pictures. */
-
-@media (height < 34rem) and (orientation: landscape) {
-  .note {
-    top: 50%;
-    max-height: 96%;
-    font-size: 0.8rem;
-    line-height: 1.25;
-    dd { margin: 0 }
-  }
-  .comparison .snapshot { display: none }
-  .picnic:has(.next-wish) {
-    gap: 0.15rem;
-    padding-block: 0.5rem;
-
-    footer { gap: 0.25rem 0.5rem; margin-top: 0.3rem }
-    footer > button { min-height: 2.25rem }
-  }
-  .reader, .contents { flex-basis: 40% }
-  .leaf { max-width: 16rem; margin-inline: auto }
-}
-
-/* On a tiny one, a card's buttons only fit if they're side by side. */
-
-@media (height < 20rem) and (width < 34rem) and (aspect-ratio >= 1.15) {
-  .note { left: 50%; width: 96% }
-}
-
-/* On an upright screen, the cards and the button go below the sky, where they can't hide the cloud. */
-
-@media (aspect-ratio < 1.15) {
-  .stage { display: flex; flex-direction: column }
-  #sky { position: static; flex: 1 0 min(9rem, 40%); height: 0 }
-  .note {
-    position: relative;
-    inset: auto;
-    width: auto;
-    max-height: none;
-    translate: none;
-    border-radius: 0;
-    box-shadow: none;
-  }
-  .comparison { grid-template-columns: repeat(2, minmax(0, 16dvh)); justify-content: center }
-  .puff {
-    position: static;
-    flex: none;
-    height: 4.5rem;
-    margin: 0.75rem;
-    background: var(--pale-sky);
-    font-size: 1.2rem;
-  }
-  .dashboard { border-top: 1px solid var(--sand) }
-}
-
-/* On a short one, a card's stars take the place of its pictures. */
-
-@media (aspect-ratio < 1.15) and (height < 44rem) {
-  .granted .comparison {
-    grid-template-columns: 1fr 1fr;
-
-    .snapshot { display: none }
-  }
-}
-
-@media (width < 38rem) {
-  .top-bar { flex-wrap: wrap; gap: 0 }
-  .route { flex-basis: 100%; order: 1 }
-  .dashboard { grid-template-columns: repeat(2, minmax(0, 1fr)) }
-  .book { padding: 1.25rem 1.25rem 1.25rem 0.75rem }
-  .contents h2 { font-size: 1.5rem }
-  .top-bar .tools { gap: 0 }
-  .tools button { width: 2.5rem; padding-inline: 0 }
-
-  .album {
-    --across: 2;
-    --margin: 0.6rem;
-
-    header { font-size: 0.85rem }
-    h2 { font-size: 1.35rem }
-    ol { --spine: 0.9rem; gap: 0.9rem 0.6rem; padding: 1rem 0.6rem }
-    b { font-size: 1rem }
-  }
-
-  #ledger {
-    grid-column: span 2;
-    justify-content: space-between;
-
-    p { white-space: nowrap }
-    b { display: inline }
-    ul { display: flex; flex-wrap: wrap; justify-content: end; gap: 0 0.5rem }
-    span { min-width: 0 }
-  }
+  @media (width < 38rem) { h2 { font-size: 1.5rem } }
+  @media (height < 34rem) and (orientation: landscape) { flex-basis: 40% }
 }
