@@ -1,7 +1,7 @@
 import test_tabs { BrowserTab, css, open_tab, role, wait }
 import ./playing {
-  coast_to_picnic, empty_album, finish_day, make_crocodile, make_finer_crocodile, one_crocodile,
-  read_album, set_off_on_phone, set_off_small,
+  coast_to_picnic, empty_album, finish_day, is_in_view, make_crocodile, make_finer_crocodile,
+  one_crocodile, phone, progress, puff_to_picnic, read_album, set_off, small,
 }
 import ./rules/album { double_of }
 import ./rules/stars { Stars }
@@ -23,10 +23,8 @@ test "an empty album has twelve silhouettes, in a fixed order" {
 
 test "a missed wish stays out of the album, and a granted one outlasts Try again and the day" {
   set_time_limit(6m)
-  tab = set_off_small()
-  tab.key_down("space")
-  coast_to_picnic(tab)
-  tab.key_up("space")
+  tab = set_off(small)
+  puff_to_picnic(tab)
   expect tab.texts(css(".picnic h2")) == ["“A dinosaur!”"]
   expect tab.count(css(".star")) == 0 and gain(tab).is_empty()
   expect read_album(tab) == empty_album
@@ -53,7 +51,7 @@ fn try_again(tab: BrowserTab, shows_trail: Bool) {
 
 test "only a better crocodile replaces the album's, and the card says when it has" {
   set_time_limit(6m)
-  tab = set_off_small()
+  tab = set_off(small)
   make_crocodile(tab)
   expect gain(tab) == ["New in your album"] and read_album(tab) == one_crocodile(72, 1)
 
@@ -84,16 +82,16 @@ test "only a better crocodile replaces the album's, and the card says when it ha
 
 test "opening the album stops the cloud, which is still paused however the album is closed" {
   set_time_limit(120s)
-  tab = set_off_on_phone()
+  tab = set_off(phone)
   wait(3s)
   tab.tap("Album")
-  progress = tab.attribute(css(".route li:first-child .gauge span"), "style")
+  paused_at = progress(tab)
   tab.press("p")
   wait(3s)
   if each(true, false) { tab.tap("Close") } else { tab.press("escape") }
   wait(1s)
   expect not tab.is_visible(role(:dialog)) and tab.is_visible("Carry on")
-  expect tab.attribute(css(".route li:first-child .gauge span"), "style") == progress
+  expect progress(tab) == paused_at
 }
 
 // The stars go 3, 1, 2, and the wishers go round in their order.
@@ -121,15 +119,9 @@ test "a full album shows each cloud with its crayon, its stars, who wished and w
   expect hide.g > hide.r + 10 and hide.g > hide.b
 }
 
-pub fn is_in_view(tab: BrowserTab, target: Str, width: Int, height: Int) -> Bool {
-  tab.bounding_boxes(target).all(box => {
-    0.0 <= box.x <= F64(width) - box.width and 0.0 <= box.y <= F64(height) - box.height
-  })
-}
-
 test "the top bar, a granted picnic's card and a full album all fit a phone, or a low window" {
   set_time_limit(120s)
-  tab = set_off_on_phone()
+  tab = set_off(phone)
   fill_album(tab)
 
   // The card is at its tallest when it has a warning too.

@@ -1,7 +1,7 @@
 import test_tabs { BrowserTab, css, open_tab, wait }
 import ./playing {
-  canvas, coast_to_picnic, color_at, drift_on, finish_day, is_cloud_at, is_puffing, make_crocodile,
-  set_off, set_off_on_phone, steer,
+  canvas, coast_to_picnic, color_at, desktop, drift_on, finish_day, is_cloud_at, is_puffing,
+  make_crocodile, phone, set_off, steer,
 }
 import ./rules/course
 
@@ -17,14 +17,14 @@ test "a white rabbit hangs in a blue sky" {
 
 test "a beginner's flight loses the ears, and gains a snout and a tail" {
   set_time_limit(120s)
-  tab = set_off()
+  tab = set_off(desktop)
   make_crocodile(tab)
   expect tab.name_of(canvas()) == "A cloud that looks like a crocodile"
   expect is_cloud_at(tab, -150.0, 300.0) and not is_cloud_at(tab, 58.0, 435.0)
 }
 
 test "the hill and the tailwind are painted where the cloud will meet them" {
-  tab = set_off()
+  tab = set_off(desktop)
   wait(2250ms)
   (hill, above_hill) = (color_at(tab, 280.0, 205.0), color_at(tab, 280.0, 240.0))
   expect hill.g > hill.b and above_hill.b > above_hill.g
@@ -32,7 +32,7 @@ test "the hill and the tailwind are painted where the cloud will meet them" {
 }
 
 test "a spare layer is painted before the cloud gets there" {
-  tab = set_off()
+  tab = set_off(desktop)
   wait(2250ms)
 
   // It's a lilac headwind, below the tailwind.
@@ -48,7 +48,7 @@ fn is_label_at(tab: BrowserTab, ahead: F64, height: F64) -> Bool {
 
 test "each spare layer of the second leg has a label as it comes near, until the cloud reaches it" {
   set_time_limit(4m)
-  tab = set_off()
+  tab = set_off(desktop)
   make_crocodile(tab)
   drift_on(tab)
 
@@ -74,7 +74,7 @@ fn shout_width(tab: BrowserTab) -> Int {
 
 test "the children shout the name and not the wish, so their bubble grows with a crocodile" {
   set_time_limit(120s)
-  tab = set_off()
+  tab = set_off(desktop)
   wait(500ms)
   for_rabbit = shout_width(tab)
   make_crocodile(tab)
@@ -82,7 +82,7 @@ test "the children shout the name and not the wish, so their bubble grows with a
 }
 
 test "the arrow keys raise and lower the cloud, which stays where it's left" {
-  tab = set_off()
+  tab = set_off(desktop)
   tab.key_down("up")
   wait(1500ms)
   tab.key_up("up")
@@ -94,7 +94,7 @@ test "the arrow keys raise and lower the cloud, which stays where it's left" {
 }
 
 test "the cloud stays puffed up until both Space and the mouse are let go" {
-  tab = set_off()
+  tab = set_off(desktop)
   tab.key_down("space")
   steer(tab, 400.0)
   tab.pointer_down()
@@ -106,7 +106,7 @@ test "the cloud stays puffed up until both Space and the mouse are let go" {
 }
 
 test "one finger steers while another puffs, and an interrupted touch lets go" {
-  tab = set_off()
+  tab = set_off(desktop)
   tab.finger_down(canvas(), 600.0, 20.0)
   expect not is_puffing(tab)
   tab.finger_down("Puff up", 30.0, 20.0, finger: 2)
@@ -117,7 +117,7 @@ test "one finger steers while another puffs, and an interrupted touch lets go" {
 }
 
 test "a pause stops the flight, and forgets a key that was held" {
-  tab = set_off()
+  tab = set_off(desktop)
   tab.key_down("space")
   tab.key_down("up")
   tab.press("p")
@@ -129,7 +129,7 @@ test "a pause stops the flight, and forgets a key that was held" {
 
 test "a finger that's still on Puff up at a pause doesn't press the button that appears under it" {
   (x, button) = each((60.0, "Try again"), (300.0, "Carry on"))
-  tab = set_off_on_phone()
+  tab = set_off(phone)
   wait(1s)
   tab.finger_down("Puff up", x, 40.0)
   tab.press("p")
@@ -140,7 +140,7 @@ test "a finger that's still on Puff up at a pause doesn't press the button that 
 }
 
 test "the hill comes no nearer during a pause" {
-  tab = set_off()
+  tab = set_off(desktop)
   wait(2250ms)
   tab.click("Pause")
   wait(3s)
@@ -149,7 +149,7 @@ test "the hill comes no nearer during a pause" {
 }
 
 fn play_until(phase: game.Phase) -> BrowserTab {
-  tab = if phase == :welcome { open_tab("/") } else { set_off() }
+  tab = if phase == :welcome { open_tab("/") } else { set_off(desktop) }
   tab.resize(390, 700)
   match phase {
     :welcome | :flying => wait(1s)
@@ -183,6 +183,6 @@ test "the page fits a phone, either way up" {
 
 test "nothing that a person does at random makes the page panic" {
   set_time_limit(4m)
-  tab = set_off()
+  tab = set_off(desktop)
   tab.run_random_steps(40)
 }

@@ -1,5 +1,7 @@
 import test_tabs { BrowserTab, TestColor, becomes_true, css, wait }
-import ./playing { coast_to_picnic, finish_day, has_long_tail, make_crocodile, open_small, set_off }
+import ./playing {
+  coast_to_picnic, desktop, finish_day, has_long_tail, make_crocodile, open_game, set_off, small,
+}
 import ./png { Picture, read_png }
 
 with test_tabs
@@ -66,10 +68,10 @@ fn differences(tab: BrowserTab, chapter: Int, sheet: Picture) -> List<Int> {
   var counts = List.filled(places.size, 0)
   for x in 20..320 by 20 {
     for y in 20..240 by 20 {
-      small = tab.color_at(cover, F64(x) * scale, F64(y) * scale)
+      on_cover = tab.color_at(cover, F64(x) * scale, F64(y) * scale)
       for i, (left, top) in places {
-        large = sheet.color_at(left + x, top + y)
-        if (small.r - large.r).abs() + (small.b - large.b).abs() > 30 { counts[i] += 1 }
+        on_sheet = sheet.color_at(left + x, top + y)
+        if (on_cover.r - on_sheet.r).abs() + (on_cover.b - on_sheet.b).abs() > 30 { counts[i] += 1 }
       }
     }
   }
@@ -133,7 +135,7 @@ fn check_second_thoughts(tab: BrowserTab) {
 // A day takes long to play, so this one test reads all of the book.
 test "a day ends in a flipbook, and then a new day can start" {
   set_time_limit(6m)
-  tab = set_off()
+  tab = set_off(desktop)
   make_crocodile(tab)
   tab.resize(390, 700)
   finish_day(tab)
@@ -153,7 +155,7 @@ test "a day ends in a flipbook, and then a new day can start" {
 
 test "with reduced motion, an idle day's flipbook of one chapter waits to be flipped" {
   set_time_limit(6m)
-  tab = open_small()
+  tab = open_game(small)
   tab.set_reduced_motion(true)
   tab.click("Set off")
   coast_to_picnic(tab)

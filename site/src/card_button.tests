@@ -1,5 +1,5 @@
 import test_tabs { BrowserTab, becomes_true, css, wait }
-import ./playing { arrive, set_off_on_phone }
+import ./playing { arrive, phone, set_off }
 
 with test_tabs
 
@@ -44,7 +44,7 @@ fn is_staying(tab: BrowserTab) -> Bool {
 test "no press that began in flight counts at the picnic, and the next one does" {
   set_time_limit(4m)
   device = each(Device.all)
-  tab = set_off_on_phone()
+  tab = set_off(phone)
   wait(31750ms)
   device.put_down(tab, "Puff up")
   expect becomes_true(1s, () => tab.is_visible(css(".picnic")))
@@ -60,7 +60,7 @@ test "no press that began in flight counts at the picnic, and the next one does"
 test "no press that begins in a picnic's first second counts, and one just after it does" {
   set_time_limit(4m)
   device = each(Device.all)
-  tab = set_off_on_phone()
+  tab = set_off(phone)
   arrive(tab)
   for button in ["Drift on", "Try again"] {
     device.put_down(tab, button)
@@ -81,7 +81,7 @@ test "no press that begins in a picnic's first second counts, and one just after
 test "early presses that are held together don't count, and a later one still does" {
   set_time_limit(4m)
   later = each(Device.enter, Device.finger)
-  tab = set_off_on_phone()
+  tab = set_off(phone)
   arrive(tab)
   Device.mouse.put_down(tab, "Drift on")
   Device.space.put_down(tab, "Drift on")

@@ -1,7 +1,7 @@
 // What holds for more than one of the cards.
-import test_tabs { BrowserTab, css, in_row, wait }
+import test_tabs { BrowserTab, css, wait }
 import ./playing {
-  arrive, make_crocodile, open_on_phone, open_small, puff_to_last_picnic, set_off_on_phone,
+  Screen, arrive, ask_for, make_crocodile, open_game, phone, puff_to_last_picnic, set_off, small,
 }
 
 with test_tabs
@@ -35,7 +35,7 @@ fn expect_opening(tab: BrowserTab, heading: Str, button: Str) {
 test "on a short screen, the first card opens at the game's aim, and the pause's at its heading" {
   set_time_limit(120s)
   (width, height) = each(short_screens)
-  tab = open_on_phone(width, height)
+  tab = open_game(Screen { ..phone, width, height })
   expect_opening(tab, "Someone is hoping for a crocodile.", "Set off")
   expect shows(tab, "> p") and tab.has_text(css(".note > p"), "drift over the picnic.")
 
@@ -55,7 +55,7 @@ test "on a short screen, the first card opens at the game's aim, and the pause's
 test "at any size, the first card and the pause's open at their tops" {
   set_time_limit(4m)
   width = each(320, 480, 700, 1000)
-  tab = open_on_phone(width, 260)
+  tab = open_game(Screen { ..phone, width, height: 260 })
   for height in [260, 330, 420, 560] {
     tab.resize(width, height)
     tab.reload()
@@ -69,7 +69,7 @@ test "at any size, the first card and the pause's open at their tops" {
 test "on a short screen, a picnic's card opens at its top, however much it has to say" {
   set_time_limit(6m)
   (width, height) = each(short_screens)
-  tab = open_on_phone(width, height)
+  tab = open_game(Screen { ..phone, width, height })
   tab.set_storage_full(true)
   tab.tap("Set off")
   arrive(tab)
@@ -78,8 +78,7 @@ test "on a short screen, a picnic's card opens at its top, however much it has t
   expect_opening(tab, "“A rabbit!”", "Drift on")
 
   // It's at its tallest with stars, a warning and a pick.
-  tab.click("Album")
-  tab.click(in_row("elephant", "Ask for this next"))
+  ask_for(tab, "elephant")
   expect_opening(tab, "“A rabbit!”", "Drift on")
   tab.click("Try again")
   make_crocodile(tab)
@@ -89,7 +88,7 @@ test "on a short screen, a picnic's card opens at its top, however much it has t
 
 test "on a short screen, the last picnic's card opens at its top, over a long ledger" {
   set_time_limit(6m)
-  tab = set_off_on_phone()
+  tab = set_off(phone)
   puff_to_last_picnic(tab)
   for (width, height) in short_screens {
     tab.click("Try again")
@@ -103,7 +102,7 @@ test "on a short screen, the last picnic's card opens at its top, over a long le
 test "the first card and the pause's tell of the trail only while it's turned on" {
   controls: List<Text> = ["Rise and sink", "Puff up, so that the weather can take hold"]
   with_trail = controls + ["A trial flight left you a trail"]
-  tab = open_small()
+  tab = open_game(small)
   expect tab.texts(css(".note dt")) == with_trail
   tab.click("Trail")
   expect tab.texts(css(".note dt")) == controls

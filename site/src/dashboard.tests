@@ -1,7 +1,7 @@
 import test_tabs { BrowserTab, css, open_tab, wait }
-import ./album_dialog { is_in_view }
 import ./playing {
-  arrive, color_at, drift_on, make_crocodile, puff_to_last_picnic, set_off, set_off_on_phone, steer,
+  arrive, color_at, desktop, drift_on, is_in_view, make_crocodile, phone, puff_to_last_picnic,
+  set_off, steer,
 }
 import ./rules/animals { Animal }
 import ./rules/journey { Journey }
@@ -36,7 +36,7 @@ test "the wish has the long silhouette, and the name has the tall one" {
 
 test "after a flight, the ledger's lines add up, and the scores are the picnic's" {
   set_time_limit(120s)
-  tab = set_off()
+  tab = set_off(desktop)
   make_crocodile(tab)
   [dawn, billowed, merged, rained] = figures(tab, "#ledger span") else panic("four lines")
   expect billowed > 0 and rained < -30 < merged < 0
@@ -50,7 +50,7 @@ test "after a flight, the ledger's lines add up, and the scores are the picnic's
 
 test "the ledger shows every gain and every loss, and not just their balance" {
   set_time_limit(120s)
-  tab = set_off_on_phone()
+  tab = set_off(phone)
   tab.key_down("space")
   arrive(tab)
   expect tab.texts(css("#ledger")) == ["81 puffs 64 at dawn +65 billowed −48 merged −0 rained"]
@@ -66,7 +66,7 @@ fn expect_whole_ledger(tab: BrowserTab, width: Int, height: Int) {
 
 test "the whole ledger shows on a small screen, at dawn and at the end of a puffed-up day" {
   set_time_limit(6m)
-  tab = set_off_on_phone()
+  tab = set_off(phone)
   if each(false, true) { puff_to_last_picnic(tab) }
   for (width, height) in [(610, 530), (640, 360), (667, 375), (700, 600)] {
     expect_whole_ledger(tab, width, height)
@@ -76,7 +76,7 @@ test "the whole ledger shows on a small screen, at dawn and at the end of a puff
 // Each layout is tightest just as it begins, so the steps land on 608 and 896.
 test "at every width, the page fits and nothing in the dashboard spills out of its place" {
   set_time_limit(6m)
-  tab = set_off_on_phone()
+  tab = set_off(phone)
   puff_to_last_picnic(tab)
   for height in [360, 800] {
     for width in 320..1200 by 16 {
@@ -87,7 +87,7 @@ test "at every width, the page fits and nothing in the dashboard spills out of i
 }
 
 test "the trail has a gold bar where the trial flight puffed up, and can be hidden" {
-  tab = set_off()
+  tab = set_off(desktop)
   wait(2s)
   expect color_at(tab, 700.0, 400.0).b < 100 and color_at(tab, 400.0, 400.0).b > 200
   tab.click("Trail")
@@ -96,7 +96,7 @@ test "the trail has a gold bar where the trial flight puffed up, and can be hidd
 }
 
 test "the wish is laid over the cloud in red dashes" {
-  tab = set_off()
+  tab = set_off(desktop)
   wait(1s)
   snout = silhouettes.of(:crocodile)[..6].map(at => color_at(tab, at.x, 360.0 + at.y))
   expect snout.any(color => color.r > color.b + 60)
@@ -110,7 +110,7 @@ fn is_dashed(tab: BrowserTab, animal: Animal, height: F64) -> Bool {
 
 test "on the next leg, the dashes are of the next wish" {
   set_time_limit(120s)
-  tab = set_off()
+  tab = set_off(desktop)
   make_crocodile(tab)
   drift_on(tab)
   steer(tab, 400.0)

@@ -1,7 +1,5 @@
-import test_tabs { BrowserTab, css, open_tab, role, wait }
-import ./playing {
-  coast_to_picnic, make_crocodile, make_finer_crocodile, set_off_alone, set_off_small,
-}
+import test_tabs { BrowserTab, css, role }
+import ./playing { coast_to_picnic, make_crocodile, make_finer_crocodile, set_off, small }
 
 with test_tabs
 
@@ -20,7 +18,7 @@ fn check_stars(tab: BrowserTab, earned: [Text], others: [Text]) {
 
 test "the rough crocodile earns one star with the trail on, and the card says what the others take" {
   set_time_limit(120s)
-  tab = set_off_small()
+  tab = set_off(small)
   make_crocodile(tab)
   expect tab.texts(css("figcaption"))[0] == "Your cloud 72% crocodile"
   check_stars(tab, [granted], [not_close, not_alone])
@@ -31,7 +29,7 @@ test "the rough crocodile earns one star with the trail on, and the card says wh
 
 test "it earns two with the trail hidden before Set off, which showing it at the picnic can't undo" {
   set_time_limit(120s)
-  tab = set_off_alone()
+  tab = set_off(small, shows_trail: false)
   make_crocodile(tab)
   check_stars(tab, [granted, alone], [not_close])
   tab.click("Trail")
@@ -47,7 +45,7 @@ test "it earns two with the trail hidden before Set off, which showing it at the
 test "a peek at the trail costs a star, even during a pause, and Try again begins afresh" {
   set_time_limit(4m)
   is_paused = each(true, false)
-  tab = set_off_alone()
+  tab = set_off(small, shows_trail: false)
   if is_paused { tab.click("Pause") }
   tab.click("Trail")
   tab.click("Trail")
@@ -62,7 +60,7 @@ test "a peek at the trail costs a star, even during a pause, and Try again begin
 
 test "a close likeness that's flown alone earns all three, and a missed wish shows none" {
   set_time_limit(4m)
-  tab = set_off_alone()
+  tab = set_off(small, shows_trail: false)
   make_finer_crocodile(tab, 87)
   check_stars(tab, [granted, close, alone], [])
 
@@ -73,7 +71,7 @@ test "a close likeness that's flown alone earns all three, and a missed wish sho
 
 test "with the trail on, 84% is a close likeness and 83% isn't" {
   set_time_limit(4m)
-  tab = set_off_small()
+  tab = set_off(small)
   make_finer_crocodile(tab, 84)
   check_stars(tab, [granted, close], [not_alone])
   tab.click("Try again")

@@ -1,5 +1,5 @@
 import test_tabs { css, open_tab, role, wait }
-import ./playing { color_at, set_off, steer }
+import ./playing { color_at, desktop, open_game, set_off, steer }
 
 with test_tabs
 
@@ -14,7 +14,7 @@ test "the gallery has all twelve animals, from the closest to the furthest" {
 }
 
 test "in mid-flight, the gallery ranks the cloud that the dashboard scores" {
-  tab = set_off()
+  tab = set_off(desktop)
   steer(tab, 210.0)
 
   // The ears are raining off. The first time is that of a glance, and the second is between two.
@@ -27,7 +27,7 @@ test "in mid-flight, the gallery ranks the cloud that the dashboard scores" {
 }
 
 test "a cloud that's paused between two glances is named for what it has become" {
-  tab = set_off()
+  tab = set_off(desktop)
   tab.key_down("up")
   tab.key_down("space")
   wait(13750ms)
@@ -40,7 +40,7 @@ test "a cloud that's paused between two glances is named for what it has become"
 }
 
 test "opening the gallery pauses the flight, and closing it with Escape leaves it paused" {
-  tab = set_off()
+  tab = set_off(desktop)
   tab.click("Gallery")
   expect tab.is_visible(role(:dialog))
   tab.press("escape")
@@ -48,8 +48,7 @@ test "opening the gallery pauses the flight, and closing it with Escape leaves i
 }
 
 test "the children color in the rabbit, and the crayon is gone once it flies" {
-  tab = open_tab("/")
-  tab.set_frame_rate(4)
+  tab = open_game(desktop)
   wait(3s)
   fur = color_at(tab, 0.0, 360.0)
   expect fur.g < 235 and fur.r > fur.g + 10

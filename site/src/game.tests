@@ -1,14 +1,9 @@
 import test_tabs { BrowserTab, becomes_true, css, wait }
-import ./playing { arrive, is_puffing, open_small, set_off_small, steer }
+import ./playing { arrive, is_puffing, open_game, progress, set_off, small, steer }
 
 with test_tabs
 
 const paused = "The wind has dropped."
-
-// How far the cloud has come, by the first leg's gauge.
-fn progress(tab: BrowserTab) -> Text? {
-  tab.attribute(css(".route li:first-child .gauge span"), "style")
-}
 
 fn is_flying(tab: BrowserTab) -> Bool {
   before = progress(tab)
@@ -17,7 +12,7 @@ fn is_flying(tab: BrowserTab) -> Bool {
 }
 
 test "P and Escape each pause and carry on, but not with Ctrl or as they repeat" {
-  tab = set_off_small()
+  tab = set_off(small)
   tab.press("ctrl+p")
   expect is_flying(tab)
 
@@ -35,7 +30,7 @@ test "P and Escape each pause and carry on, but not with Ctrl or as they repeat"
 }
 
 test "leaving the tab pauses the flight, and lets go of Space" {
-  tab = set_off_small()
+  tab = set_off(small)
   tab.key_down("space")
   wait(2s)
   tab.hide()
@@ -49,7 +44,7 @@ test "leaving the tab pauses the flight, and lets go of Space" {
 test "with too few frames the game slows down, and the cloud arrives just the same" {
   set_time_limit(120s)
   (frame_rate, time) = each((4, 32s), (2, 64s))
-  tab = open_small()
+  tab = open_game(small)
   tab.set_frame_rate(frame_rate)
   tab.click("Set off")
   wait(time - 1s)
@@ -60,7 +55,7 @@ test "with too few frames the game slows down, and the cloud arrives just the sa
 }
 
 test "Try again on the pause's card winds back the cloud and its ledger" {
-  tab = set_off_small()
+  tab = set_off(small)
   steer(tab, 210.0)
   wait(6500ms)
   tab.click("Pause")
@@ -72,7 +67,7 @@ test "Try again on the pause's card winds back the cloud and its ledger" {
 
 test "P, Escape, the album and leaving the tab each call off a Drift on that's waiting" {
   set_time_limit(4m)
-  tab = set_off_small()
+  tab = set_off(small)
   arrive(tab)
   wait(1s)
   for way in ["p", "escape", "album", "tab"] {

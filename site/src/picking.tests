@@ -1,19 +1,13 @@
 import test_tabs { BrowserTab, becomes_true, css, in_row, role, wait }
-import ./album_dialog { is_in_view }
 import ./playing {
-  arrive, coast_to_picnic, drift_on, empty_album, make_crocodile, one_crocodile, open_small,
-  read_album, set_off_on_phone, set_off_small,
+  arrive, ask_for, coast_to_picnic, drift_on, empty_album, is_in_view, make_crocodile,
+  one_crocodile, open_game, phone, puff_to_picnic, read_album, set_off, small,
 }
 
 with test_tabs
 
 const ask = "Ask for this next"
 const asking = "Asking the wind…"
-
-fn ask_for(tab: BrowserTab, animal: Str) {
-  tab.click("Album")
-  tab.click(in_row(animal, ask))
-}
 
 // Opens the album for long enough to see which places have no button.
 fn barred(tab: BrowserTab) -> List<Text> {
@@ -39,7 +33,7 @@ fn standing(tab: BrowserTab) -> List<Text> {
 
 test "asking for the swan makes it the next wish, for one leg, and changes nothing else" {
   set_time_limit(4m)
-  tab = set_off_small()
+  tab = set_off(small)
   make_crocodile(tab)
   before = standing(tab)
   expect barred(tab) == ["crocodile"] and next_line(tab).is_empty()
@@ -62,12 +56,10 @@ test "asking for the swan makes it the next wish, for one leg, and changes nothi
 
 test "the cloud's name has no button, and there are none away from the first four picnics" {
   set_time_limit(6m)
-  tab = open_small()
+  tab = open_game(small)
   expect barred(tab).size == 12
   tab.click("Set off")
-  tab.key_down("space")
-  coast_to_picnic(tab)
-  tab.key_up("space")
+  puff_to_picnic(tab)
   expect barred(tab) == ["crocodile", "dinosaur"]
 
   tab.click("Try again")
@@ -95,7 +87,7 @@ test "the cloud's name has no button, and there are none away from the first fou
 
 test "a later pick replaces an earlier one, ready or not, and Drift on waits for it" {
   set_time_limit(4m)
-  tab = set_off_small()
+  tab = set_off(small)
   make_crocodile(tab)
   ask_for(tab, "swan")
   if each(false, true) { expect comes_to_say(tab, "Next, Otto hopes for a swan.") }
@@ -108,7 +100,7 @@ test "a later pick replaces an earlier one, ready or not, and Drift on waits for
 
 test "a pick lasts through Try again, and through emptying the album" {
   set_time_limit(4m)
-  tab = set_off_small()
+  tab = set_off(small)
   make_crocodile(tab)
   ask_for(tab, "whale")
   expect comes_to_say(tab, "Next, Otto hopes for a whale.")
@@ -131,14 +123,12 @@ test "a pick lasts through Try again, and through emptying the album" {
 
 test "a pick is dropped if the second try arrives as that very animal" {
   set_time_limit(4m)
-  tab = set_off_small()
+  tab = set_off(small)
   coast_to_picnic(tab)
   ask_for(tab, "dinosaur")
   expect comes_to_say(tab, "Next, Otto hopes for a dinosaur.")
   tab.click("Try again")
-  tab.key_down("space")
-  coast_to_picnic(tab)
-  tab.key_up("space")
+  puff_to_picnic(tab)
   expect tab.texts(css(".picnic h2")) == ["“A dinosaur!”"] and next_line(tab).is_empty()
   drift_on(tab)
   expect wish(tab).starts_with("Otto hopes for")
@@ -152,7 +142,7 @@ fn has_pick(tab: BrowserTab) -> Bool {
 
 test "Surprise me drops a pick, ready or not, and the wish is the one that it would have been" {
   set_time_limit(4m)
-  tab = set_off_small()
+  tab = set_off(small)
   make_crocodile(tab)
   wait(1s)
   if each(false, true) {
@@ -176,7 +166,7 @@ test "Surprise me drops a pick, ready or not, and the wish is the one that it wo
 
 test "like the card's other buttons, Surprise me does nothing in a picnic's first second" {
   set_time_limit(4m)
-  tab = set_off_small()
+  tab = set_off(small)
   make_crocodile(tab)
   ask_for(tab, "swan")
   tab.click("Try again")
@@ -193,7 +183,7 @@ test "like the card's other buttons, Surprise me does nothing in a picnic's firs
 test "a pick can be made, dropped and flown to with the keys alone" {
   set_time_limit(4m)
   key = each("enter", "space")
-  tab = set_off_small()
+  tab = set_off(small)
   coast_to_picnic(tab)
   for is_kept in [false, true] {
     tab.press_in("Album", key)
@@ -216,7 +206,7 @@ test "a pick can be made, dropped and flown to with the keys alone" {
 
 test "a pick isn't saved, and another tab knows nothing of it" {
   set_time_limit(4m)
-  (tab, other) = (set_off_small(), set_off_small())
+  (tab, other) = (set_off(small), set_off(small))
   coast_to_picnic(tab)
   ask_for(tab, "swan")
   expect comes_to_say(tab, "Next, Otto hopes for a swan.") and not has_pick(other)
@@ -228,7 +218,7 @@ test "a pick isn't saved, and another tab knows nothing of it" {
 
 test "the album's buttons and a card with a pick fit a phone, or a low window" {
   set_time_limit(4m)
-  tab = set_off_on_phone()
+  tab = set_off(phone)
   make_crocodile(tab)
   for (width, height) in [(390, 800), (360, 640), (844, 390), (1280, 640), (1280, 730)] {
     tab.resize(width, height)

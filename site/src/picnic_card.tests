@@ -1,14 +1,14 @@
 import test_tabs { BrowserTab, becomes_true, css, wait }
 import ./playing {
-  arrive, canvas, coast_to_picnic, color_at, drift_on, has_long_tail, make_crocodile, set_off,
-  set_off_on_phone, set_off_small,
+  arrive, canvas, coast_to_picnic, color_at, desktop, drift_on, has_long_tail, make_crocodile,
+  phone, set_off, small,
 }
 
 with test_tabs
 
 test "a crocodile grants the wish, and drifts on with the same puffs toward another" {
   set_time_limit(120s)
-  tab = set_off()
+  tab = set_off(desktop)
   make_crocodile(tab)
   expect tab.texts(css(".picnic hgroup")) == ["Picnic 1 of 5 “A crocodile!”"]
   expect tab.is_visible("Everyone agrees, and it's just what Mina hoped for.")
@@ -25,7 +25,7 @@ test "a crocodile grants the wish, and drifts on with the same puffs toward anot
 
 test "a rabbit disappoints, and trying again overrides a Drift on that's still waiting" {
   set_time_limit(120s)
-  tab = set_off()
+  tab = set_off(desktop)
   coast_to_picnic(tab)
   expect tab.texts(css(".picnic h2")) == ["“A rabbit!”"]
   expect tab.is_visible("Everyone agrees, but Mina was hoping for a crocodile.")
@@ -45,7 +45,7 @@ test "a rabbit disappoints, and trying again overrides a Drift on that's still w
 
 test "Space that's still held from the flight doesn't skip the picnic" {
   set_time_limit(120s)
-  tab = set_off()
+  tab = set_off(desktop)
   tab.key_down("space")
   coast_to_picnic(tab)
   expect tab.is_focused("Drift on")
@@ -58,7 +58,7 @@ test "Space that's still held from the flight doesn't skip the picnic" {
 
 test "Space that comes just after the card is ignored, and the next press drifts on" {
   set_time_limit(4m)
-  tab = set_off()
+  tab = set_off(desktop)
   tab.resize(390, 700)
   arrive(tab)
   wait(300ms)
@@ -71,7 +71,7 @@ test "Space that comes just after the card is ignored, and the next press drifts
 
 test "Space that goes down in the card's first second is ignored, though it's let go later" {
   set_time_limit(120s)
-  tab = set_off()
+  tab = set_off(desktop)
   arrive(tab)
   wait(500ms)
   tab.key_down("space")
@@ -83,7 +83,7 @@ test "Space that goes down in the card's first second is ignored, though it's le
 
 test "on a phone, an early tap on Try again is ignored at each arrival, and a later one isn't" {
   set_time_limit(120s)
-  tab = set_off_on_phone()
+  tab = set_off(phone)
   for _ in 0..2 {
     arrive(tab)
     wait(300ms)
@@ -98,7 +98,7 @@ test "on a phone, an early tap on Try again is ignored at each arrival, and a la
 
 test "a Drift on that's still waiting doesn't set off behind the gallery" {
   set_time_limit(120s)
-  tab = set_off()
+  tab = set_off(desktop)
   coast_to_picnic(tab)
   tab.click("Drift on")
   tab.click("Gallery")
@@ -110,7 +110,7 @@ test "a Drift on that's still waiting doesn't set off behind the gallery" {
 
 test "a card's buttons aren't ready for a second, though its verdict and the top bar are" {
   set_time_limit(120s)
-  tab = set_off_on_phone()
+  tab = set_off(phone)
   arrive(tab)
   expect tab.is_visible("Everyone agrees, but Mina was hoping for a crocodile.")
   expect tab.is_disabled("Try again") and tab.is_disabled("Drift on")
@@ -127,7 +127,7 @@ test "a card's buttons aren't ready for a second, though its verdict and the top
 test "Shift+Tab in a picnic's first second keeps Try again for a later Enter, and no early one counts" {
   set_time_limit(4m)
   is_moved = each(true, false)
-  tab = set_off_small()
+  tab = set_off(small)
   arrive(tab)
   wait(400ms)
   if is_moved { tab.press("shift+tab") }
@@ -144,7 +144,7 @@ test "Shift+Tab in a picnic's first second keeps Try again for a later Enter, an
 
 test "wherever the keyboard puts the focus in a picnic's first second, it stays for just that picnic" {
   set_time_limit(4m)
-  tab = set_off_small()
+  tab = set_off(small)
   for (keys, place) in [
     ("shift+tab shift+tab", "Album"),
     ("shift+tab shift+tab shift+tab shift+tab tab", "Gallery"),
@@ -169,7 +169,7 @@ test "wherever the keyboard puts the focus in a picnic's first second, it stays 
 
 test "a gallery that's opened in a picnic's first second keeps the focus" {
   set_time_limit(120s)
-  tab = set_off_on_phone()
+  tab = set_off(phone)
   arrive(tab)
   tab.tap("Gallery")
   wait(1500ms)
@@ -194,7 +194,7 @@ fn count_bubbles(tab: BrowserTab) -> Int {
 
 test "at a missed picnic, sky shows between two shouts of a long name, and before the daydream" {
   set_time_limit(4m)
-  tab = set_off()
+  tab = set_off(desktop)
   make_crocodile(tab)
   drift_on(tab)
   coast_to_picnic(tab)
@@ -209,7 +209,7 @@ test "at a missed picnic, sky shows between two shouts of a long name, and befor
 test "the children squint at a whale that's 46% alike, and agree on one that's 52%" {
   set_time_limit(4m)
   (arrow, percent, lead) = each(("up", 46, "They have to squint"), ("down", 52, "Everyone agrees"))
-  tab = set_off_on_phone()
+  tab = set_off(phone)
   tab.key_down("space")
   tab.key_down(arrow)
   arrive(tab)

@@ -1,51 +1,45 @@
 // Ways for a page test to play the game.
-import test_tabs { BrowserTab, TestColor, becomes_true, css, open_blank_tab, open_tab, wait }
+import test_tabs { BrowserTab, TestColor, becomes_true, css, in_row, open_blank_tab, wait }
 
 pub fn canvas() -> Text { css("#sky") }
 
+pub data Screen { width: Int, height: Int, has_touch: Bool = false }
+
+pub const desktop = Screen { width: 1280, height: 800 }
+
+// These are quicker to paint.
+pub const small = Screen { width: 390, height: 800 }
+pub const phone = Screen { ..small, has_touch: true }
+
 // Few frames make a long flight quick to test.
-pub fn set_off() -> BrowserTab {
-  tab = open_tab("/")
-  tab.set_frame_rate(4)
-  tab.click("Set off")
-  tab
-}
+const frame_rate = 4
 
-// A small window is quicker to paint.
-pub fn open_small() -> BrowserTab {
+// Opens the game at its first card. `before_load` can set up the browser or its storage.
+pub fn open_game(screen: Screen, before_load: fn(BrowserTab) = leave_alone) -> BrowserTab {
   tab = open_blank_tab()
-  tab.resize(390, 800)
+  if screen.has_touch { tab.add_touch_screen() }
+
+  // A tab opens at the desktop's size. Resizing it anyway would give the page another day's weather.
+  if screen != desktop { tab.resize(screen.width, screen.height) }
+  before_load(tab)
   tab.visit("/")
-  tab.set_frame_rate(4)
+  tab.set_frame_rate(frame_rate)
   tab
 }
 
-pub fn set_off_small() -> BrowserTab {
-  tab = open_small()
-  tab.click("Set off")
+pub fn leave_alone(_tab: BrowserTab) {}
+
+// Opens the game, and begins the first leg.
+pub fn set_off(screen: Screen, shows_trail: Bool = true) -> BrowserTab {
+  tab = open_game(screen)
+  if not shows_trail { tab.click("Trail") }
+  if screen.has_touch { tab.tap("Set off") } else { tab.click("Set off") }
   tab
 }
 
-pub fn set_off_alone() -> BrowserTab {
-  tab = open_small()
-  tab.click("Trail")
-  tab.click("Set off")
-  tab
-}
-
-pub fn open_on_phone(width: Int, height: Int) -> BrowserTab {
-  tab = open_blank_tab()
-  tab.add_touch_screen()
-  tab.resize(width, height)
-  tab.visit("/")
-  tab.set_frame_rate(4)
-  tab
-}
-
-pub fn set_off_on_phone() -> BrowserTab {
-  tab = open_on_phone(390, 800)
-  tab.tap("Set off")
-  tab
+pub fn reload_game(tab: BrowserTab) {
+  tab.reload()
+  tab.set_frame_rate(frame_rate)
 }
 
 // Where a point of the world is on the canvas. `ahead` is from the cloud's middle.
@@ -77,6 +71,17 @@ pub fn has_long_tail(tab: BrowserTab, snapshot: Str) -> Bool {
 }
 
 pub fn is_puffing(tab: BrowserTab) -> Bool { tab.attribute("Puff up", "aria-pressed") == "true" }
+
+// How far the cloud has come, by the first leg's gauge.
+pub fn progress(tab: BrowserTab) -> Text? {
+  tab.attribute(css(".route li:first-child .gauge span"), "style")
+}
+
+pub fn is_in_view(tab: BrowserTab, target: Str, width: Int, height: Int) -> Bool {
+  tab.bounding_boxes(target).all(box => {
+    0.0 <= box.x <= F64(width) - box.width and 0.0 <= box.y <= F64(height) - box.height
+  })
+}
 
 // Flies the first leg as roughly as a beginner might: low over the hill, then puffed up through the
 // tailwind and the headwind.
@@ -141,13 +146,17 @@ pub fn drift_on(tab: BrowserTab) {
   expect becomes_true(60s, () => tab.is_visible("Puff up"))
 }
 
+pub fn puff_to_picnic(tab: BrowserTab) {
+  tab.key_down("space")
+  coast_to_picnic(tab)
+  tab.key_up("space")
+}
+
 // Flies a day that has just begun, puffed up throughout, which runs up the ledger.
 pub fn puff_to_last_picnic(tab: BrowserTab) {
   for picnic in 1..=5 {
     if picnic > 1 { drift_on(tab) }
-    tab.key_down("space")
-    coast_to_picnic(tab)
-    tab.key_up("space")
+    puff_to_picnic(tab)
   }
 }
 
@@ -167,6 +176,11 @@ pub fn finish_day(tab: BrowserTab) {
   }
 
   tab.click("Open the flipbook")
+}
+
+pub fn ask_for(tab: BrowserTab, animal: Str) {
+  tab.click("Album")
+  tab.click(in_row(animal, "Ask for this next"))
 }
 
 // Opens the album for long enough to read its totals, and then each filled place with its stars.

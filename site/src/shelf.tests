@@ -1,8 +1,8 @@
 import json
-import test_tabs { BrowserTab, css, in_row, open_blank_tab, role, wait }
+import test_tabs { BrowserTab, css, in_row, wait }
 import ./playing {
-  coast_to_picnic, drift_on, empty_album, make_crocodile, one_crocodile, open_small, read_album,
-  set_off_alone, set_off_small, steer,
+  coast_to_picnic, desktop, drift_on, empty_album, make_crocodile, one_crocodile, open_game,
+  puff_to_picnic, read_album, set_off, small, steer,
 }
 import ./rules/album { crocodile, double_of, saved_text }
 import ./rules/journey { Journey }
@@ -30,7 +30,7 @@ fn picture(tab: BrowserTab) -> List<Int> {
 
 test "a cloud is still there after a reload at once, though the day is lost" {
   set_time_limit(120s)
-  tab = set_off_small()
+  tab = set_off(small)
   make_crocodile(tab)
   expect tab.is_visible("New in your album") and not tab.is_visible(warning)
   before = picture(tab)
@@ -42,11 +42,7 @@ test "a cloud is still there after a reload at once, though the day is lost" {
 
 test "a cloud's date is the player's own" {
   set_time_limit(120s)
-  tab = open_blank_tab()
-  tab.set_time_zone("Pacific/Honolulu")
-  tab.resize(390, 800)
-  tab.visit("/")
-  tab.set_frame_rate(4)
+  tab = open_game(small, before_load: blank => blank.set_time_zone("Pacific/Honolulu"))
   tab.click("Set off")
   make_crocodile(tab)
   expect read_album(tab)[1] == "crocodile 72% for Mina, Feb 28, 2027, 1 star"
@@ -54,9 +50,9 @@ test "a cloud's date is the player's own" {
 
 test "two tabs share the album, which a worse cloud leaves alone, and emptying empties for both" {
   set_time_limit(6m)
-  second = open_small()
+  second = open_game(small)
   second.click("Album")
-  first = set_off_alone()
+  first = set_off(small, shows_trail: false)
   make_crocodile(first)
   expect second.texts(css(".album hgroup p")) == ["1 of 12 animals, 2 of 36 stars"]
 
@@ -85,7 +81,7 @@ test "two tabs share the album, which a worse cloud leaves alone, and emptying e
 
 test "a tab that never heard of a better cloud doesn't overwrite it" {
   set_time_limit(120s)
-  tab = set_off_small()
+  tab = set_off(small)
   plant(tab, crocodile(81), is_heard: false)
   make_crocodile(tab)
   expect tab.count(css(".gain")) == 0 and read_album(tab) == one_crocodile(81, 1)
@@ -94,7 +90,7 @@ test "a tab that never heard of a better cloud doesn't overwrite it" {
 test "if two tabs save at the same moment, the better cloud shows, and a still better one tidies up" {
   set_time_limit(120s)
   (better, worse) = each(("a", "b"), ("b", "a"))
-  tab = open_small()
+  tab = open_game(small)
   plant(tab, crocodile(81), name: better)
   plant(tab, crocodile(72), name: worse)
   expect read_album(tab) == one_crocodile(81, 1)
@@ -108,7 +104,7 @@ test "if two tabs save at the same moment, the better cloud shows, and a still b
 
 test "with the storage full, play goes on, and the card and the album say that it wasn't saved" {
   set_time_limit(120s)
-  tab = set_off_small()
+  tab = set_off(small)
   tab.set_storage_full(true)
   make_crocodile(tab)
   expect tab.texts(css(".picnic .unsaved")) == [warning] and tab.is_visible("New in your album")
@@ -122,7 +118,7 @@ test "with the storage full, play goes on, and the card and the album say that i
 
 test "a cloud that can't be saved leaves the saved one alone, and is saved once there's room" {
   set_time_limit(4m)
-  tab = set_off_alone()
+  tab = set_off(small, shows_trail: false)
   plant(tab, crocodile(81))
   tab.set_storage_full(true)
   make_crocodile(tab)
@@ -147,11 +143,12 @@ test "a damaged swan and a rabbit in the whale's place leave just the crocodile"
     double_of(:rabbit, one_star).encode(),
   )
 
-  tab = open_blank_tab()
-  plant(tab, crocodile(72))
-  plant(tab, whale)
-  tab.store(:local, "album/swan/planted", swan)
-  tab.visit("/")
+  tab = open_game(desktop, before_load: blank => {
+    plant(blank, crocodile(72))
+    plant(blank, whale)
+    blank.store(:local, "album/swan/planted", swan)
+  })
+
   expect read_album(tab)[0] == "3 of 12 animals, 3 of 36 stars"
 
   tab.store(:local, "album/swan/planted", swan[..200])
@@ -165,19 +162,16 @@ test "a saved dot leaves its place empty, for a later rabbit with fewer stars to
   three_stars = Stars { is_close: true, is_alone: true }
   dot = saved_text(List.filled(24, Spot { x: 3840, y: 210 }), three_stars)
   expect dot.contains(`"rabbit"`) and dot.contains(`"likeness":0`)
-  tab = open_blank_tab()
-  plant(tab, crocodile(72))
-  tab.store(:local, "album/rabbit/dot", dot)
-  tab.resize(390, 800)
-  tab.visit("/")
-  tab.set_frame_rate(4)
+  tab = open_game(small, before_load: blank => {
+    plant(blank, crocodile(72))
+    blank.store(:local, "album/rabbit/dot", dot)
+  })
+
   expect read_album(tab) == one_crocodile(72, 1)
 
   // The cloud has to stop being a rabbit before one can be asked for.
   tab.click("Set off")
-  tab.key_down("space")
-  coast_to_picnic(tab)
-  tab.key_up("space")
+  puff_to_picnic(tab)
   tab.click("Album")
   expect tab.texts(css(".vacant:first-child > :is(p, small)")) == ["rabbit", "not yet"]
   tab.click(in_row("rabbit", "Ask for this next"))
@@ -202,7 +196,7 @@ fn empty_it(tab: BrowserTab) {
 
 test "emptying asks first, and a no changes nothing, not even a pause" {
   set_time_limit(120s)
-  tab = set_off_small()
+  tab = set_off(small)
   plant(tab, crocodile(72))
   tab.click("Album")
   tab.click("Empty the album")
@@ -213,8 +207,8 @@ test "emptying asks first, and a no changes nothing, not even a pause" {
 
 test "emptying takes the clouds that couldn't be saved, in whichever tab it's done" {
   set_time_limit(120s)
-  other = open_small()
-  tab = set_off_small()
+  other = open_game(small)
+  tab = set_off(small)
   plant(tab, double_of(:swan, one_star))
   tab.set_storage_full(true)
   make_crocodile(tab)
@@ -227,7 +221,7 @@ test "emptying takes the clouds that couldn't be saved, in whichever tab it's do
 
 test "damage to a saved place leaves the clouds that couldn't be saved" {
   set_time_limit(120s)
-  tab = set_off_small()
+  tab = set_off(small)
   plant(tab, double_of(:swan, one_star))
   tab.set_storage_full(true)
   make_crocodile(tab)
@@ -238,7 +232,7 @@ test "damage to a saved place leaves the clouds that couldn't be saved" {
 test "the next wish is for the animal that the album lacks, and stays whatever happens to the album" {
   set_time_limit(120s)
   lacking = each(Animal.camel, Animal.cat)
-  tab = set_off_small()
+  tab = set_off(small)
   for animal in Animal.all {
     if animal != lacking { plant(tab, double_of(animal, one_star)) }
   }
@@ -255,8 +249,8 @@ test "the next wish is for the animal that the album lacks, and stays whatever h
 
 test "a cloud that another tab never saw isn't saved after that tab has emptied the album" {
   set_time_limit(4m)
-  other = open_small()
-  tab = set_off_alone()
+  other = open_game(small)
+  tab = set_off(small, shows_trail: false)
   tab.set_storage_full(true)
   make_crocodile(tab)
   tab.set_storage_full(false)
@@ -274,12 +268,12 @@ test "no damage to a saved cloud's numbers stops the page from opening" {
   set_time_limit(120s)
   cloud = double_of(:swan, one_star)
   spot = json.encode(cloud.outline[0])
-  tab = open_blank_tab()
-  plant(tab, crocodile(72))
-  for x in ["-9223372036854775808", "9007199254740991", "1e999", "0.5", "1000000", "null"] {
-    tab.store(:local, "album/swan/{x}", cloud.encode().replace(spot, `{"y":0,"x":` + x + "}"))
-  }
+  tab = open_game(desktop, before_load: blank => {
+    plant(blank, crocodile(72))
+    for x in ["-9223372036854775808", "9007199254740991", "1e999", "0.5", "1000000", "null"] {
+      blank.store(:local, "album/swan/{x}", cloud.encode().replace(spot, `{"y":0,"x":` + x + "}"))
+    }
+  })
 
-  tab.visit("/")
   expect read_album(tab) == one_crocodile(72, 1)
 }

@@ -1,5 +1,7 @@
 import test_tabs { BrowserTab, css, role, wait }
-import ./playing { canvas, coast_to_picnic, is_cloud_at, is_puffing, set_off_on_phone }
+import ./playing {
+  canvas, coast_to_picnic, is_cloud_at, is_puffing, phone, progress, reload_game, set_off,
+}
 
 with test_tabs
 
@@ -10,13 +12,8 @@ fn tap_with_second_finger(tab: BrowserTab, button: Str) {
 
 fn shows_trail(tab: BrowserTab) -> Bool { tab.attribute("Trail", "aria-pressed") == "true" }
 
-// How far the cloud has come, by the gauge in the top bar.
-fn progress(tab: BrowserTab) -> Text? {
-  tab.attribute(css(".route li:first-child .gauge span"), "style")
-}
-
 test "with a finger on Puff up, another turns off the trail and then pauses" {
-  tab = set_off_on_phone()
+  tab = set_off(phone)
   tab.finger_down("Puff up", 60.0, 30.0)
   wait(1s)
   tap_with_second_finger(tab, "Trail")
@@ -31,7 +28,7 @@ test "with a finger on Puff up, another turns off the trail and then pauses" {
 }
 
 test "with a finger on the sky, another opens the album, which stays open when the first lifts" {
-  tab = set_off_on_phone()
+  tab = set_off(phone)
   tab.finger_down(canvas(), 4.0, 300.0)
   tap_with_second_finger(tab, "Album")
   expect tab.is_visible(role(:dialog, "Album"))
@@ -41,7 +38,7 @@ test "with a finger on the sky, another opens the album, which stays open when t
 }
 
 test "a finger that slides from the sky onto Pause presses nothing, and a lone tap acts once" {
-  tab = set_off_on_phone()
+  tab = set_off(phone)
   tab.finger_down(canvas(), 200.0, 300.0)
   tab.finger_move("Pause", 20.0, 20.0)
   tab.finger_up()
@@ -59,7 +56,7 @@ fn state(tab: BrowserTab) -> List<Text> {
 
 test "every button in the top bar does what a click does, however two fingers overlap" {
   set_time_limit(4m)
-  tab = set_off_on_phone()
+  tab = set_off(phone)
   expect tab.count(css(".top-bar button")) == 4
   button = css(".top-bar button:nth-child({each(1..=4)})")
   before = state(tab)
@@ -69,8 +66,7 @@ test "every button in the top bar does what a click does, however two fingers ov
 
   for held in [canvas(), "Puff up"] {
     for (lands_first, lifts_first) in [(1, 2), (1, 1), (2, 1), (2, 2)] {
-      tab.reload()
-      tab.set_frame_rate(4)
+      reload_game(tab)
       tab.tap("Set off")
       for finger in [lands_first, 3 - lands_first] {
         tab.finger_down(if finger == 1 { held } else { button }, 20.0, 20.0, finger: finger)
@@ -92,7 +88,7 @@ test "after a second finger's tap, lifting the held one presses nothing, whereve
     ("Album", ["Close", css(".album li:first-child"), css(".album h2")]),
   )
 
-  tab = set_off_on_phone()
+  tab = set_off(phone)
   for place in places {
     wait(1s)
     tab.finger_down(held, 20.0, 20.0)
@@ -104,14 +100,13 @@ test "after a second finger's tap, lifting the held one presses nothing, whereve
     wait(500ms)
     expect state(tab) == tapped
 
-    tab.reload()
-    tab.set_frame_rate(4)
+    reload_game(tab)
     tab.tap("Set off")
   }
 }
 
 test "after two fingers have lifted, a lone one's taps each act once" {
-  tab = set_off_on_phone()
+  tab = set_off(phone)
   tab.finger_down("Puff up", 60.0, 30.0)
   tap_with_second_finger(tab, "Trail")
   tab.finger_up()
@@ -126,7 +121,7 @@ test "after two fingers have lifted, a lone one's taps each act once" {
 }
 
 test "a second finger that slides off a button doesn't press it, and the first still steers" {
-  tab = set_off_on_phone()
+  tab = set_off(phone)
   tab.finger_down(canvas(), 200.0, 300.0)
   tab.finger_down("Pause", 20.0, 20.0, finger: 2)
   tab.finger_move(canvas(), 350.0, 60.0, finger: 2)
@@ -140,7 +135,7 @@ test "a second finger that slides off a button doesn't press it, and the first s
 
 test "a tap on Pause at a picnic, where it's disabled, doesn't call off a waiting Drift on" {
   set_time_limit(120s)
-  tab = set_off_on_phone()
+  tab = set_off(phone)
   coast_to_picnic(tab)
   tab.tap("Drift on")
   tab.finger_down(canvas(), 20.0, 20.0)
