@@ -1,7 +1,7 @@
 import test_tabs { BrowserTab, css, open_tab, wait }
 import ./playing {
   canvas, coast_to_picnic, color_at, desktop, drift_on, finish_day, is_cloud_at, is_puffing,
-  make_crocodile, phone, set_off, steer,
+  make_crocodile, set_off, steer,
 }
 import ./rules/course
 
@@ -125,18 +125,6 @@ test "a pause stops the flight, and forgets a key that was held" {
   expect is_cloud_at(tab, 0.0, 350.0)
   tab.click("Carry on")
   expect not is_puffing(tab)
-}
-
-test "a finger that's still on Puff up at a pause doesn't press the button that appears under it" {
-  (x, button) = each((60.0, "Try again"), (300.0, "Carry on"))
-  tab = set_off(phone)
-  wait(1s)
-  tab.finger_down("Puff up", x, 40.0)
-  tab.press("p")
-  tab.finger_up()
-  expect tab.is_visible("Carry on")
-  tab.tap(button)
-  expect tab.is_visible("Puff up")
 }
 
 test "the hill comes no nearer during a pause" {

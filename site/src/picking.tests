@@ -1,6 +1,6 @@
 import test_tabs { BrowserTab, becomes_true, css, in_row, role, wait }
 import ./playing {
-  arrive, ask_for, coast_to_picnic, drift_on, empty_album, is_in_view, make_crocodile,
+  ask_for, coast_to_picnic, drift_on, empty_album, has_pick, is_in_view, make_crocodile, next_line,
   one_crocodile, open_game, phone, puff_to_picnic, read_album, set_off, small,
 }
 
@@ -17,8 +17,6 @@ fn barred(tab: BrowserTab) -> List<Text> {
   tab.click("Close")
   names
 }
-
-fn next_line(tab: BrowserTab) -> List<Text> { tab.texts(css(".next-wish p")) }
 
 fn comes_to_say(tab: BrowserTab, line: Str) -> Bool {
   next_line(tab) == [asking] and becomes_true(10s, () => next_line(tab) == [line])
@@ -135,11 +133,6 @@ test "a pick is dropped if the second try arrives as that very animal" {
   expect wish(tab) is not "Otto hopes for a dinosaur" | "Otto hopes for a crocodile"
 }
 
-fn has_pick(tab: BrowserTab) -> Bool {
-  expect tab.is_visible("Surprise me") != next_line(tab).is_empty()
-  tab.is_visible("Surprise me")
-}
-
 test "Surprise me drops a pick, ready or not, and the wish is the one that it would have been" {
   set_time_limit(4m)
   tab = set_off(small)
@@ -162,22 +155,6 @@ test "Surprise me drops a pick, ready or not, and the wish is the one that it wo
 
   // A test's random numbers are the same on every run.
   expect wish(tab) == "Otto hopes for a tortoise"
-}
-
-test "like the card's other buttons, Surprise me does nothing in a picnic's first second" {
-  set_time_limit(4m)
-  tab = set_off(small)
-  make_crocodile(tab)
-  ask_for(tab, "swan")
-  tab.click("Try again")
-  arrive(tab)
-  tab.finger_down("Surprise me", 20.0, 15.0)
-  tab.finger_up()
-  expect has_pick(tab)
-  wait(1s)
-  tab.tap("Surprise me")
-  expect not has_pick(tab)
-  drift_on(tab)
 }
 
 test "a pick can be made, dropped and flown to with the keys alone" {

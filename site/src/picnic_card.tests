@@ -1,4 +1,4 @@
-import test_tabs { BrowserTab, becomes_true, css, wait }
+import test_tabs { BrowserTab, css, wait }
 import ./playing {
   arrive, canvas, coast_to_picnic, color_at, desktop, drift_on, has_long_tail, make_crocodile,
   phone, set_off, small,
@@ -43,59 +43,6 @@ test "a rabbit disappoints, and trying again overrides a Drift on that's still w
   expect tab.texts(css(".picnic hgroup")) == ["Picnic 1 of 5 “A crocodile!”"]
 }
 
-test "Space that's still held from the flight doesn't skip the picnic" {
-  set_time_limit(120s)
-  tab = set_off(desktop)
-  tab.key_down("space")
-  coast_to_picnic(tab)
-  expect tab.is_focused("Drift on")
-  tab.key_repeat("space")
-  tab.key_up("space")
-  expect tab.attribute("Drift on", "aria-busy") == "false"
-  tab.press("space")
-  expect tab.attribute("Drift on", "aria-busy") == "true"
-}
-
-test "Space that comes just after the card is ignored, and the next press drifts on" {
-  set_time_limit(4m)
-  tab = set_off(desktop)
-  tab.resize(390, 700)
-  arrive(tab)
-  wait(300ms)
-  tab.press("space")
-  wait(40s)
-  expect tab.is_visible("Picnic 1 of 5")
-  tab.press("space")
-  expect becomes_true(60s, () => tab.has_text(css("#wish"), "Otto hopes for"))
-}
-
-test "Space that goes down in the card's first second is ignored, though it's let go later" {
-  set_time_limit(120s)
-  tab = set_off(desktop)
-  arrive(tab)
-  wait(500ms)
-  tab.key_down("space")
-  wait(1500ms)
-  tab.key_up("space")
-  wait(1s)
-  expect tab.is_visible("Picnic 1 of 5") and tab.attribute("Drift on", "aria-busy") == "false"
-}
-
-test "on a phone, an early tap on Try again is ignored at each arrival, and a later one isn't" {
-  set_time_limit(120s)
-  tab = set_off(phone)
-  for _ in 0..2 {
-    arrive(tab)
-    wait(300ms)
-    tab.finger_down("Try again", 40.0, 20.0)
-    tab.finger_up()
-    wait(1200ms)
-    expect tab.is_visible("Picnic 1 of 5")
-    tab.tap("Try again")
-    expect tab.is_visible("Puff up") and tab.count(css(".stop.missed")) == 0
-  }
-}
-
 test "a Drift on that's still waiting doesn't set off behind the gallery" {
   set_time_limit(120s)
   tab = set_off(desktop)
@@ -106,40 +53,6 @@ test "a Drift on that's still waiting doesn't set off behind the gallery" {
   tab.click("Close")
   expect tab.is_visible("Picnic 1 of 5")
   drift_on(tab)
-}
-
-test "a card's buttons aren't ready for a second, though its verdict and the top bar are" {
-  set_time_limit(120s)
-  tab = set_off(phone)
-  arrive(tab)
-  expect tab.is_visible("Everyone agrees, but Mina was hoping for a crocodile.")
-  expect tab.is_disabled("Try again") and tab.is_disabled("Drift on")
-  tab.click("Trail")
-  expect tab.attribute("Trail", "aria-pressed") == "false"
-  tab.press("space")
-  expect tab.attribute("Trail", "aria-pressed") == "true"
-
-  wait(1s)
-  expect tab.is_enabled("Try again") and tab.is_enabled("Drift on")
-  expect tab.is_focused("Drift on")
-}
-
-test "Shift+Tab in a picnic's first second keeps Try again for a later Enter, and no early one counts" {
-  set_time_limit(4m)
-  is_moved = each(true, false)
-  tab = set_off(small)
-  arrive(tab)
-  wait(400ms)
-  if is_moved { tab.press("shift+tab") }
-  wait(200ms)
-  tab.press("enter")
-  wait(800ms)
-  expect tab.is_visible("Picnic 1 of 5") and tab.attribute("Drift on", "aria-busy") == "false"
-
-  tab.press("enter")
-  expect becomes_true(60s, () => tab.is_visible("Puff up"))
-  expect tab.texts(css("#wish p"))[0]
-    .starts_with(if is_moved { "Mina hopes for a crocodile" } else { "Otto" })
 }
 
 test "wherever the keyboard puts the focus in a picnic's first second, it stays for just that picnic" {

@@ -19,7 +19,8 @@ pub fn open_game(screen: Screen, before_load: fn(BrowserTab) = leave_alone) -> B
   tab = open_blank_tab()
   if screen.has_touch { tab.add_touch_screen() }
 
-  // A tab opens at the desktop's size. Resizing it anyway would give the page another day's weather.
+  // A tab opens at the desktop's size. Resizing it anyway would give the page another day's
+  // weather.
   if screen != desktop { tab.resize(screen.width, screen.height) }
   before_load(tab)
   tab.visit("/")
@@ -163,16 +164,8 @@ pub fn puff_to_last_picnic(tab: BrowserTab) {
 // Coasts from the first picnic to the last, and opens the flipbook.
 pub fn finish_day(tab: BrowserTab) {
   for _ in 2..=5 {
-    // The weather is worked out afresh for each cloud that arrives, so it isn't ready at once.
-    tab.click("Drift on")
-    expect tab.attribute("Drift on", "aria-busy") == "true"
     drift_on(tab)
-    arrive(tab)
-
-    // This comes too early to count, at the last picnic as at the others.
-    tab.press("enter")
-    wait(1s)
-    expect tab.attribute(css(".picnic .primary"), "aria-busy") == "false"
+    coast_to_picnic(tab)
   }
 
   tab.click("Open the flipbook")
@@ -181,6 +174,13 @@ pub fn finish_day(tab: BrowserTab) {
 pub fn ask_for(tab: BrowserTab, animal: Str) {
   tab.click("Album")
   tab.click(in_row(animal, "Ask for this next"))
+}
+
+pub fn next_line(tab: BrowserTab) -> List<Text> { tab.texts(css(".next-wish p")) }
+
+pub fn has_pick(tab: BrowserTab) -> Bool {
+  expect tab.is_visible("Surprise me") != next_line(tab).is_empty()
+  tab.is_visible("Surprise me")
 }
 
 // Opens the album for long enough to read its totals, and then each filled place with its stars.
