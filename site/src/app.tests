@@ -1,9 +1,10 @@
 import test_tabs { BrowserTab, css, open_tab, wait }
 import ./playing {
   canvas, coast_to_picnic, color_at, desktop, drift_on, finish_day, is_cloud_at, is_puffing,
-  make_crocodile, set_off, steer,
+  make_crocodile, set_off, small, steer,
 }
 import ./rules/course
+import ./rules/opening
 
 with test_tabs
 
@@ -21,6 +22,34 @@ test "a beginner's flight loses the ears, and gains a snout and a tail" {
   make_crocodile(tab)
   expect tab.name_of(canvas()) == "A cloud that looks like a crocodile"
   expect is_cloud_at(tab, -150.0, 300.0) and not is_cloud_at(tab, 58.0, 435.0)
+}
+
+// The cloud drifts 120 a second.
+fn drift_to(edit x: Int, place: Int) {
+  wait(1s * (place - x) / 120)
+  x = place
+}
+
+test "README.md's first leg ends in a crocodile, even a second late or some way off the trail" {
+  set_time_limit(4m)
+  (late, off) = each((0s, 0.0), (1s, -25.0), (1s, 25.0))
+  tab = set_off(small)
+  steer(tab, 0.0)
+  wait(late)
+  var x = 0
+  for i, stretch in opening.plan() {
+    if i == 0 { continue }
+    drift_to(edit x, course.start_of(i))
+    steer(tab, F64(stretch.move.height) + off)
+    drift_to(edit x, stretch.move.puff_from)
+    tab.key_down("space")
+    drift_to(edit x, stretch.move.puff_to)
+    tab.key_up("space")
+  }
+
+  drift_to(edit x, course.length)
+  wait(1s)
+  expect tab.texts(css(".picnic h2")) == ["“A crocodile!”"]
 }
 
 test "the hill and the tailwind are painted where the cloud will meet them" {
