@@ -66,6 +66,9 @@ fn Flight.steer(edit self, controls: Controls, ticks: F64) {
 }
 
 fn Flight.feel(edit self, patch: Patch, ticks: F64) {
+  claim keeps_counts(old @cloud.ledger, @cloud.ledger)
+  claim counts_each(old @cloud.ledger, @cloud.ledger)
+
   if (patch.center.x - F64(@x)).abs() > patch.half.x + body.reach.x { return }
   ring = @ring()
   if ring.all(puff => patch.strength_at(puff) == 0.0) { return }
@@ -74,6 +77,9 @@ fn Flight.feel(edit self, patch: Patch, ticks: F64) {
 
 // A hill shoves the cloud upward, where its highest puffs chill and fall as rain.
 fn Flight.brush(edit self, hill: Hill, ticks: Int) {
+  claim keeps_counts(old @cloud.ledger, @cloud.ledger)
+  claim counts_each(old @cloud.ledger, @cloud.ledger)
+
   if (hill.x - F64(@x)).abs() > course.hill_radius + body.reach.x { return }
   if @height >= @height_to_clear(hill) { return }
   for _ in (@x - drift * ticks) / rain_spacing..@x / rain_spacing {
